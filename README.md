@@ -1,0 +1,3 @@
+# Prices Chasing Wages
+
+A library, called from Rust, that steps a toy economy a week at a time. SPEC.md describes it.
