@@ -1,0 +1,84 @@
+// Decides what a good costs its shop, and when the shop raises its price.
+
+import ./amounts { Cents, Percent, Price, TooLarge, divide_to_nearest, to_cents, whole }
+import ./calendar { Calendar }
+
+// A part of something, from none of it to all.
+pub type Share = Percent where 0 <= it <= 100
+
+// A rise in a cost, or a fall if it's negative.
+pub type Change = Percent where it >= -100
+
+// A good on sale, with all that's needed to price it.
+pub data Listing {
+  shop: Text,
+  reviews: Calendar,
+  thin_below: Share,
+  usual_sales: Price,
+  opening_price: Price,
+  opening_cost: Cents,
+  supply_cost: Cents,
+  price: Price,
+} where opening_cost <= opening_price
+
+// Returns what one unit costs the shop: its supplies, and a share of the week's wages and rent.
+// A good that made up a tenth of the usual sales carries a tenth of those bills, rounded up.
+pub fn unit_cost(
+  supply_cost: Cents,
+  opening_price: Price,
+  bills: Cents,
+  usual_sales: Price,
+) -> Cents fails TooLarge {
+  claim if succeeds {
+    0 <= (result - supply_cost) * usual_sales - bills * opening_price < usual_sales
+  }
+
+  to_cents(divide_up(i128(bills) * opening_price, usual_sales) + supply_cost)
+}
+
+pub fn Listing.cost(self, bills: Cents) -> Cents fails TooLarge {
+  unit_cost(@supply_cost, @opening_price, bills, @usual_sales)
+}
+
+pub fn Listing.shock(edit self, change: Change) fails TooLarge {
+  claim identical(self, Listing { ..old self, supply_cost: @supply_cost })
+
+  scaled = (i128(change.units) + whole) * @supply_cost
+  @supply_cost = to_cents(divide_to_nearest(scaled, whole))
+}
+
+// A margin is the part of the price that's left after the cost. It's thin once it's less than
+// `thin_below` of what it was at the opening. The fractions are compared exactly, by multiplying
+// out.
+pub fn Listing.is_thin(self, cost: Cents) -> Bool {
+  margin = i128(@price - cost) * @opening_price
+  opening_margin = i128(@opening_price - @opening_cost) * @price
+  margin * whole < opening_margin * @thin_below.units
+}
+
+// Returns this week's price. On a review date, a thin margin is put back to its opening size.
+pub fn Listing.reviewed_price(self, week: Int, cost: Cents) -> Price fails TooLarge {
+  claim if not @reviews.includes(week) or not @is_thin(cost) { succeeds and result == @price }
+  claim if succeeds and @reviews.includes(week) and @is_thin(cost) and @opening_cost > 0 {
+    0 <= result * @opening_cost - cost * @opening_price < @opening_cost
+  }
+
+  // A review never cuts a price, and never leaves a shop selling at a loss.
+  claim if succeeds { result >= @price }
+  claim if succeeds and @reviews.includes(week) and @opening_cost > 0 { result >= cost }
+
+  // What cost nothing at the opening always will, since shocks and contracts only multiply costs.
+  if @opening_cost == 0 { return @price }
+  if not @reviews.includes(week) or not @is_thin(cost) { return @price }
+
+  // Working from the opening price keeps rounding from building up into inflation of its own.
+  to_cents(divide_up(i128(cost) * @opening_price, @opening_cost))
+}
+
+fn divide_up(amount: i128, divisor: Price) -> i128 {
+  require amount >= 0
+
+  claim 0 <= result * divisor - amount < divisor
+
+  amount / divisor + if amount % divisor > 0 { 1 } else { 0 }
+}
