@@ -1,0 +1,84 @@
+// Wages, rents and other weekly payments that are tied to past inflation.
+
+import ./amounts { Cents, Percent, TooLarge, divide_to_nearest, to_cents, whole }
+import ./calendar { Calendar }
+import ./price_index { Figure, Level, opening_level }
+
+// One side of a contract. Households and shops are given by name.
+pub type Party =
+  | household(Text)
+  | shop(Text)
+  // Anyone who isn't simulated, such as the state or an absent landlord.
+  | outside
+
+// How much of inflation a contract makes up for. 100 is all of it, and 0 is a fixed amount. The
+// upper limit keeps the arithmetic within 128 bits.
+pub type Indexation = Percent where 0 <= it <= 10_000
+
+// A wage, a rent, a pension or any other amount that's paid every week.
+pub data Contract {
+  name: Text,
+  payer: Party,
+  payee: Party,
+  // The weekly amount at the opening.
+  amount: Cents,
+  // The only weeks in which the amount can change.
+  adjustments: Calendar,
+  indexation: Indexation,
+}
+
+// A contract as it stands now.
+pub data InForce {
+  terms: Contract,
+  amount: Cents,
+  // The highest level of the index that the amount has been adjusted for.
+  level: Level,
+} where level >= opening_level
+
+pub fn InForce.new(take terms: Contract) -> InForce {
+  InForce { amount: terms.amount, terms, level: opening_level }
+}
+
+// Returns the contract as it stands in `week`, given the newest published figure.
+pub fn InForce.adjusted(self, week: Int, figure: Figure) -> InForce fails TooLarge {
+  claim if succeeds { result.terms == @terms and result.amount >= @amount }
+  claim if @terms.adjustments.includes(week) and figure.level > @level {
+    if succeeds {
+      result.level == figure.level and @is_raised_to(result.amount, figure.level)
+    }
+  } else {
+    succeeds and result == self
+  }
+
+  if not @terms.adjustments.includes(week) or figure.level <= @level { return self }
+
+  rise = i128(figure.level.units - @level.units) * @terms.indexation.units
+  raise = divide_to_nearest(rise * @amount, i128(@level.units) * whole)
+  InForce { terms: @terms, amount: to_cents(raise + @amount), level: figure.level }
+}
+
+// The raise is the contract's share of inflation since its last figure, to the nearest cent.
+pub spec fn InForce.is_raised_to(self, amount: Int, level: Level) -> Bool {
+  divisor = @level.units * whole
+  exact_raise = @amount * @terms.indexation.units * (level.units - @level.units)
+  -divisor < 2 * ((amount - @amount) * divisor - exact_raise) <= divisor
+}
+
+// Returns the total that each party has to pay in a week. One who pays nothing may be left out.
+pub fn weekly_bills(contracts: [InForce]) -> Map<Party, Cents> fails TooLarge {
+  claim if succeeds {
+    every party: Party { (result.get(party) else 0) == due_from(party, contracts) }
+  }
+
+  var bills = Map<Party, Cents>()
+  for contract in contracts {
+    payer = contract.terms.payer
+    bills[payer] = to_cents((bills.get(payer) else 0) + contract.amount)
+  }
+
+  bills
+}
+
+pub spec fn due_from(party: Party, contracts: [InForce]) -> Int {
+  contracts.sum(contract => if contract.terms.payer == party { contract.amount } else { 0 })
+}
