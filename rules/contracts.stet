@@ -2,14 +2,8 @@
 
 import ./amounts { Cents, Percent, TooLarge, divide_to_nearest, to_cents, whole }
 import ./calendar { Calendar }
+import ./parties { Party, Totals }
 import ./price_index { Figure, Level, opening_level }
-
-// One side of a contract. Households and shops are given by name.
-pub type Party =
-  | household(Text)
-  | shop(Text)
-  // Anyone who isn't simulated, such as the state or an absent landlord.
-  | outside
 
 // How much of inflation a contract makes up for. 100 is all of it, and 0 is a fixed amount. The
 // upper limit keeps the arithmetic within 128 bits.
@@ -64,18 +58,14 @@ pub spec fn InForce.is_raised_to(self, amount: Int, level: Level) -> Bool {
   -divisor < 2 * ((amount - @amount) * divisor - exact_raise) <= divisor
 }
 
-// Returns the total that each party has to pay in a week. One who pays nothing may be left out.
-pub fn weekly_bills(contracts: [InForce]) -> Map<Party, Cents> fails TooLarge {
+// Returns the total that each party has to pay in a week, leaving out its old debts.
+pub fn weekly_bills(contracts: [InForce]) -> Totals fails TooLarge {
   claim if succeeds {
-    every party: Party { (result.get(party) else 0) == due_from(party, contracts) }
+    every party: Party { result.of(party) == due_from(party, contracts) }
   }
 
-  var bills = Map<Party, Cents>()
-  for contract in contracts {
-    payer = contract.terms.payer
-    bills[payer] = to_cents((bills.get(payer) else 0) + contract.amount)
-  }
-
+  var bills = Totals.new()
+  for contract in contracts { bills.add(contract.terms.payer, contract.amount) }
   bills
 }
 

@@ -41,5 +41,5 @@ test "an amount that's too large to count is refused" {
 
 test "a party's bills are added up" {
   bills = weekly_bills([wage(1000, 0), wage(234, 0)])
-  expect bills.entry_list().map(entry => (entry.key, entry.value)) == [(:shop("bakery"), 1234)]
+  expect bills.of(:shop("bakery")) == 1234 and bills.of(:household("Ana")) == 0
 }

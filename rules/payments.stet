@@ -1,0 +1,98 @@
+// Moves the week's wages, rents and other contract payments.
+
+import ./amounts { Cents, TooLarge }
+import ./parties { Party, Totals }
+
+// What's due on one contract, including what was left unpaid before.
+pub data Bill { payer: Party, payee: Party, due: Cents }
+
+pub data Payment { payer: Party, payee: Party, paid: Cents, unpaid: Cents }
+
+pub data Settlement {
+  // There's one for each bill, in the same order.
+  payments: List<Payment>,
+  received: Totals,
+  paid: Totals,
+  unpaid: Totals,
+}
+
+pub spec fn paid_to(party: Party, payments: [Payment]) -> Int {
+  payments.sum(payment => if payment.payee == party { payment.paid } else { 0 })
+}
+
+pub spec fn paid_by(party: Party, payments: [Payment]) -> Int {
+  payments.sum(payment => if payment.payer == party { payment.paid } else { 0 })
+}
+
+pub spec fn unpaid_by(party: Party, payments: [Payment]) -> Int {
+  payments.sum(payment => if payment.payer == party { payment.unpaid } else { 0 })
+}
+
+// Each party's totals are the sums of its own payments.
+pub spec fn Settlement.adds_up(self) -> Bool {
+  every party: Party {
+    @received.of(party) == paid_to(party, @payments)
+      and @paid.of(party) == paid_by(party, @payments)
+      and @unpaid.of(party) == unpaid_by(party, @payments)
+  }
+}
+
+spec fn paid_early_to(party: Party, bills: [Bill]) -> Int {
+  bills.sum(bill => if bill.payee == party and bill.payer is not :household(_) {
+    bill.due
+  } else {
+    0
+  })
+}
+
+// Shops and outsiders pay first, and always in full. Then households pay in the order of the
+// bills, each with as much as it has by then.
+pub fn settle(bills: [Bill], savings: Totals) -> Settlement fails TooLarge {
+  claim if succeeds { result.adds_up() and result.payments.size == bills.size }
+  claim if succeeds {
+    every at, payment in result.payments {
+      payment.payer == bills[at].payer
+        and payment.payee == bills[at].payee
+        and payment.paid + payment.unpaid == bills[at].due
+        and (payment.payer is :household(_) or payment.unpaid == 0)
+    }
+  }
+
+  // No household pays with money that it doesn't have.
+  claim if succeeds {
+    every party: Party {
+      party is not :household(_)
+        or result.paid.of(party) <= savings.of(party) + result.received.of(party)
+    }
+  }
+
+  var received = Totals.new(), paid = Totals.new(), unpaid = Totals.new()
+  for at, bill in bills {
+    invariant every party: Party { received.of(party) == paid_early_to(party, bills[..at]) }
+
+    if bill.payer is not :household(_) { received.add(bill.payee, bill.due) }
+  }
+
+  var payments = List<Payment>()
+  for at, bill in bills {
+    invariant every party: Party {
+      received.of(party) == paid_to(party, payments) + paid_early_to(party, bills[at..])
+    }
+
+    invariant every party: Party { paid.of(party) == paid_by(party, payments) }
+    invariant every party: Party { unpaid.of(party) == unpaid_by(party, payments) }
+
+    Bill { payer, payee, due } = bill
+    var amount = due
+    if payer is :household(_) {
+      amount = min(due, savings.of(payer) + received.of(payer) - paid.of(payer))
+      received.add(payee, amount)
+    }
+
+    paid.add(payer, amount)
+    unpaid.add(payer, due - amount)
+    payments.push(Payment { payer, payee, paid: amount, unpaid: due - amount })
+  }
+
+  Settlement { payments, received, paid, unpaid }
+}
