@@ -1,0 +1,116 @@
+// What the caller invents: the households, shops and contracts, as they are at the opening.
+
+import ./rules/amounts { Cents, Price }
+import ./rules/calendar { Calendar }
+import ./rules/contracts { Contract }
+import ./rules/parties { Party }
+import ./rules/price_index { IndexSchedule }
+import ./rules/pricing { Share }
+import ./rules/shopping { Quantity }
+
+pub data Scenario {
+  households: List<Household>,
+  shops: List<Shop>,
+  // A household that can't pay all its bills pays them in this order.
+  contracts: List<Contract>,
+  index: IndexSchedule,
+}
+
+pub data Household {
+  name: Text,
+  savings: Cents,
+  // What it wants each week, with the most important first. A good may be listed more than once,
+  // such as four loaves at the top and three more at the bottom.
+  shopping_list: List<Need>,
+}
+
+pub data Need { good: Text, quantity: Quantity }
+
+pub data Shop {
+  name: Text,
+  goods: List<Good>,
+  // The only weeks in which it can change its prices.
+  reviews: Calendar,
+  // How much of its opening margin a good has to keep. At 75, a margin of 20% is thin below 15%.
+  thin_below: Share,
+  // What it sells in a usual week at its opening prices, in cents, to all its customers and not
+  // only these households. Its wages and rent are spread over that.
+  usual_sales: Price,
+}
+
+pub data Good {
+  // No other good may have this name, even in another shop.
+  name: Text,
+  price: Price,
+  // What the shop pays for one unit, before wages and rent.
+  supply_cost: Cents,
+}
+
+// Why a scenario was refused.
+pub type BadScenario =
+  | no_households
+  | duplicate_household(Text)
+  | duplicate_shop(Text)
+  | duplicate_good(Text)
+  | empty_shopping_list(Text)
+  | unknown_good(household: Text, good: Text)
+  | unknown_party(contract: Text, party: Text)
+  | pays_itself(Text)
+  // The good opens at a loss, so it has no margin for its shop to defend.
+  | priced_below_cost(good: Text, cost: Cents)
+  // Some total would be over a trillion pesos.
+  | too_large
+
+BadScenario is Shown {
+  fn text(self) -> Text {
+    match self {
+      :no_households => "there are no households, so the price index has nothing to measure"
+      :duplicate_household(name) => "two households are called {name}"
+      :duplicate_shop(name) => "two shops are called {name}"
+      :duplicate_good(name) => "two goods are called {name}"
+      :empty_shopping_list(household) => "{household} has an empty shopping list"
+      :unknown_good(household, good) => "{household} wants {good}, which no shop sells"
+      :unknown_party(contract, party) => "{contract} names the unknown {party}"
+      :pays_itself(contract) => "{contract} has the same payer and payee"
+      :priced_below_cost(good, cost) => "{good} is priced below its cost of {cost} cents"
+      :too_large => "an amount would be over a trillion pesos"
+    }
+  }
+}
+
+// Checks that every name means exactly one thing, and that every household wants something.
+pub fn Scenario.check(self) fails BadScenario {
+  if @households.is_empty() { fail :no_households }
+
+  var parties = Set<Party>(), goods = Set<Text>()
+  for shop in @shops {
+    if not parties.add(:shop(shop.name)) { fail :duplicate_shop(shop.name) }
+    for good in shop.goods {
+      if not goods.add(good.name) { fail :duplicate_good(good.name) }
+    }
+  }
+
+  for household in @households {
+    name = household.name
+    if not parties.add(:household(name)) { fail :duplicate_household(name) }
+    if household.shopping_list.is_empty() { fail :empty_shopping_list(name) }
+    for need in household.shopping_list {
+      if not goods.has(need.good) { fail :unknown_good(name, need.good) }
+    }
+  }
+
+  for contract in @contracts {
+    check_party(contract, contract.payer, parties)
+    check_party(contract, contract.payee, parties)
+    if contract.payer == contract.payee { fail :pays_itself(contract.name) }
+  }
+}
+
+fn check_party(contract: Contract, party: Party, known: Set<Party>) fails BadScenario {
+  if known.has(party) { return }
+  match party {
+    :household(name) => fail :unknown_party(contract.name, "household {name}")
+    :shop(name) => fail :unknown_party(contract.name, "shop {name}")
+    :outside => {}
+  }
+}
