@@ -1,0 +1,86 @@
+// All the goods on sale, in every shop.
+
+import ./rules/amounts { Price, TooLarge, to_cents }
+import ./rules/parties { Totals }
+import ./rules/price_index { Level, level_of, opening_level }
+import ./rules/pricing { Change, Listing, unit_cost }
+import ./rules/shopping { Line }
+import ./scenario { BadScenario, Household, Need, Shop }
+
+// A lasting change in what shops pay for supplies.
+pub type Shock =
+  // Every good is hit, as in a devaluation.
+  | all_goods(Change)
+  // One good is hit, as in a drought.
+  | one_good(good: Text, change: Change)
+
+// A shock named a good that no shop sells.
+pub data UnknownGood { good: Text }
+
+// The goods by name, in the scenario's order.
+pub data Market { goods: Map<Text, Listing> }
+
+pub fn Market.open(shops: [Shop], bills: Totals) -> Market fails BadScenario | TooLarge {
+  var goods = Map<Text, Listing>()
+  for shop in shops {
+    for good in shop.goods {
+      cost = unit_cost(good.supply_cost, good.price, bills.of(:shop(shop.name)), shop.usual_sales)
+      if cost > good.price { fail BadScenario.priced_below_cost(good.name, cost) }
+      goods[good.name] = Listing {
+        shop: shop.name,
+        reviews: shop.reviews,
+        thin_below: shop.thin_below,
+        usual_sales: shop.usual_sales,
+        opening_price: good.price,
+        opening_cost: cost,
+        supply_cost: good.supply_cost,
+        price: good.price,
+      }
+    }
+  }
+
+  Market { goods }
+}
+
+pub fn Market.shock(edit self, shock: Shock) fails UnknownGood | TooLarge {
+  match shock {
+    :all_goods(change) => for _, edit listing in @goods { listing.shock(change) }
+    :one_good(good, change) => {
+      edit listing = @goods.get(good) else fail UnknownGood { good }
+      listing.shock(change)
+    }
+  }
+}
+
+// Has each shop whose date it is reprice the goods whose margins have worn thin.
+pub fn Market.review(edit self, week: Int, bills: Totals) fails TooLarge {
+  for _, edit listing in @goods {
+    listing.price = listing.reviewed_price(week, listing.cost(bills.of(:shop(listing.shop))))
+  }
+}
+
+// The index's basket is everything on every household's list, whether it's bought or given up.
+pub fn Market.level(self, households: [Household]) -> Level fails TooLarge {
+  var cost_now = 0, opening_cost = 0
+  for household in households {
+    for need in household.shopping_list {
+      listing = @listing(need.good)
+      cost_now = to_cents(i128(need.quantity) * listing.price + cost_now)
+      opening_cost = to_cents(i128(need.quantity) * listing.opening_price + opening_cost)
+    }
+  }
+
+  level_of(cost_now, Price.of(opening_cost) else panic("a checked scenario has a basket"))
+}
+
+pub fn Market.priced(self, list: [Need]) -> List<Line> {
+  list.map(need => Line {
+    good: need.good,
+    quantity: need.quantity,
+    price: @listing(need.good).price,
+  })
+}
+
+fn Market.listing(self, good: Str) -> read Listing {
+  @goods.get(good) else panic("a checked scenario's lists name only goods that are on sale")
+}
