@@ -1,0 +1,66 @@
+// A household's week, once the contracts have been paid.
+
+import ./rules/amounts { Cents, Percent, Price, TooLarge, to_cents, whole }
+import ./rules/shopping {
+  Line, drops_last_first, drops_no_more_than_needed, full_cost, go_shopping, spent_on,
+}
+import ./week { HouseholdWeek }
+
+// A household's side of the week's contracts.
+pub data Finances {
+  // What it began the week with.
+  savings: Cents,
+  income: Cents,
+  // The weekly amounts of its bills, whether it paid them or not.
+  bills: Cents,
+  bills_paid: Cents,
+  debt: Cents,
+} where bills_paid <= savings + income
+
+// The household's purchases follow its priorities, and it only saves what it couldn't use.
+pub spec fn shops_by_priority(week: HouseholdWeek) -> Bool {
+  drops_last_first(week.purchases)
+    and drops_no_more_than_needed(week.purchases, week.savings - week.debt)
+}
+
+pub spec fn has_power_of_its_income(week: HouseholdWeek) -> Bool {
+  0 <= week.income * whole - week.purchasing_power.units * week.cost_of_living < week.cost_of_living
+}
+
+pub fn live_week(name: Str, finances: Finances, list: [Line]) -> HouseholdWeek fails TooLarge {
+  claim if succeeds {
+    shops_by_priority(result) and has_power_of_its_income(result)
+  }
+
+  claim if succeeds {
+    result.income == finances.income
+      and result.bills_paid == finances.bills_paid
+      and result.spent == spent_on(result.purchases)
+      and result.savings == finances.savings + result.income - result.bills_paid - result.spent
+  }
+
+  Finances { savings, income, bills, bills_paid, debt } = finances
+  cash = to_cents(savings + income - bills_paid)
+
+  // A household can have both cash and debts, if another paid it after its own bills were due. It
+  // keeps that money back for them.
+  trip = go_shopping(list, max(cash - debt, 0))
+  cost_of_living = to_cents(bills + full_cost(list))
+  HouseholdWeek {
+    name,
+    purchasing_power: purchasing_power(income, cost_of_living),
+    income,
+    cost_of_living,
+    bills_paid,
+    spent: trip.spent,
+    savings: cash - trip.spent,
+    debt,
+    purchases: trip.purchases,
+  }
+}
+
+// Rounding down means that a household that's a cent short is never shown as 100.
+fn purchasing_power(income: Cents, cost_of_living: Cents) -> Percent {
+  divisor = Price.of(cost_of_living) else panic("a checked scenario has no empty shopping list")
+  Percent.units(income * whole / divisor)
+}

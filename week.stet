@@ -1,0 +1,54 @@
+// What a step returns. Every list is in the scenario's order.
+
+import ./rules/amounts { Cents, Percent, Price }
+import ./rules/price_index { Figure, Level }
+import ./rules/shopping { Purchase }
+
+pub data Week {
+  number: Size,
+  // The newest figure of the price index that has been published.
+  published: Figure,
+  // Where prices really are this week, which no contract can use until it's published.
+  actual_level: Level,
+  goods: List<GoodWeek>,
+  contracts: List<ContractWeek>,
+  households: List<HouseholdWeek>,
+}
+
+pub data GoodWeek {
+  name: Text,
+  price: Price,
+  // What one unit costs the shop, after this week's adjustments to its wages and rent.
+  cost: Cents,
+}
+
+pub data ContractWeek {
+  name: Text,
+  // The weekly amount, after any adjustment this week.
+  amount: Cents,
+  // What changed hands. It's less if the payer was short, and more if it was catching up.
+  paid: Cents,
+  // What's still owed, from this week and earlier ones.
+  unpaid: Cents,
+}
+
+pub data HouseholdWeek {
+  name: Text,
+  // `income` as a percentage of `cost_of_living`, rounded down. Below 100, the week's income
+  // doesn't cover the week.
+  purchasing_power: Percent,
+  // What its contracts paid it this week.
+  income: Cents,
+  // The weekly amounts of its bills, and the price of its whole shopping list.
+  cost_of_living: Cents,
+  // What it paid on its contracts.
+  bills_paid: Cents,
+  // What it paid in the shops.
+  spent: Cents,
+  // What it has at the end of the week.
+  savings: Cents,
+  // What it still owes on its contracts.
+  debt: Cents,
+  // What it bought and gave up of each line of its shopping list.
+  purchases: List<Purchase>,
+}
