@@ -1,0 +1,76 @@
+import ./rules/amounts { max_cents }
+import ./sample { small_town }
+
+// Runs the weeks with one shock, in the first.
+fn weeks_after(shock: Shock, count: Size, town: Scenario = small_town()) -> List<Week> {
+  var economy = Economy.new(town), weeks = List<Week>()
+  weeks.push(economy.step([shock]))
+  while weeks.size < count { weeks.push(economy.step([])) }
+  weeks
+}
+
+test "with no shock, every week is like the first" {
+  var economy = Economy.new(small_town())
+  first = economy.step([])
+  expect first.households[0].purchasing_power == 100
+  for _ in 0..100 {
+    week = economy.step([])
+    expect week.goods == first.goods and week.contracts == first.contracts
+    expect week.households == first.households and week.published.level == 100
+  }
+}
+
+// Bread's supplies go from 5.00 to 7.40, so its cost goes from 8.00 to 10.40, which is 30% more.
+test "a shock reaches prices, the index, the wage and the rent in turn, and then echoes" {
+  weeks = weeks_after(:all_goods(48), 8)
+  expect weeks.map(week => Int(week.goods[0].price))
+    == [1000, 1300, 1300, 1300, 1300, 1413, 1413, 1413]
+  expect weeks.map(week => week.published.level.units)
+    == [10_000, 10_000, 10_000, 13_000, 13_000, 13_000, 13_000, 14_128]
+  expect weeks.map(week => Int(week.contracts[0].amount))
+    == [10_000, 10_000, 10_000, 10_000, 13_000, 13_000, 13_000, 13_000]
+  expect weeks.map(week => Int(week.contracts[1].amount))
+    == [4000, 4000, 4000, 4000, 4000, 4000, 5200, 5200]
+}
+
+test "a raise vanishes before the next one arrives" {
+  ana = weeks_after(:all_goods(48), 9).map(week => week.households[0])
+  expect ana.map(week => week.purchasing_power.to_int(:floor))
+    == [100, 84, 84, 84, 110, 104, 95, 95, 95]
+  expect ana[1].purchases.map(purchase => Int(purchase.given_up)) == [0, 1]
+}
+
+test "with full indexation, the echoes die out when prices have risen as far as the shock" {
+  var town = small_town()
+  town.shops[0].thin_below = 100
+  last = weeks_after(:all_goods(48), 200, town)[199]
+  expect last.goods.map(good => Int(good.price)) == [1480, 2960]
+  expect last.contracts[0].amount == 14_800 and last.households[0].purchasing_power == 100
+}
+
+test "rent that can't be paid is owed, and is paid before any shopping once the wage rises" {
+  var town = small_town()
+  town.contracts[1].amount = 10_500
+  town.contracts[1].indexation = 0
+  weeks = weeks_after(:all_goods(48), 5, town)
+  expect weeks[3].households[0].debt == 2000 and weeks[3].households[0].spent == 0
+  expect weeks[4].contracts[1]
+    == ContractWeek { name: "rent", amount: 10_500, paid: 12_500, unpaid: 0 }
+}
+
+test "a week that's refused changes nothing, even by its earlier shocks" {
+  var economy = Economy.new(small_town())
+  _ = economy.step([])
+  before = copy economy
+  expect economy.step([:all_goods(48), :one_good("beef", 1)]) fails :unknown_good("beef")
+  expect economy.step([:all_goods(9_000_000_000_000)]) fails :too_large
+  expect economy == before
+}
+
+test "a scenario is checked, and refused if its basket costs too much to count" {
+  var town = small_town()
+  town.households[0].shopping_list[0].quantity = max_cents
+  expect Economy.new(town) fails :too_large
+  town.households.clear()
+  expect Economy.new(town) fails :no_households
+}
