@@ -1,0 +1,62 @@
+//! Prints a year in the barrio. The arguments stand in for sliders.
+use barrio::{run_year, Sliders};
+use std::{env, error::Error, process::ExitCode};
+use stet_economy::{HouseholdWeek, Week};
+
+const USAGE: &str = "usage: barrio [SHOCK_PERCENT [INDEX_DELAY_WEEKS [WEEKS_BETWEEN_ANAS_RAISES]]]";
+
+fn main() -> ExitCode {
+    let Some(sliders) = read_sliders(&env::args().skip(1).collect::<Vec<_>>()) else {
+        eprintln!("{USAGE}");
+        return ExitCode::from(2);
+    };
+    match print_year(sliders) {
+        Ok(()) => ExitCode::SUCCESS,
+        Err(error) => {
+            eprintln!("barrio: {error}");
+            ExitCode::FAILURE
+        }
+    }
+}
+
+fn read_sliders(args: &[String]) -> Option<Sliders> {
+    let mut sliders = Sliders::default();
+    for (position, arg) in args.iter().enumerate() {
+        match position {
+            0 => sliders.shock = arg.parse().ok()?,
+            1 => sliders.index_delay_weeks = arg.parse().ok()?,
+            2 => sliders.weeks_between_anas_raises = arg.parse().ok()?,
+            _ => return None,
+        }
+    }
+    Some(sliders)
+}
+
+fn print_year(sliders: Sliders) -> Result<(), Box<dyn Error>> {
+    let weeks = run_year(sliders)?;
+    println!("Purchasing power, where 100 covers the week. A * marks a rise in income.\n");
+    let names: String = weeks[0].households.iter().map(|h| format!("{:>8} ", h.name)).collect();
+    println!("week  prices published{names} Ana gives up");
+    let mut last = &weeks[0];
+    for week in &weeks {
+        println!("{}", row(week, last).trim_end());
+        last = week;
+    }
+    Ok(())
+}
+
+fn row(week: &Week, last: &Week) -> String {
+    let (prices, published) = (week.actual_level.to_string(), week.published.level.to_string());
+    let mut row = format!("{:>4}{prices:>8}{published:>10}", week.number);
+    for (now, before) in week.households.iter().zip(&last.households) {
+        let mark = if now.income > before.income { '*' } else { ' ' };
+        row += &format!("{:>8}{mark}", now.purchasing_power.to_string());
+    }
+    format!("{row} {}", given_up(&week.households[0]))
+}
+
+fn given_up(household: &HouseholdWeek) -> String {
+    let missed = household.purchases.iter().rev().filter(|purchase| purchase.given_up > 0);
+    let items: Vec<_> = missed.map(|each| format!("{} {}", each.given_up, each.good)).collect();
+    items.join(", ")
+}
