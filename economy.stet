@@ -6,7 +6,7 @@ import ./rules/amounts { Cents, TooLarge, to_cents }
 import ./rules/contracts { InForce, weekly_bills }
 import ./rules/parties { Party, Totals }
 import ./rules/payments { Bill, Payment, settle }
-import ./rules/price_index { PriceIndex }
+import ./rules/price_index { Figure, PriceIndex }
 import ./scenario { BadScenario, Household, Scenario }
 import ./week { ContractWeek, GoodWeek, HouseholdWeek, Week }
 
@@ -70,6 +70,10 @@ fn open(scenario: Scenario) -> Economy fails BadScenario | TooLarge {
 // Runs the next week. The shocks land, shops reprice, the index is published, contracts are
 // adjusted and paid, and then households shop. A week that's refused changes nothing.
 export fn Economy.step(edit self, shocks: [Shock]) -> Week fails BadWeek {
+  claim if fails { identical(self, old self) }
+  claim if succeeds { @publishes_on_schedule(old self, result) }
+  claim if succeeds { @adjusts_on_schedule(old self, result) }
+
   @run_week(shocks) catch problem {
     match problem {
       UnknownGood(unknown) => fail BadWeek.unknown_good(unknown.good)
@@ -158,4 +162,24 @@ fn contracts_this_week(contracts: [InForce], payments: [Payment]) -> List<Contra
     paid: payments[at].paid,
     unpaid: payments[at].unpaid,
   })
+}
+
+// The week's figure is a level that was really recorded, in a survey whose delay has passed.
+spec fn Economy.publishes_on_schedule(self, before: Economy, week: Week) -> Bool {
+  Figure { measured_week, level } = week.published
+  week.number == before.index.history().size
+    and @index.history() == before.index.history() + [week.actual_level]
+    and @index.schedule == before.index.schedule
+    and @index.schedule.has_published(measured_week, week.number)
+    and @index.history().get(measured_week) == level
+}
+
+// A contract changes only on one of its dates, and then by its share of the published inflation.
+spec fn Economy.adjusts_on_schedule(self, before: Economy, week: Week) -> Bool {
+  @contracts.size == before.contracts.size
+    and week.contracts.size == @contracts.size
+    and every at, contract in @contracts {
+      week.contracts[at].amount == contract.amount
+        and before.contracts[at].becomes(contract, week.number, week.published)
+    }
 }

@@ -35,14 +35,11 @@ pub fn InForce.new(take terms: Contract) -> InForce {
 
 // Returns the contract as it stands in `week`, given the newest published figure.
 pub fn InForce.adjusted(self, week: Int, figure: Figure) -> InForce fails TooLarge {
-  claim if succeeds { result.terms == @terms and result.amount >= @amount }
-  claim if @terms.adjustments.includes(week) and figure.level > @level {
-    if succeeds {
-      result.level == figure.level and @is_raised_to(result.amount, figure.level)
-    }
-  } else {
-    succeeds and result == self
-  }
+  claim if succeeds { @becomes(result, week, figure) }
+  claim if not @terms.adjustments.includes(week) or figure.level <= @level { succeeds }
+
+  // Nobody's wage is ever cut.
+  claim if succeeds { result.amount >= @amount }
 
   if not @terms.adjustments.includes(week) or figure.level <= @level { return self }
 
@@ -51,8 +48,18 @@ pub fn InForce.adjusted(self, week: Int, figure: Figure) -> InForce fails TooLar
   InForce { terms: @terms, amount: to_cents(raise + @amount), level: figure.level }
 }
 
+// The contract is raised if this is one of its dates and the figure is higher than the last that it
+// used. Otherwise it's left alone.
+pub spec fn InForce.becomes(self, next: InForce, week: Int, figure: Figure) -> Bool {
+  if @terms.adjustments.includes(week) and figure.level > @level {
+    next.terms == @terms and next.level == figure.level and @is_raised_to(next.amount, figure.level)
+  } else {
+    next == self
+  }
+}
+
 // The raise is the contract's share of inflation since its last figure, to the nearest cent.
-pub spec fn InForce.is_raised_to(self, amount: Int, level: Level) -> Bool {
+spec fn InForce.is_raised_to(self, amount: Int, level: Level) -> Bool {
   divisor = @level.units * whole
   exact_raise = @amount * @terms.indexation.units * (level.units - @level.units)
   -divisor < 2 * ((amount - @amount) * divisor - exact_raise) <= divisor
