@@ -3,10 +3,10 @@
 import ./household { Finances, live_week }
 import ./market { Market, Shock, UnknownGood }
 import ./rules/amounts { Cents, TooLarge, to_cents }
-import ./rules/contracts { InForce, weekly_bills }
+import ./rules/contracts { InForce, due_from, weekly_bills }
 import ./rules/parties { Party, Totals }
 import ./rules/payments { Bill, Payment, settle }
-import ./rules/price_index { Figure, PriceIndex }
+import ./rules/price_index { Figure, PriceIndex, opening_level }
 import ./scenario { BadScenario, Household, Scenario }
 import ./week { ContractWeek, GoodWeek, HouseholdWeek, Week }
 
@@ -41,6 +41,8 @@ BadWeek is Shown {
 // Opens an economy at week 0, with the index at 100. The margins that the shops have then are the
 // ones that they'll defend.
 export fn Economy.new(scenario: Scenario) -> Economy fails BadScenario {
+  claim if succeeds { result.is_at_rest() }
+
   scenario.check()
   open(scenario) catch TooLarge(_) { fail BadScenario.too_large }
 }
@@ -73,6 +75,13 @@ export fn Economy.step(edit self, shocks: [Shock]) -> Week fails BadWeek {
   claim if fails { identical(self, old self) }
   claim if succeeds { @publishes_on_schedule(old self, result) }
   claim if succeeds { @adjusts_on_schedule(old self, result) }
+  claim if succeeds { @market.reprices_on_schedule(old @market, result.number) }
+  claim if succeeds {
+    every good in result.goods { @market.goods.get(good.name)?.price == good.price }
+  }
+
+  // With no shock, prices stay where they are, however many weeks go by.
+  claim if succeeds and (old self).is_at_rest() and shocks.is_empty() { @is_at_rest() }
 
   @run_week(shocks) catch problem {
     match problem {
@@ -181,5 +190,16 @@ spec fn Economy.adjusts_on_schedule(self, before: Economy, week: Week) -> Bool {
     and every at, contract in @contracts {
       week.contracts[at].amount == contract.amount
         and before.contracts[at].becomes(contract, week.number, week.published)
+    }
+}
+
+// Every price, cost and index figure is what it was at the opening.
+spec fn Economy.is_at_rest(self) -> Bool {
+  @index.history().all(level => level == opening_level)
+    and @contracts.all(
+      contract => contract.level == opening_level and contract.amount == contract.terms.amount
+    )
+    and every _, listing in @market.goods {
+      listing.is_at_rest(due_from(:shop(listing.shop), @contracts))
     }
 }

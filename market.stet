@@ -21,6 +21,8 @@ pub data UnknownGood { good: Text }
 pub data Market { goods: Map<Text, Listing> }
 
 pub fn Market.open(shops: [Shop], bills: Totals) -> Market fails BadScenario | TooLarge {
+  claim if succeeds { result.is_at_rest(bills) }
+
   var goods = Map<Text, Listing>()
   for shop in shops {
     for good in shop.goods {
@@ -43,6 +45,13 @@ pub fn Market.open(shops: [Shop], bills: Totals) -> Market fails BadScenario | T
 }
 
 pub fn Market.shock(edit self, shock: Shock) fails UnknownGood | TooLarge {
+  claim if succeeds {
+    every name: Text {
+      @goods.get(name)?.price == (old @goods).get(name)?.price
+        and @goods.get(name)?.reviews == (old @goods).get(name)?.reviews
+    }
+  }
+
   match shock {
     :all_goods(change) => for _, edit listing in @goods { listing.shock(change) }
     :one_good(good, change) => {
@@ -54,6 +63,9 @@ pub fn Market.shock(edit self, shock: Shock) fails UnknownGood | TooLarge {
 
 // Has each shop whose date it is reprice the goods whose margins have worn thin.
 pub fn Market.review(edit self, week: Int, bills: Totals) fails TooLarge {
+  claim if succeeds { @reprices_on_schedule(old self, week) }
+  claim if succeeds and (old self).is_at_rest(bills) { @is_at_rest(bills) }
+
   for _, edit listing in @goods {
     listing.price = listing.reviewed_price(week, listing.cost(bills.of(:shop(listing.shop))))
   }
@@ -61,6 +73,10 @@ pub fn Market.review(edit self, week: Int, bills: Totals) fails TooLarge {
 
 // The index's basket is everything on every household's list, whether it's bought or given up.
 pub fn Market.level(self, households: [Household]) -> Level fails TooLarge {
+  claim if succeeds and every _, listing in @goods { listing.price == listing.opening_price } {
+    result == opening_level
+  }
+
   var cost_now = 0, opening_cost = 0
   for household in households {
     for need in household.shopping_list {
@@ -83,4 +99,17 @@ pub fn Market.priced(self, list: [Need]) -> List<Line> {
 
 fn Market.listing(self, good: Str) -> read Listing {
   @goods.get(good) else panic("a checked scenario's lists name only goods that are on sale")
+}
+
+pub spec fn Market.is_at_rest(self, bills: Totals) -> Bool {
+  every _, listing in @goods { listing.is_at_rest(bills.of(:shop(listing.shop))) }
+}
+
+// A price can only rise, and only on one of its shop's dates.
+pub spec fn Market.reprices_on_schedule(self, before: Market, week: Int) -> Bool {
+  every name, listing in @goods {
+    before.goods.get(name) is some(was)
+      and listing.reviews == was.reviews
+      and (listing.price == was.price or (listing.price > was.price and was.reviews.includes(week)))
+  }
 }

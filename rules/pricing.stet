@@ -37,6 +37,8 @@ pub fn unit_cost(
 }
 
 pub fn Listing.cost(self, bills: Cents) -> Cents fails TooLarge {
+  claim if succeeds and @is_at_rest(bills) { result == @opening_cost }
+
   unit_cost(@supply_cost, @opening_price, bills, @usual_sales)
 }
 
@@ -63,6 +65,8 @@ pub fn Listing.reviewed_price(self, week: Int, cost: Cents) -> Price fails TooLa
     0 <= result * @opening_cost - cost * @opening_price < @opening_cost
   }
 
+  claim if @price == @opening_price and cost == @opening_cost { succeeds and result == @price }
+
   // A review never cuts a price, and never leaves a shop selling at a loss.
   claim if succeeds { result >= @price }
   claim if succeeds and @reviews.includes(week) and @opening_cost > 0 { result >= cost }
@@ -73,6 +77,12 @@ pub fn Listing.reviewed_price(self, week: Int, cost: Cents) -> Price fails TooLa
 
   // Working from the opening price keeps rounding from building up into inflation of its own.
   to_cents(divide_up(i128(cost) * @opening_price, @opening_cost))
+}
+
+// With these bills, the good has the price and the cost that it opened with.
+pub spec fn Listing.is_at_rest(self, bills: Int) -> Bool {
+  @price == @opening_price
+    and 0 <= (@opening_cost - @supply_cost) * @usual_sales - bills * @opening_price < @usual_sales
 }
 
 fn divide_up(amount: i128, divisor: Price) -> i128 {
