@@ -1,14 +1,14 @@
 // Steps a toy economy whose wages, rents and shop prices reset on different calendars.
 
-import ./household { Finances, live_week }
+import ./household { has_power_of_its_income, shops_by_priority }
+import ./ledger { Ledger }
 import ./market { Market, Shock, UnknownGood }
-import ./rules/amounts { Cents, TooLarge, to_cents }
+import ./rules/amounts { TooLarge }
 import ./rules/contracts { InForce, due_from, weekly_bills }
-import ./rules/parties { Party, Totals }
-import ./rules/payments { Bill, Payment, settle }
+import ./rules/parties { Totals }
 import ./rules/price_index { Figure, PriceIndex, opening_level }
-import ./scenario { BadScenario, Household, Scenario }
-import ./week { ContractWeek, GoodWeek, HouseholdWeek, Week }
+import ./scenario { BadScenario, Household, Scenario, has_distinct_names }
+import ./week { GoodWeek, Week }
 
 // A running economy. To compare two futures, make one for each.
 pub type Economy {
@@ -16,11 +16,10 @@ pub type Economy {
   market: Market,
   index: PriceIndex,
   contracts: List<InForce>,
-  // What's still owed on each contract.
-  arrears: List<Cents>,
-  savings: Totals,
+  ledger: Ledger,
 }
-  claim @arrears.size == @contracts.size
+  claim @ledger.arrears.size == @contracts.size
+  claim has_distinct_names(@households)
 
 // Why a week was refused.
 pub type BadWeek =
@@ -48,24 +47,20 @@ export fn Economy.new(scenario: Scenario) -> Economy fails BadScenario {
 }
 
 fn open(scenario: Scenario) -> Economy fails BadScenario | TooLarge {
+  proved require has_distinct_names(scenario.households)
+
   contracts = scenario.contracts.map(terms => InForce.new(terms))
   market = Market.open(scenario.shops, weekly_bills(contracts))
 
   // A basket that costs too much to count is refused now, and not in every week.
   _ = market.level(scenario.households)
 
-  var savings = Totals.new()
-  for household in scenario.households {
-    savings.add(:household(household.name), household.savings)
-  }
-
   Economy {
     households: scenario.households,
     market,
     index: PriceIndex.new(scenario.index),
-    arrears: List.filled(contracts.size, 0),
+    ledger: Ledger.open(scenario.households, contracts.size),
     contracts,
-    savings,
   }
 }
 
@@ -80,6 +75,16 @@ export fn Economy.step(edit self, shocks: [Shock]) -> Week fails BadWeek {
     every good in result.goods { @market.goods.get(good.name)?.price == good.price }
   }
 
+  claim if succeeds { @ledger.carries_debts_from(old @ledger, result.contracts) }
+  claim if succeeds {
+    @ledger.balances_from(old @ledger, result.contracts, result.households)
+  }
+
+  claim if succeeds { result.households.size == @households.size }
+  claim if succeeds {
+    every week in result.households { shops_by_priority(week) and has_power_of_its_income(week) }
+  }
+
   // With no shock, prices stay where they are, however many weeks go by.
   claim if succeeds and (old self).is_at_rest() and shocks.is_empty() { @is_at_rest() }
 
@@ -92,61 +97,45 @@ export fn Economy.step(edit self, shocks: [Shock]) -> Week fails BadWeek {
 }
 
 fn Economy.run_week(edit self, shocks: [Shock]) -> Week fails UnknownGood | TooLarge {
+  spec is_quiet = @is_at_rest() and shocks.is_empty()
   number = @index.this_week()
 
   var market = copy @market
-  for shock in shocks { market.shock(shock) }
-  market.review(number, weekly_bills(@contracts))
+  for shock in shocks {
+    invariant if is_quiet { identical(market, @market) }
+
+    market.shock(shock)
+  }
+
+  bills = weekly_bills(@contracts)
+  prove if is_quiet { market.is_at_rest(bills) }
+  market.review(number, bills)
+  prove if is_quiet { market.is_at_rest(bills) }
 
   actual_level = market.level(@households)
   published = @index.latest_figure(actual_level)
   contracts = @contracts.map(contract => contract.adjusted(number, published))
-  bills = weekly_bills(contracts)
-  goods = goods_this_week(market, bills)
-
-  settlement = settle(bills_due(contracts, @arrears), @savings)
-  var households = List<HouseholdWeek>(), savings = Totals.new()
-  for household in @households {
-    party: Party = :household(household.name)
-    finances = Finances {
-      savings: @savings.of(party),
-      income: settlement.received.of(party),
-      bills: bills.of(party),
-      bills_paid: settlement.paid.of(party),
-      debt: settlement.unpaid.of(party),
-    }
-
-    lived = live_week(household.name, finances, market.priced(household.shopping_list))
-    savings.add(party, lived.savings)
-    households.push(lived)
+  prove if is_quiet {
+    actual_level == opening_level and published.level == opening_level
   }
+
+  prove if is_quiet { contracts == @contracts }
+  goods = goods_this_week(market, weekly_bills(contracts))
+  closing = @ledger.close_week(contracts, @households, market)
 
   // Nothing can fail from here on, so a week takes effect either in full or not at all.
   @market = market
   @index.end_week(actual_level)
   @contracts = contracts
-  @arrears = settlement.payments.map(payment => payment.unpaid)
-  @savings = savings
+  @ledger = closing.ledger
   Week {
     number,
     published,
     actual_level,
     goods,
-    contracts: contracts_this_week(@contracts, settlement.payments),
-    households,
+    contracts: closing.contracts,
+    households: closing.households,
   }
-}
-
-fn bills_due(contracts: [InForce], arrears: [Cents]) -> List<Bill> fails TooLarge {
-  require arrears.size == contracts.size
-
-  var bills = List<Bill>()
-  for at, contract in contracts {
-    due = to_cents(contract.amount + arrears[at])
-    bills.push(Bill { payer: contract.terms.payer, payee: contract.terms.payee, due })
-  }
-
-  bills
 }
 
 fn goods_this_week(market: Market, bills: Totals) -> List<GoodWeek> fails TooLarge {
@@ -160,17 +149,6 @@ fn goods_this_week(market: Market, bills: Totals) -> List<GoodWeek> fails TooLar
   }
 
   goods
-}
-
-fn contracts_this_week(contracts: [InForce], payments: [Payment]) -> List<ContractWeek> {
-  require payments.size == contracts.size
-
-  List.filled_by(contracts.size, at => ContractWeek {
-    name: contracts[at].terms.name,
-    amount: contracts[at].amount,
-    paid: payments[at].paid,
-    unpaid: payments[at].unpaid,
-  })
 }
 
 // The week's figure is a level that was really recorded, in a survey whose delay has passed.

@@ -1,5 +1,6 @@
 import ./rules/amounts { max_cents }
 import ./sample { small_town }
+import ./week { ContractWeek }
 
 // Runs the weeks with one shock, in the first.
 fn weeks_after(shock: Shock, count: Size, town: Scenario = small_town()) -> List<Week> {
@@ -54,8 +55,14 @@ test "rent that can't be paid is owed, and is paid before any shopping once the 
   town.contracts[1].indexation = 0
   weeks = weeks_after(:all_goods(48), 5, town)
   expect weeks[3].households[0].debt == 2000 and weeks[3].households[0].spent == 0
-  expect weeks[4].contracts[1]
-    == ContractWeek { name: "rent", amount: 10_500, paid: 12_500, unpaid: 0 }
+  expect weeks[4].contracts[1] == ContractWeek {
+    name: "rent",
+    payer: :household("Ana"),
+    payee: :outside,
+    amount: 10_500,
+    paid: 12_500,
+    unpaid: 0,
+  }
 }
 
 test "a week that's refused changes nothing, even by its earlier shocks" {

@@ -250,7 +250,8 @@ fn Model.expect_week(edit self, opening: Model, shocks: [Shock], week: Week) {
       shop.goods.map(good => (good.name, @prices[good.name], @cost(shop, good)))
     })
 
-  expect week.contracts.map(each => each.name) == @town.contracts.map(each => each.name)
+  expect week.contracts.map(each => (each.name, each.payer, each.payee))
+    == @town.contracts.map(each => (each.name, each.payer, each.payee))
   expect week.contracts.map(contract => Int(contract.amount)) == @amounts
   expect week.contracts.map(contract => Int(contract.paid)) == paid
   expect week.contracts.map(contract => Int(contract.unpaid)) == @arrears

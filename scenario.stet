@@ -80,6 +80,8 @@ BadScenario is Shown {
 
 // Checks that every name means exactly one thing, and that every household wants something.
 pub fn Scenario.check(self) fails BadScenario {
+  claim if succeeds { has_distinct_names(@households) }
+
   if @households.is_empty() { fail :no_households }
 
   var parties = Set<Party>(), goods = Set<Text>()
@@ -112,5 +114,11 @@ fn check_party(contract: Contract, party: Party, known: Set<Party>) fails BadSce
     :household(name) => fail :unknown_party(contract.name, "household {name}")
     :shop(name) => fail :unknown_party(contract.name, "shop {name}")
     :outside => {}
+  }
+}
+
+pub spec fn has_distinct_names(households: [Household]) -> Bool {
+  every later in 0..households.size {
+    every earlier in 0..later { households[earlier].name != households[later].name }
   }
 }

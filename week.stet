@@ -1,6 +1,7 @@
 // What a step returns. Every list is in the scenario's order.
 
 import ./rules/amounts { Cents, Percent, Price }
+import ./rules/parties { Party }
 import ./rules/price_index { Figure, Level }
 import ./rules/shopping { Purchase }
 
@@ -24,6 +25,8 @@ pub data GoodWeek {
 
 pub data ContractWeek {
   name: Text,
+  payer: Party,
+  payee: Party,
   // The weekly amount, after any adjustment this week.
   amount: Cents,
   // What changed hands. It's less if the payer was short, and more if it was catching up.

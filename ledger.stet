@@ -1,0 +1,175 @@
+// Keeps the savings and debts that carry over from week to week.
+
+import ./household { Finances, has_power_of_its_income, live_week, shops_by_priority }
+import ./market { Market }
+import ./rules/amounts { Cents, TooLarge, to_cents }
+import ./rules/contracts { InForce, weekly_bills }
+import ./rules/parties { Party, Totals }
+import ./rules/payments { Bill, Payment, Settlement, paid_by, paid_to, settle }
+import ./rules/shopping { spent_on }
+import ./scenario { Household, has_distinct_names }
+import ./week { ContractWeek, HouseholdWeek }
+
+pub data Ledger {
+  savings: Totals,
+  // What's still owed on each contract.
+  arrears: List<Cents>,
+}
+
+// A week's payments and purchases, and the ledger that they leave.
+pub data Closing { ledger: Ledger, contracts: List<ContractWeek>, households: List<HouseholdWeek> }
+
+pub fn Ledger.open(households: [Household], contract_count: Size) -> Ledger fails TooLarge {
+  claim if succeeds { result.arrears.size == contract_count }
+
+  var savings = Totals.new()
+  for household in households { savings.add(:household(household.name), household.savings) }
+  Ledger { savings, arrears: List.filled(contract_count, 0) }
+}
+
+// Pays the contracts, and then sends each household shopping.
+pub fn Ledger.close_week(
+  self,
+  contracts: [InForce],
+  households: [Household],
+  market: Market,
+) -> Closing fails TooLarge {
+  proved require @arrears.size == contracts.size and has_distinct_names(households)
+
+  claim if succeeds { result.ledger.carries_debts_from(self, result.contracts) }
+  claim if succeeds {
+    every at, week in result.contracts { week.amount == contracts[at].amount }
+  }
+
+  claim if succeeds {
+    result.ledger.balances_from(self, result.contracts, result.households)
+  }
+
+  claim if succeeds { result.households.size == households.size }
+  claim if succeeds {
+    every week in result.households { shops_by_priority(week) and has_power_of_its_income(week) }
+  }
+
+  settlement = settle(bills_due(contracts, @arrears), @savings)
+  weeks = live_weeks(households, @savings, weekly_bills(contracts), settlement, market)
+  Closing {
+    ledger: Ledger {
+      savings: savings_after(weeks),
+      arrears: settlement.payments.map(payment => payment.unpaid),
+    },
+    contracts: contract_weeks(contracts, settlement.payments),
+    households: weeks,
+  }
+}
+
+// Whatever was due on a contract is either paid or still owed.
+pub spec fn Ledger.carries_debts_from(self, before: Ledger, contracts: [ContractWeek]) -> Bool {
+  contracts.size == @arrears.size
+    and contracts.size == before.arrears.size
+    and every at, contract in contracts {
+      contract.paid + contract.unpaid == contract.amount + before.arrears[at]
+        and contract.unpaid == @arrears[at]
+    }
+}
+
+// A household's savings change by exactly what was paid to it and by it.
+pub spec fn Ledger.balances_from(
+  self,
+  before: Ledger,
+  contracts: [ContractWeek],
+  households: [HouseholdWeek],
+) -> Bool {
+  every week in households {
+    party: Party = :household(week.name)
+    week.income == income_of(party, contracts)
+      and week.bills_paid == outlay_of(party, contracts)
+      and week.spent == spent_on(week.purchases)
+      and week.savings == before.savings.of(party) + week.income - week.bills_paid - week.spent
+      and week.savings == @savings.of(party)
+  }
+}
+
+spec fn income_of(party: Party, contracts: [ContractWeek]) -> Int {
+  contracts.sum(contract => if contract.payee == party { contract.paid } else { 0 })
+}
+
+spec fn outlay_of(party: Party, contracts: [ContractWeek]) -> Int {
+  contracts.sum(contract => if contract.payer == party { contract.paid } else { 0 })
+}
+
+fn bills_due(contracts: [InForce], arrears: [Cents]) -> List<Bill> fails TooLarge {
+  require arrears.size == contracts.size
+
+  var bills = List<Bill>()
+  for at, contract in contracts {
+    due = to_cents(contract.amount + arrears[at])
+    bills.push(Bill { payer: contract.terms.payer, payee: contract.terms.payee, due })
+  }
+
+  bills
+}
+
+fn live_weeks(
+  households: [Household],
+  savings: Totals,
+  bills: Totals,
+  settlement: Settlement,
+  market: Market,
+) -> List<HouseholdWeek> fails TooLarge {
+  households.map(household => {
+    party: Party = :household(household.name)
+    finances = Finances {
+      savings: savings.of(party),
+      income: settlement.received.of(party),
+      bills: bills.of(party),
+      bills_paid: settlement.paid.of(party),
+      debt: settlement.unpaid.of(party),
+    }
+
+    live_week(household.name, finances, market.priced(household.shopping_list))
+  })
+}
+
+fn savings_after(weeks: [HouseholdWeek]) -> Totals fails TooLarge {
+  proved require every later in 0..weeks.size {
+    every earlier in 0..later { weeks[earlier].name != weeks[later].name }
+  }
+
+  claim if succeeds {
+    every week in weeks { result.of(:household(week.name)) == week.savings }
+  }
+
+  var savings = Totals.new()
+  for at, week in weeks {
+    invariant every done in 0..at {
+      savings.of(:household(weeks[done].name)) == weeks[done].savings
+    }
+
+    invariant every left in at..weeks.size { savings.of(:household(weeks[left].name)) == 0 }
+
+    savings.add(:household(week.name), week.savings)
+  }
+
+  savings
+}
+
+fn contract_weeks(contracts: [InForce], payments: [Payment]) -> List<ContractWeek> {
+  require payments.size == contracts.size
+
+  claim every party: Party {
+    income_of(party, result) == paid_to(party, payments)
+      and outlay_of(party, result) == paid_by(party, payments)
+  }
+
+  List.filled_by(contracts.size, at => {
+    Payment { payer, payee, paid, unpaid } = payments[at]
+    ContractWeek {
+      name: contracts[at].terms.name,
+      payer,
+      payee,
+      amount: contracts[at].amount,
+      paid,
+      unpaid,
+    }
+  })
+}
