@@ -1,7 +1,10 @@
 // Steps a toy economy whose wages, rents and shop prices reset on different calendars.
 
+// A panic would cost the caller its economy, so every index and sum has to be proved safe.
+must only panic explicitly
+
 import ./household { has_power_of_its_income, shops_by_priority }
-import ./ledger { Ledger }
+import ./ledger { Ledger, reports_every_list }
 import ./market { Market, Shock, UnknownGood }
 import ./rules/amounts { TooLarge }
 import ./rules/contracts { InForce, due_from, weekly_bills }
@@ -80,7 +83,7 @@ export fn Economy.step(edit self, shocks: [Shock]) -> Week fails BadWeek {
     @ledger.balances_from(old @ledger, result.contracts, result.households)
   }
 
-  claim if succeeds { result.households.size == @households.size }
+  claim if succeeds { reports_every_list(result.households, @households) }
   claim if succeeds {
     every week in result.households { shops_by_priority(week) and has_power_of_its_income(week) }
   }

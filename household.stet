@@ -36,6 +36,7 @@ pub fn live_week(name: Str, finances: Finances, list: [Line]) -> HouseholdWeek f
     result.name == name
       and result.income == finances.income
       and result.bills_paid == finances.bills_paid
+      and result.debt == finances.debt
       and result.spent == spent_on(result.purchases)
       and result.savings == finances.savings + result.income - result.bills_paid - result.spent
   }

@@ -5,7 +5,7 @@ import ./market { Market }
 import ./rules/amounts { Cents, TooLarge, to_cents }
 import ./rules/contracts { InForce, weekly_bills }
 import ./rules/parties { Party, Totals }
-import ./rules/payments { Bill, Payment, Settlement, paid_by, paid_to, settle }
+import ./rules/payments { Bill, Payment, Settlement, paid_by, paid_to, settle, unpaid_by }
 import ./rules/shopping { spent_on }
 import ./scenario { Household, has_distinct_names }
 import ./week { ContractWeek, HouseholdWeek }
@@ -45,7 +45,7 @@ pub fn Ledger.close_week(
     result.ledger.balances_from(self, result.contracts, result.households)
   }
 
-  claim if succeeds { result.households.size == households.size }
+  claim if succeeds { reports_every_list(result.households, households) }
   claim if succeeds {
     every week in result.households { shops_by_priority(week) and has_power_of_its_income(week) }
   }
@@ -83,10 +83,28 @@ pub spec fn Ledger.balances_from(
     party: Party = :household(week.name)
     week.income == income_of(party, contracts)
       and week.bills_paid == outlay_of(party, contracts)
+      and week.debt == debt_of(party, contracts)
       and week.spent == spent_on(week.purchases)
       and week.savings == before.savings.of(party) + week.income - week.bills_paid - week.spent
       and week.savings == @savings.of(party)
   }
+}
+
+// Every unit that a household wanted is reported as either bought or given up, in its list's order.
+pub spec fn reports_every_list(weeks: [HouseholdWeek], households: [Household]) -> Bool {
+  weeks.size == households.size and every at, week in weeks {
+    list = households[at].shopping_list
+    week.name == households[at].name
+      and week.purchases.size == list.size
+      and every line, purchase in week.purchases {
+        purchase.good == list[line].good
+          and purchase.bought + purchase.given_up == list[line].quantity
+      }
+  }
+}
+
+spec fn debt_of(party: Party, contracts: [ContractWeek]) -> Int {
+  contracts.sum(contract => if contract.payer == party { contract.unpaid } else { 0 })
 }
 
 spec fn income_of(party: Party, contracts: [ContractWeek]) -> Int {
@@ -116,6 +134,8 @@ fn live_weeks(
   settlement: Settlement,
   market: Market,
 ) -> List<HouseholdWeek> fails TooLarge {
+  proved require settlement.is_covered_by(savings)
+
   households.map(household => {
     party: Party = :household(household.name)
     finances = Finances {
@@ -159,6 +179,7 @@ fn contract_weeks(contracts: [InForce], payments: [Payment]) -> List<ContractWee
   claim every party: Party {
     income_of(party, result) == paid_to(party, payments)
       and outlay_of(party, result) == paid_by(party, payments)
+      and debt_of(party, result) == unpaid_by(party, payments)
   }
 
   List.filled_by(contracts.size, at => {

@@ -19,10 +19,6 @@ pub const whole = 10_000
 // Some amount would be over a trillion pesos, as happens in a long enough hyperinflation.
 pub data TooLarge {}
 
-TooLarge is Shown {
-  fn text(self) -> Text { "an amount would be over a trillion pesos" }
-}
-
 pub fn to_cents(amount: i128) -> Cents fails TooLarge {
   require amount >= 0
 

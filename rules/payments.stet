@@ -37,6 +37,13 @@ pub spec fn Settlement.adds_up(self) -> Bool {
   }
 }
 
+// No household pays with money that it doesn't have.
+pub spec fn Settlement.is_covered_by(self, savings: Totals) -> Bool {
+  every party: Party {
+    party is not :household(_) or @paid.of(party) <= savings.of(party) + @received.of(party)
+  }
+}
+
 spec fn paid_early_to(party: Party, bills: [Bill]) -> Int {
   bills.sum(bill => if bill.payee == party and bill.payer is not :household(_) {
     bill.due
@@ -58,13 +65,7 @@ pub fn settle(bills: [Bill], savings: Totals) -> Settlement fails TooLarge {
     }
   }
 
-  // No household pays with money that it doesn't have.
-  claim if succeeds {
-    every party: Party {
-      party is not :household(_)
-        or result.paid.of(party) <= savings.of(party) + result.received.of(party)
-    }
-  }
+  claim if succeeds { result.is_covered_by(savings) }
 
   var received = Totals.new(), paid = Totals.new(), unpaid = Totals.new()
   for at, bill in bills {
