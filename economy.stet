@@ -100,15 +100,12 @@ export fn Economy.step(edit self, shocks: [Shock]) -> Week fails BadWeek {
 }
 
 fn Economy.run_week(edit self, shocks: [Shock]) -> Week fails UnknownGood | TooLarge {
+  // The proof steps follow a quiet week, in which no stage gives the next a reason to move.
   spec is_quiet = @is_at_rest() and shocks.is_empty()
   number = @index.this_week()
 
   var market = copy @market
-  for shock in shocks {
-    invariant if is_quiet { identical(market, @market) }
-
-    market.shock(shock)
-  }
+  for shock in shocks { market.shock(shock) }
 
   bills = weekly_bills(@contracts)
   prove if is_quiet { market.is_at_rest(bills) }

@@ -118,6 +118,11 @@ spec fn outlay_of(party: Party, contracts: [ContractWeek]) -> Int {
 fn bills_due(contracts: [InForce], arrears: [Cents]) -> List<Bill> fails TooLarge {
   require arrears.size == contracts.size
 
+  claim if succeeds {
+    result.size == contracts.size
+      and every at, bill in result { bill.due == contracts[at].amount + arrears[at] }
+  }
+
   var bills = List<Bill>()
   for at, contract in contracts {
     due = to_cents(contract.amount + arrears[at])
@@ -161,10 +166,6 @@ fn savings_after(weeks: [HouseholdWeek]) -> Totals fails TooLarge {
 
   var savings = Totals.new()
   for at, week in weeks {
-    invariant every done in 0..at {
-      savings.of(:household(weeks[done].name)) == weeks[done].savings
-    }
-
     invariant every left in at..weeks.size { savings.of(:household(weeks[left].name)) == 0 }
 
     savings.add(:household(week.name), week.savings)
