@@ -15,3 +15,23 @@
 4. A household gives up its least important purchases first, and no more than it has to.
 5. With no shock or change in costs, prices stay where they are.
 6. A week that's refused leaves the economy as it was.
+
+## Other rules
+- The economy opens at rest, with no past inflation still to be passed on.
+- A scenario is refused if a good opens below its cost, a household wants nothing, there are no
+  households, a contract's payer is its payee, or a household's, shop's or good's name is repeated or unknown.
+- A shop's wages and rent are the contracts that it pays, spread over its goods by their opening
+  prices. What it's paid on a contract doesn't lower its costs.
+- A shop reviews its prices before that week's adjustments, so a raise first counts at its next review.
+- Shops never run out of goods or money, and their usual sales don't change when households cut back.
+- Costs and prices round up to a cent. Shocks and raises round to the nearest cent, the index to the
+  nearest hundredth of a point, and purchasing power down to one.
+- The index's basket is fixed at the opening. With a delay of 0, a contract can use that week's survey.
+- A contract's raises compound, and there's no back pay for the weeks before an adjustment.
+- Shops and outsiders pay first. Households then pay their bills in the scenario's order, before any
+  shopping. Money from another household can only pay the bills that are listed after it.
+- What a household can't pay is owed without interest, and is due again the next week. It doesn't
+  spend money that it owes. Its landlord's income is what was really paid.
+- A line of a shopping list is given up a unit at a time, and isn't made up for in a later week.
+- Several shocks in one week apply in order. A shock can be as low as -100%, and indexation can be
+  from 0% to 10,000%.

@@ -1,3 +1,106 @@
 # Prices Chasing Wages
 
-A library, called from Rust, that steps a toy economy a week at a time. SPEC.md describes it.
+A library, called from Rust, that steps a toy economy a week at a time. Wages, rents and shop prices
+reset on different calendars, so one shock echoes for months, and a raise can vanish before the
+next one arrives. Your program supplies the households, shops and contracts, and draws the charts.
+
+## Try it
+You need Stet, cargo and a C compiler. Build the crate, and run the sample caller:
+
+    stet build --lib rust economy.stet -o dist/rust
+    cargo run --quiet --manifest-path hosts/rust/Cargo.toml
+
+It prints a year in an invented barrio, where supplies become 60% dearer in week 3. These are some
+of its rows. Ana's raise in week 13 is gone by week 17, and in week 21 she's cutting back again.
+
+    week  prices published     Ana     Beto    Carla     Rosa  Ana gives up
+       2  100.00    100.00  101.12   100.95   101.07   100.00
+       4  124.77    100.00   85.93    85.21    85.84    83.02  2 football, 1 beef
+      13  130.33    127.99  107.12*  105.50    99.76*   90.53*
+      17  136.74    130.33   96.16    97.39    96.74    94.64*
+      21  140.13    136.74   94.17   100.45    95.00    92.79  1 football
+
+Add `-- 100 6 26` for a shock of 100%, an index that's 6 weeks late, and 26 weeks between Ana's raises.
+
+## Use it
+Add `stet_economy = { path = "dist/rust" }` to your dependencies, with the path to the crate that you
+built. Its `cargo doc` describes every field. Money is in whole cents, and all amounts are weekly.
+
+```rust
+use stet_economy::*;
+
+fn main() -> Result<(), Box<dyn std::error::Error>> {
+    let every = |weeks| Calendar { first_week: weeks, every_weeks: weeks };
+    let mut economy = Economy::new(&Scenario {
+        households: vec![Household {
+            name: "Ana".into(),
+            savings: 0,
+            // The most important purchase goes first.
+            shopping_list: vec![Need { good: "bread".into(), quantity: 10 }],
+        }],
+        shops: vec![Shop {
+            name: "bakery".into(),
+            goods: vec![Good { name: "bread".into(), price: 1_000, supply_cost: 400 }],
+            reviews: every(1),
+            thin_below: "90".parse()?, // It reprices below 90% of its opening margin.
+            usual_sales: 25_000,       // Its wages and rent are spread over this.
+        }],
+        contracts: vec![Contract {
+            name: "Ana's wage".into(),
+            payer: Party::Shop("bakery".into()),
+            payee: Party::Household("Ana".into()),
+            amount: 10_000,
+            adjustments: every(4),
+            indexation: "100".parse()?, // Each raise makes up for all published inflation.
+        }],
+        index: IndexSchedule { surveys: every(1), delay_weeks: 2 },
+    })?;
+
+    economy.step(&[Shock::AllGoods("50".parse()?)])?;
+    for _ in 0..12 {
+        let week = economy.step(&[])?;
+        let ana = &week.households[0];
+        let (power, missed) = (ana.purchasing_power, ana.purchases[0].given_up);
+        println!("week {}: purchasing power {power}, loaves given up {missed}", week.number);
+    }
+    Ok(())
+}
+```
+
+Each `step` runs one week, in this order:
+1. **Shocks** make a lasting change in the cost of supplies, for every good or for one.
+2. **Shops** whose date it is reprice the goods whose margins have worn thin, back to the opening
+   margin. A good's cost is its supplies and a share of the shop's wages and rent.
+3. **The index** publishes the survey whose delay is over. Its basket is all the shopping lists.
+4. **Contracts** whose date it is rise by their share of the inflation that was published since
+   their last adjustment. Then every contract is paid.
+5. **Households** buy down their lists until the money runs out, and save the change.
+
+A household's purchasing power is its income as a percentage of its bills and its whole list, so 100
+just covers the week. No amount or total may pass a trillion pesos, and a week in which one would
+is refused as `TooLarge`. NOTES.md has the finer rules.
+
+## What's proved
+These hold for every economy, in every week that `step` returns:
+- A contract changes only on its own dates, and only by its share of the rise in the published
+  index, to the nearest cent. That figure is the opening one, or from a survey whose delay is over.
+- Payments are whole cents. What's due on a contract is either paid or still owed. A household's
+  savings change by exactly what it was paid and what it paid, and never go below zero.
+- A household buys nothing that ranks below something it gave up. What it has left, after its
+  debts, wouldn't buy one more of the first thing that it gave up.
+- A price changes only on its shop's dates, and never falls.
+- From the opening until the first shock, no price, wage, rent or index figure moves.
+
+Also, a week that's refused changes nothing, and no sum overflows.
+
+## What's only tested
+The formulas for a good's cost, a new price, the index and purchasing power are proved one at a time,
+but that a week feeds them the right numbers, and charges households the shops' prices, is only
+tested. So are the size of a shock, when a margin counts as thin, the order in which bills are paid,
+that the economy opens as the scenario describes it, and which scenarios and weeks are refused. The
+tests include weeks worked out by hand, generated towns compared with a plain model, and the Rust
+caller's own in hosts/rust/tests.
+
+Numbers are checked against their ranges on every call. Three facts that `Economy::new` establishes
+are checked again at run time: that listed goods are on sale, that each household's week costs
+something, and that the index's basket does.
