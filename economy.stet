@@ -4,7 +4,7 @@
 must only panic explicitly
 
 import ./household { has_power_of_its_income, shops_by_priority }
-import ./ledger { Ledger, reports_every_list }
+import ./ledger { Ledger, reports_every_contract, reports_every_list }
 import ./market { Market, Shock, UnknownGood }
 import ./rules/amounts { TooLarge }
 import ./rules/contracts { InForce, due_from, weekly_bills }
@@ -78,6 +78,7 @@ export fn Economy.step(edit self, shocks: [Shock]) -> Week fails BadWeek {
     every good in result.goods { @market.goods.get(good.name)?.price == good.price }
   }
 
+  claim if succeeds { reports_every_contract(result.contracts, @contracts) }
   claim if succeeds { @ledger.carries_debts_from(old @ledger, result.contracts) }
   claim if succeeds {
     @ledger.balances_from(old @ledger, result.contracts, result.households)

@@ -37,10 +37,7 @@ pub fn Ledger.close_week(
   proved require @arrears.size == contracts.size and has_distinct_names(households)
 
   claim if succeeds { result.ledger.carries_debts_from(self, result.contracts) }
-  claim if succeeds {
-    every at, week in result.contracts { week.amount == contracts[at].amount }
-  }
-
+  claim if succeeds { reports_every_contract(result.contracts, contracts) }
   claim if succeeds {
     result.ledger.balances_from(self, result.contracts, result.households)
   }
@@ -59,6 +56,17 @@ pub fn Ledger.close_week(
     },
     contracts: contract_weeks(contracts, settlement.payments),
     households: weeks,
+  }
+}
+
+// Each payment goes from its contract's own payer to its own payee.
+pub spec fn reports_every_contract(weeks: [ContractWeek], contracts: [InForce]) -> Bool {
+  weeks.size == contracts.size and every at, week in weeks {
+    terms = contracts[at].terms
+    week.name == terms.name
+      and week.payer == terms.payer
+      and week.payee == terms.payee
+      and week.amount == contracts[at].amount
   }
 }
 
@@ -119,8 +127,11 @@ fn bills_due(contracts: [InForce], arrears: [Cents]) -> List<Bill> fails TooLarg
   require arrears.size == contracts.size
 
   claim if succeeds {
-    result.size == contracts.size
-      and every at, bill in result { bill.due == contracts[at].amount + arrears[at] }
+    result.size == contracts.size and every at, bill in result {
+      bill.payer == contracts[at].terms.payer
+        and bill.payee == contracts[at].terms.payee
+        and bill.due == contracts[at].amount + arrears[at]
+    }
   }
 
   var bills = List<Bill>()
