@@ -84,6 +84,7 @@ export fn Economy.step(edit self, shocks: [Shock]) -> Week fails BadWeek {
     @ledger.balances_from(old @ledger, result.contracts, result.households)
   }
 
+  claim identical(@households, old @households)
   claim if succeeds { reports_every_list(result.households, @households) }
   claim if succeeds {
     every week in result.households { shops_by_priority(week) and has_power_of_its_income(week) }
@@ -152,7 +153,8 @@ fn goods_this_week(market: Market, bills: Totals) -> List<GoodWeek> fails TooLar
   goods
 }
 
-// The week's figure is a level that was really recorded, in a survey whose delay has passed.
+// The week's figure is a level that was really recorded, in the newest survey whose delay has
+// passed.
 spec fn Economy.publishes_on_schedule(self, before: Economy, week: Week) -> Bool {
   Figure { measured_week, level } = week.published
   week.number == before.index.history().size
@@ -160,6 +162,9 @@ spec fn Economy.publishes_on_schedule(self, before: Economy, week: Week) -> Bool
     and @index.schedule == before.index.schedule
     and @index.schedule.has_published(measured_week, week.number)
     and @index.history().get(measured_week) == level
+    and every later: Int {
+      later <= measured_week or not @index.schedule.has_published(later, week.number)
+    }
 }
 
 // A contract changes only on one of its dates, and then by its share of the published inflation.
