@@ -74,10 +74,12 @@ export fn Economy.step(edit self, shocks: [Shock]) -> Week fails BadWeek {
   claim if succeeds { @publishes_on_schedule(old self, result) }
   claim if succeeds { @adjusts_on_schedule(old self, result) }
   claim if succeeds { @market.reprices_on_schedule(old @market, result.number) }
+  claim if succeeds { @market.goods.keys() == (old @market).goods.keys() }
   claim if succeeds {
     every good in result.goods { @market.goods.get(good.name)?.price == good.price }
   }
 
+  claim if succeeds { reports_every_good(result.goods, @market, @contracts) }
   claim if succeeds { reports_every_contract(result.contracts, @contracts) }
   claim if succeeds { @ledger.carries_debts_from(old @ledger, result.contracts) }
   claim if succeeds {
@@ -151,6 +153,16 @@ fn goods_this_week(market: Market, bills: Totals) -> List<GoodWeek> fails TooLar
   }
 
   goods
+}
+
+// Every good is reported in the market's order, with its price and what it now costs its shop.
+spec fn reports_every_good(weeks: [GoodWeek], market: Market, contracts: [InForce]) -> Bool {
+  weeks.size == market.goods.size and every at, week in weeks {
+    listing = market.goods.value_at(at)
+    week.name == market.goods.key_at(at)
+      and week.price == listing.price
+      and week.cost == listing.exact_cost(due_from(:shop(listing.shop), contracts))
+  }
 }
 
 // The week's figure is a level that was really recorded, in the newest survey whose delay has

@@ -37,6 +37,7 @@ pub fn unit_cost(
 }
 
 pub fn Listing.cost(self, bills: Cents) -> Cents fails TooLarge {
+  claim if succeeds { result == @exact_cost(bills) }
   claim if succeeds and @is_at_rest(bills) { result == @opening_cost }
 
   unit_cost(@supply_cost, @opening_price, bills, @usual_sales)
@@ -77,6 +78,11 @@ pub fn Listing.reviewed_price(self, week: Int, cost: Cents) -> Price fails TooLa
 
   // Working from the opening price keeps rounding from building up into inflation of its own.
   to_cents(divide_up(i128(cost) * @opening_price, @opening_cost))
+}
+
+// Its supplies, and its share of the shop's bills rounded up to a cent.
+pub spec fn Listing.exact_cost(self, bills: Int) -> Int {
+  @supply_cost + (bills * @opening_price + @usual_sales - 1) / @usual_sales
 }
 
 // With these bills, the good has the price and the cost that it opened with.
