@@ -74,6 +74,10 @@ export fn Economy.step(edit self, shocks: [Shock]) -> Week fails BadWeek {
   claim if succeeds { @publishes_on_schedule(old self, result) }
   claim if succeeds { @adjusts_on_schedule(old self, result) }
   claim if succeeds { @market.reprices_on_schedule(old @market, result.number) }
+  claim if succeeds {
+    @market.reprices_thin_margins(old @market, result.number, old @contracts)
+  }
+
   claim if succeeds { @market.goods.keys() == (old @market).goods.keys() }
   claim if succeeds {
     every good in result.goods { @market.goods.get(good.name)?.price == good.price }
@@ -109,11 +113,16 @@ fn Economy.run_week(edit self, shocks: [Shock]) -> Week fails UnknownGood | TooL
   number = @index.this_week()
 
   var market = copy @market
-  for shock in shocks { market.shock(shock) }
+  for shock in shocks {
+    invariant market.differs_only_in_supplies(@market)
+
+    market.shock(shock)
+  }
 
   bills = weekly_bills(@contracts)
   prove if is_quiet { market.is_at_rest(bills) }
   market.review(number, bills)
+  prove market.reprices_thin_margins(@market, number, @contracts)
   prove if is_quiet { market.is_at_rest(bills) }
 
   actual_level = market.level(@households)

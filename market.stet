@@ -1,6 +1,7 @@
 // All the goods on sale, in every shop.
 
 import ./rules/amounts { Price, TooLarge, to_cents }
+import ./rules/contracts { InForce, due_from }
 import ./rules/parties { Totals }
 import ./rules/price_index { Level, level_of, opening_level }
 import ./rules/pricing { Change, Listing, unit_cost }
@@ -45,12 +46,7 @@ pub fn Market.open(shops: [Shop], bills: Totals) -> Market fails BadScenario | T
 }
 
 pub fn Market.shock(edit self, shock: Shock) fails UnknownGood | TooLarge {
-  claim if succeeds {
-    every name: Text {
-      @goods.get(name)?.price == (old @goods).get(name)?.price
-        and @goods.get(name)?.reviews == (old @goods).get(name)?.reviews
-    }
-  }
+  claim if succeeds { @differs_only_in_supplies(old self) }
 
   match shock {
     :all_goods(change) => for _, edit listing in @goods { listing.shock(change) }
@@ -65,9 +61,18 @@ pub fn Market.shock(edit self, shock: Shock) fails UnknownGood | TooLarge {
 pub fn Market.review(edit self, week: Int, bills: Totals) fails TooLarge {
   claim if succeeds { @reprices_on_schedule(old self, week) }
   claim if succeeds and (old self).is_at_rest(bills) { @is_at_rest(bills) }
+  claim if succeeds { @goods.keys() == (old @goods).keys() }
+  claim if succeeds {
+    every name, listing in @goods {
+      (old @goods).get(name) is some(was)
+        and listing.is_review_of(was, week, bills.of(:shop(was.shop)))
+    }
+  }
 
   for _, edit listing in @goods {
+    spec was = listing
     listing.price = listing.reviewed_price(week, listing.cost(bills.of(:shop(listing.shop))))
+    prove listing.is_review_of(was, week, bills.of(:shop(was.shop)))
   }
 }
 
@@ -111,5 +116,28 @@ pub spec fn Market.reprices_on_schedule(self, before: Market, week: Int) -> Bool
     before.goods.get(name) is some(was)
       and listing.reviews == was.reviews
       and (listing.price == was.price or (listing.price > was.price and was.reviews.includes(week)))
+  }
+}
+
+// Only a thin margin is repriced, judged by this week's supplies and what the contracts came to.
+pub spec fn Market.reprices_thin_margins(
+  self,
+  before: Market,
+  week: Int,
+  contracts: [InForce],
+) -> Bool {
+  every name, listing in @goods {
+    cost = listing.exact_cost(due_from(:shop(listing.shop), contracts))
+    before.goods.get(name) is some(was)
+      and listing.has_terms_of(was)
+      and was.is_reviewed_to(listing.price, week, cost)
+  }
+}
+
+// The same goods are on sale in the same order, at the same prices.
+pub spec fn Market.differs_only_in_supplies(self, before: Market) -> Bool {
+  @goods.keys() == before.goods.keys() and every name, listing in @goods {
+    before.goods.get(name) is some(was)
+      and listing == Listing { ..was, supply_cost: listing.supply_cost }
   }
 }

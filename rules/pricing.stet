@@ -54,6 +54,8 @@ pub fn Listing.shock(edit self, change: Change) fails TooLarge {
 // `thin_below` of what it was at the opening. The fractions are compared exactly, by multiplying
 // out.
 pub fn Listing.is_thin(self, cost: Cents) -> Bool {
+  claim result == @has_thin_margin(cost, @price)
+
   margin = i128(@price - cost) * @opening_price
   opening_margin = i128(@opening_price - @opening_cost) * @price
   margin * whole < opening_margin * @thin_below.units
@@ -61,16 +63,18 @@ pub fn Listing.is_thin(self, cost: Cents) -> Bool {
 
 // Returns this week's price. On a review date, a thin margin is put back to its opening size.
 pub fn Listing.reviewed_price(self, week: Int, cost: Cents) -> Price fails TooLarge {
-  claim if not @reviews.includes(week) or not @is_thin(cost) { succeeds and result == @price }
-  claim if succeeds and @reviews.includes(week) and @is_thin(cost) and @opening_cost > 0 {
-    0 <= result * @opening_cost - cost * @opening_price < @opening_cost
-  }
-
+  claim if succeeds { @is_reviewed_to(result, week, cost) }
+  claim if not @reviews.includes(week) or not @has_thin_margin(cost, @price) { succeeds }
   claim if @price == @opening_price and cost == @opening_cost { succeeds and result == @price }
 
   // A review never cuts a price, and never leaves a shop selling at a loss.
   claim if succeeds { result >= @price }
   claim if succeeds and @reviews.includes(week) and @opening_cost > 0 { result >= cost }
+
+  // The same cost is never passed on twice, since a review leaves no margin thin.
+  claim if succeeds and @reviews.includes(week) and @opening_cost > 0 {
+    not @has_thin_margin(cost, result)
+  }
 
   // What cost nothing at the opening always will, since shocks and contracts only multiply costs.
   if @opening_cost == 0 { return @price }
@@ -83,6 +87,37 @@ pub fn Listing.reviewed_price(self, week: Int, cost: Cents) -> Price fails TooLa
 // Its supplies, and its share of the shop's bills rounded up to a cent.
 pub spec fn Listing.exact_cost(self, bills: Int) -> Int {
   @supply_cost + (bills * @opening_price + @usual_sales - 1) / @usual_sales
+}
+
+// The margin, (price - cost) / price, is less than `thin_below` of the opening one.
+pub spec fn Listing.has_thin_margin(self, cost: Int, price: Int) -> Bool {
+  (price - cost) * @opening_price * whole
+    < (@opening_price - @opening_cost) * price * @thin_below.units
+}
+
+// On its shop's date, a good with a thin margin gets the lowest price that restores its opening
+// margin. Otherwise it keeps its price.
+pub spec fn Listing.is_reviewed_to(self, price: Int, week: Int, cost: Int) -> Bool {
+  opaque
+
+  if @reviews.includes(week) and @has_thin_margin(cost, @price) and @opening_cost > 0 {
+    0 <= price * @opening_cost - cost * @opening_price < @opening_cost
+  } else {
+    price == @price
+  }
+}
+
+// Only the price may differ, and it's the one that this week's review gives.
+pub spec fn Listing.is_review_of(self, before: Listing, week: Int, bills: Int) -> Bool {
+  opaque
+
+  self == Listing { ..before, price: @price }
+    and before.is_reviewed_to(@price, week, before.exact_cost(bills))
+}
+
+// Only the price and the cost of supplies may differ.
+pub spec fn Listing.has_terms_of(self, other: Listing) -> Bool {
+  self == Listing { ..other, supply_cost: @supply_cost, price: @price }
 }
 
 // With these bills, the good has the price and the cost that it opened with.
