@@ -73,6 +73,7 @@ export fn Economy.step(edit self, shocks: [Shock]) -> Week fails BadWeek {
   claim if fails { identical(self, old self) }
   claim if succeeds { @publishes_on_schedule(old self, result) }
   claim if succeeds { @adjusts_on_schedule(old self, result) }
+  claim if succeeds { @market.takes_shocks(old @market, shocks) }
   claim if succeeds { @market.reprices_on_schedule(old @market, result.number) }
   claim if succeeds {
     @market.reprices_thin_margins(old @market, result.number, old @contracts)
@@ -113,8 +114,9 @@ fn Economy.run_week(edit self, shocks: [Shock]) -> Week fails UnknownGood | TooL
   number = @index.this_week()
 
   var market = copy @market
-  for shock in shocks {
+  for at, shock in shocks {
     invariant market.differs_only_in_supplies(@market)
+    invariant market.takes_shocks(@market, shocks[..at])
 
     market.shock(shock)
   }

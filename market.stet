@@ -4,7 +4,7 @@ import ./rules/amounts { Price, TooLarge, to_cents }
 import ./rules/contracts { InForce, due_from }
 import ./rules/parties { Totals }
 import ./rules/price_index { Level, level_of, opening_level }
-import ./rules/pricing { Change, Listing, unit_cost }
+import ./rules/pricing { Change, Listing, changed_by, unit_cost }
 import ./rules/shopping { Line }
 import ./scenario { BadScenario, Household, Need, Shop }
 
@@ -47,6 +47,12 @@ pub fn Market.open(shops: [Shop], bills: Totals) -> Market fails BadScenario | T
 
 pub fn Market.shock(edit self, shock: Shock) fails UnknownGood | TooLarge {
   claim if succeeds { @differs_only_in_supplies(old self) }
+  claim if succeeds {
+    every name, listing in @goods {
+      (old @goods).get(name) is some(was)
+        and listing.supply_cost == shock.applied_to(name, was.supply_cost)
+    }
+  }
 
   match shock {
     :all_goods(change) => for _, edit listing in @goods { listing.shock(change) }
@@ -139,5 +145,29 @@ pub spec fn Market.differs_only_in_supplies(self, before: Market) -> Bool {
   @goods.keys() == before.goods.keys() and every name, listing in @goods {
     before.goods.get(name) is some(was)
       and listing == Listing { ..was, supply_cost: listing.supply_cost }
+  }
+}
+
+// Each good's supplies have changed by the shocks that hit it, and by nothing else.
+pub spec fn Market.takes_shocks(self, before: Market, shocks: [Shock]) -> Bool {
+  every name, listing in @goods {
+    before.goods.get(name) is some(was)
+      and listing.supply_cost == after_shocks(name, was.supply_cost, shocks)
+  }
+}
+
+spec fn after_shocks(good: Str, supply_cost: Int, shocks: [Shock]) -> Int {
+  last = shocks.last() else return supply_cost
+  last.applied_to(good, after_shocks(good, supply_cost, shocks[..shocks.size - 1]))
+}
+
+spec fn Shock.applied_to(self, good: Str, supply_cost: Int) -> Int {
+  match self {
+    :all_goods(change) => changed_by(supply_cost, change)
+    :one_good(hit, change) => if hit == good {
+      changed_by(supply_cost, change)
+    } else {
+      supply_cost
+    }
   }
 }

@@ -45,6 +45,7 @@ pub fn Listing.cost(self, bills: Cents) -> Cents fails TooLarge {
 
 pub fn Listing.shock(edit self, change: Change) fails TooLarge {
   claim identical(self, Listing { ..old self, supply_cost: @supply_cost })
+  claim if succeeds { @supply_cost == changed_by(old @supply_cost, change) }
 
   scaled = (i128(change.units) + whole) * @supply_cost
   @supply_cost = to_cents(divide_to_nearest(scaled, whole))
@@ -82,6 +83,11 @@ pub fn Listing.reviewed_price(self, week: Int, cost: Cents) -> Price fails TooLa
 
   // Working from the opening price keeps rounding from building up into inflation of its own.
   to_cents(divide_up(i128(cost) * @opening_price, @opening_cost))
+}
+
+// The amount after a shock, to the nearest cent. A half rounds up.
+pub spec fn changed_by(amount: Int, change: Change) -> Int {
+  (2 * amount * (whole + change.units) + whole) / (2 * whole)
 }
 
 // Its supplies, and its share of the shop's bills rounded up to a cent.
