@@ -3,8 +3,8 @@
 // A panic would cost the caller its economy, so every index and sum has to be proved safe.
 must only panic explicitly
 
-import ./household { has_power_of_its_income, shops_by_priority }
-import ./ledger { Ledger, reports_every_contract, reports_every_list }
+import ./household { has_power_of_its_income, keeps_back_its_debts, shops_by_priority }
+import ./ledger { Ledger, charges_current_prices, reports_every_contract, reports_every_list }
 import ./market { Market, Shock, UnknownGood }
 import ./rules/amounts { TooLarge }
 import ./rules/contracts { InForce, due_from, weekly_bills }
@@ -94,7 +94,13 @@ export fn Economy.step(edit self, shocks: [Shock]) -> Week fails BadWeek {
   claim identical(@households, old @households)
   claim if succeeds { reports_every_list(result.households, @households) }
   claim if succeeds {
-    every week in result.households { shops_by_priority(week) and has_power_of_its_income(week) }
+    charges_current_prices(result.households, @households, @market, @contracts)
+  }
+
+  claim if succeeds {
+    every week in result.households {
+      shops_by_priority(week) and keeps_back_its_debts(week) and has_power_of_its_income(week)
+    }
   }
 
   // With no shock, prices stay where they are, however many weeks go by.

@@ -23,13 +23,28 @@ pub spec fn shops_by_priority(week: HouseholdWeek) -> Bool {
     and drops_no_more_than_needed(week.purchases, week.savings - week.debt)
 }
 
+// It goes shopping only with money that it doesn't owe.
+pub spec fn keeps_back_its_debts(week: HouseholdWeek) -> Bool {
+  week.spent == 0 or week.savings >= week.debt
+}
+
 pub spec fn has_power_of_its_income(week: HouseholdWeek) -> Bool {
   0 <= week.income * whole - week.purchasing_power.units * week.cost_of_living < week.cost_of_living
 }
 
 pub fn live_week(name: Str, finances: Finances, list: [Line]) -> HouseholdWeek fails TooLarge {
   claim if succeeds {
-    shops_by_priority(result) and has_power_of_its_income(result)
+    shops_by_priority(result) and keeps_back_its_debts(result) and has_power_of_its_income(result)
+  }
+
+  claim if succeeds {
+    result.cost_of_living == finances.bills + list.sum(line => line.quantity * line.price)
+  }
+
+  claim if succeeds {
+    result.purchases.size == list.size and every at, purchase in result.purchases {
+      purchase.good == list[at].good and purchase.price == list[at].price
+    }
   }
 
   claim if succeeds {

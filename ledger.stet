@@ -1,9 +1,11 @@
 // Keeps the savings and debts that carry over from week to week.
 
-import ./household { Finances, has_power_of_its_income, live_week, shops_by_priority }
+import ./household {
+  Finances, has_power_of_its_income, keeps_back_its_debts, live_week, shops_by_priority,
+}
 import ./market { Market }
 import ./rules/amounts { Cents, TooLarge, to_cents }
-import ./rules/contracts { InForce, weekly_bills }
+import ./rules/contracts { InForce, due_from, weekly_bills }
 import ./rules/parties { Party, Totals }
 import ./rules/payments { Bill, Payment, Settlement, paid_by, paid_to, settle, unpaid_by }
 import ./rules/shopping { spent_on }
@@ -44,7 +46,13 @@ pub fn Ledger.close_week(
 
   claim if succeeds { reports_every_list(result.households, households) }
   claim if succeeds {
-    every week in result.households { shops_by_priority(week) and has_power_of_its_income(week) }
+    charges_current_prices(result.households, households, market, contracts)
+  }
+
+  claim if succeeds {
+    every week in result.households {
+      shops_by_priority(week) and keeps_back_its_debts(week) and has_power_of_its_income(week)
+    }
   }
 
   settlement = settle(bills_due(contracts, @arrears), @savings)
@@ -107,6 +115,23 @@ pub spec fn reports_every_list(weeks: [HouseholdWeek], households: [Household]) 
       and every line, purchase in week.purchases {
         purchase.good == list[line].good
           and purchase.bought + purchase.given_up == list[line].quantity
+      }
+  }
+}
+
+// Each purchase is at the market's price, and the cost of living is the household's own bills and
+// its whole list at those prices.
+pub spec fn charges_current_prices(
+  weeks: [HouseholdWeek],
+  households: [Household],
+  market: Market,
+  contracts: [InForce],
+) -> Bool {
+  weeks.size == households.size and every at, week in weeks {
+    bills = due_from(:household(week.name), contracts)
+    week.cost_of_living == bills + market.price_of(households[at].shopping_list)
+      and every purchase in week.purchases {
+        market.goods.get(purchase.good)?.price == purchase.price
       }
   }
 }

@@ -101,6 +101,14 @@ pub fn Market.level(self, households: [Household]) -> Level fails TooLarge {
 }
 
 pub fn Market.priced(self, list: [Need]) -> List<Line> {
+  claim result.size == list.size and every at, line in result {
+    line.good == list[at].good
+      and line.quantity == list[at].quantity
+      and @goods.get(line.good)?.price == line.price
+  }
+
+  claim result.sum(line => line.quantity * line.price) == @price_of(list)
+
   list.map(need => Line {
     good: need.good,
     quantity: need.quantity,
@@ -110,6 +118,11 @@ pub fn Market.priced(self, list: [Need]) -> List<Line> {
 
 fn Market.listing(self, good: Str) -> read Listing {
   @goods.get(good) else panic("a checked scenario's lists name only goods that are on sale")
+}
+
+// What the whole list costs at today's prices.
+pub spec fn Market.price_of(self, list: [Need]) -> Int {
+  list.sum(need => need.quantity * (@goods.get(need.good)?.price else 0))
 }
 
 pub spec fn Market.is_at_rest(self, bills: Totals) -> Bool {
