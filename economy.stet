@@ -72,6 +72,7 @@ fn open(scenario: Scenario) -> Economy fails BadScenario | TooLarge {
 export fn Economy.step(edit self, shocks: [Shock]) -> Week fails BadWeek {
   claim if fails { identical(self, old self) }
   claim if succeeds { @publishes_on_schedule(old self, result) }
+  claim if succeeds { @market.is_at_level(result.actual_level, @households) }
   claim if succeeds { @adjusts_on_schedule(old self, result) }
   claim if succeeds { @market.takes_shocks(old @market, shocks) }
   claim if succeeds { @market.reprices_on_schedule(old @market, result.number) }

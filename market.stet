@@ -1,6 +1,6 @@
 // All the goods on sale, in every shop.
 
-import ./rules/amounts { Price, TooLarge, to_cents }
+import ./rules/amounts { Price, TooLarge, to_cents, whole }
 import ./rules/contracts { InForce, due_from }
 import ./rules/parties { Totals }
 import ./rules/price_index { Level, level_of, opening_level }
@@ -84,13 +84,21 @@ pub fn Market.review(edit self, week: Int, bills: Totals) fails TooLarge {
 
 // The index's basket is everything on every household's list, whether it's bought or given up.
 pub fn Market.level(self, households: [Household]) -> Level fails TooLarge {
+  claim if succeeds { @is_at_level(result, households) }
   claim if succeeds and every _, listing in @goods { listing.price == listing.opening_price } {
     result == opening_level
   }
 
   var cost_now = 0, opening_cost = 0
-  for household in households {
-    for need in household.shopping_list {
+  for at, household in households {
+    invariant cost_now == @basket(households[..at])
+    invariant opening_cost == @opening_basket(households[..at])
+
+    list = household.shopping_list
+    for line, need in list {
+      invariant cost_now == @basket(households[..at]) + @price_of(list[..line])
+      invariant opening_cost == @opening_basket(households[..at]) + @opening_price_of(list[..line])
+
       listing = @listing(need.good)
       cost_now = to_cents(i128(need.quantity) * listing.price + cost_now)
       opening_cost = to_cents(i128(need.quantity) * listing.opening_price + opening_cost)
@@ -120,9 +128,29 @@ fn Market.listing(self, good: Str) -> read Listing {
   @goods.get(good) else panic("a checked scenario's lists name only goods that are on sale")
 }
 
+// The level is what all the lists cost now as a percentage of what they cost at the opening, to the
+// nearest hundredth of a point.
+pub spec fn Market.is_at_level(self, level: Level, households: [Household]) -> Bool {
+  cost_now = @basket(households)
+  opening_cost = @opening_basket(households)
+  -opening_cost < 2 * (level.units * opening_cost - cost_now * whole) <= opening_cost
+}
+
+spec fn Market.basket(self, households: [Household]) -> Int {
+  households.sum(household => @price_of(household.shopping_list))
+}
+
+spec fn Market.opening_basket(self, households: [Household]) -> Int {
+  households.sum(household => @opening_price_of(household.shopping_list))
+}
+
 // What the whole list costs at today's prices.
 pub spec fn Market.price_of(self, list: [Need]) -> Int {
   list.sum(need => need.quantity * (@goods.get(need.good)?.price else 0))
+}
+
+spec fn Market.opening_price_of(self, list: [Need]) -> Int {
+  list.sum(need => need.quantity * (@goods.get(need.good)?.opening_price else 0))
 }
 
 pub spec fn Market.is_at_rest(self, bills: Totals) -> Bool {
