@@ -87,6 +87,7 @@ export fn Economy.step(edit self, shocks: [Shock]) -> Week fails BadWeek {
 
   claim if succeeds { reports_every_good(result.goods, @market, @contracts) }
   claim if succeeds { reports_every_contract(result.contracts, @contracts) }
+  claim if succeeds { (old @ledger).pays_bills_in_turn(result.contracts) }
   claim if succeeds { @ledger.carries_debts_from(old @ledger, result.contracts) }
   claim if succeeds {
     @ledger.balances_from(old @ledger, result.contracts, result.households)

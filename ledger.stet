@@ -7,7 +7,9 @@ import ./market { Market }
 import ./rules/amounts { Cents, TooLarge, to_cents }
 import ./rules/contracts { InForce, due_from, weekly_bills }
 import ./rules/parties { Party, Totals }
-import ./rules/payments { Bill, Payment, Settlement, paid_by, paid_to, settle, unpaid_by }
+import ./rules/payments {
+  Bill, Payment, Settlement, paid_by, paid_to, pays_in_turn, settle, unpaid_by,
+}
 import ./rules/shopping { spent_on }
 import ./scenario { Household, has_distinct_names }
 import ./week { ContractWeek, HouseholdWeek }
@@ -40,6 +42,7 @@ pub fn Ledger.close_week(
 
   claim if succeeds { result.ledger.carries_debts_from(self, result.contracts) }
   claim if succeeds { reports_every_contract(result.contracts, contracts) }
+  claim if succeeds { @pays_bills_in_turn(result.contracts) }
   claim if succeeds {
     result.ledger.balances_from(self, result.contracts, result.households)
   }
@@ -88,6 +91,11 @@ pub spec fn Ledger.carries_debts_from(self, before: Ledger, contracts: [Contract
     }
 }
 
+// Starting from these savings, a bill is left unpaid only if its payer has run out of money.
+pub spec fn Ledger.pays_bills_in_turn(self, contracts: [ContractWeek]) -> Bool {
+  pays_in_turn(payments_of(contracts), @savings)
+}
+
 // A household's savings change by exactly what was paid to it and by it.
 pub spec fn Ledger.balances_from(
   self,
@@ -134,6 +142,15 @@ pub spec fn charges_current_prices(
         market.goods.get(purchase.good)?.price == purchase.price
       }
   }
+}
+
+spec fn payments_of(contracts: [ContractWeek]) -> [Payment] {
+  contracts.map(week => Payment {
+    payer: week.payer,
+    payee: week.payee,
+    paid: week.paid,
+    unpaid: week.unpaid,
+  })
 }
 
 spec fn debt_of(party: Party, contracts: [ContractWeek]) -> Int {
@@ -213,6 +230,7 @@ fn savings_after(weeks: [HouseholdWeek]) -> Totals fails TooLarge {
 fn contract_weeks(contracts: [InForce], payments: [Payment]) -> List<ContractWeek> {
   require payments.size == contracts.size
 
+  claim payments_of(result) == payments
   claim every party: Party {
     income_of(party, result) == paid_to(party, payments)
       and outlay_of(party, result) == paid_by(party, payments)

@@ -44,6 +44,33 @@ pub spec fn Settlement.is_covered_by(self, savings: Totals) -> Bool {
   }
 }
 
+// Shops and outsiders pay in full, and a household pays as much as it has when the bill's turn
+// comes.
+pub spec fn pays_in_turn(payments: [Payment], savings: Totals) -> Bool {
+  every at, payment in payments {
+    Payment { payer, paid, unpaid, .. } = payment
+    if payer is :household(_) {
+      cash = savings.of(payer) + net_of(payer, payments[..at]) + advanced_to(payer, payments[at..])
+      paid == min(paid + unpaid, cash)
+    } else {
+      unpaid == 0
+    }
+  }
+}
+
+spec fn net_of(party: Party, payments: [Payment]) -> Int {
+  paid_to(party, payments) - paid_by(party, payments)
+}
+
+// What shops and outsiders pay the party, which arrives before any household's turn.
+spec fn advanced_to(party: Party, payments: [Payment]) -> Int {
+  payments.sum(payment => if payment.payee == party and payment.payer is not :household(_) {
+    payment.paid
+  } else {
+    0
+  })
+}
+
 spec fn paid_early_to(party: Party, bills: [Bill]) -> Int {
   bills.sum(bill => if bill.payee == party and bill.payer is not :household(_) {
     bill.due
@@ -66,6 +93,7 @@ pub fn settle(bills: [Bill], savings: Totals) -> Settlement fails TooLarge {
   }
 
   claim if succeeds { result.is_covered_by(savings) }
+  claim if succeeds { pays_in_turn(result.payments, savings) }
 
   var received = Totals.new(), paid = Totals.new(), unpaid = Totals.new()
   for at, bill in bills {
@@ -82,6 +110,13 @@ pub fn settle(bills: [Bill], savings: Totals) -> Settlement fails TooLarge {
 
     invariant every party: Party { paid.of(party) == paid_by(party, payments) }
     invariant every party: Party { unpaid.of(party) == unpaid_by(party, payments) }
+    invariant every earlier, payment in payments {
+      party = payment.payer
+      cash = savings.of(party)
+        + net_of(party, payments[..earlier])
+        + paid_early_to(party, bills[earlier..])
+      party is not :household(_) or payment.paid == min(bills[earlier].due, cash)
+    }
 
     Bill { payer, payee, due } = bill
     var amount = due
@@ -93,6 +128,10 @@ pub fn settle(bills: [Bill], savings: Totals) -> Settlement fails TooLarge {
     paid.add(payer, amount)
     unpaid.add(payer, due - amount)
     payments.push(Payment { payer, payee, paid: amount, unpaid: due - amount })
+  }
+
+  prove every at, payment in payments {
+    advanced_to(payment.payer, payments[at..]) == paid_early_to(payment.payer, bills[at..])
   }
 
   Settlement { payments, received, paid, unpaid }
