@@ -10,7 +10,9 @@ import ./rules/amounts { TooLarge }
 import ./rules/contracts { InForce, due_from, weekly_bills }
 import ./rules/parties { Totals }
 import ./rules/price_index { Figure, PriceIndex, opening_level }
-import ./scenario { BadScenario, Household, Scenario, has_distinct_names }
+import ./scenario {
+  BadScenario, Household, Scenario, goods_sold_by, has_distinct_names, has_no_repeats,
+}
 import ./week { GoodWeek, Week }
 
 // A running economy. To compare two futures, make one for each.
@@ -43,7 +45,7 @@ BadWeek is Shown {
 // Opens an economy at week 0, with the index at 100. The margins that the shops have then are the
 // ones that they'll defend.
 export fn Economy.new(scenario: Scenario) -> Economy fails BadScenario {
-  claim if succeeds { result.is_at_rest() }
+  claim if succeeds { result.opens_as(scenario) and result.is_at_rest() }
 
   scenario.check()
   open(scenario) catch TooLarge(_) { fail BadScenario.too_large }
@@ -51,6 +53,7 @@ export fn Economy.new(scenario: Scenario) -> Economy fails BadScenario {
 
 fn open(scenario: Scenario) -> Economy fails BadScenario | TooLarge {
   proved require has_distinct_names(scenario.households)
+  proved require has_no_repeats(goods_sold_by(scenario.shops))
 
   contracts = scenario.contracts.map(terms => InForce.new(terms))
   market = Market.open(scenario.shops, weekly_bills(contracts))
@@ -172,6 +175,16 @@ fn goods_this_week(market: Market, bills: Totals) -> List<GoodWeek> fails TooLar
   }
 
   goods
+}
+
+// The economy is at week 0, with just the scenario's households, goods, contracts and index.
+spec fn Economy.opens_as(self, scenario: Scenario) -> Bool {
+  @households == scenario.households
+    and @ledger.opens_with(scenario.households)
+    and @market.sells_just(scenario.shops)
+    and @contracts.map(contract => contract.terms) == scenario.contracts
+    and @index.schedule == scenario.index
+    and @index.history() == [opening_level]
 }
 
 // Every good is reported in the market's order, with its price and what it now costs its shop.

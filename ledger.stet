@@ -24,10 +24,21 @@ pub data Ledger {
 pub data Closing { ledger: Ledger, contracts: List<ContractWeek>, households: List<HouseholdWeek> }
 
 pub fn Ledger.open(households: [Household], contract_count: Size) -> Ledger fails TooLarge {
-  claim if succeeds { result.arrears.size == contract_count }
+  proved require has_distinct_names(households)
+
+  claim if succeeds {
+    result.arrears.size == contract_count and result.opens_with(households)
+  }
 
   var savings = Totals.new()
-  for household in households { savings.add(:household(household.name), household.savings) }
+  for at, household in households {
+    invariant every left in at..households.size {
+      savings.of(:household(households[left].name)) == 0
+    }
+
+    savings.add(:household(household.name), household.savings)
+  }
+
   Ledger { savings, arrears: List.filled(contract_count, 0) }
 }
 
@@ -67,6 +78,13 @@ pub fn Ledger.close_week(
     },
     contracts: contract_weeks(contracts, settlement.payments),
     households: weeks,
+  }
+}
+
+// Each household has the savings that it was given, and nothing is owed.
+pub spec fn Ledger.opens_with(self, households: [Household]) -> Bool {
+  @arrears.all(owed => owed == 0) and every household in households {
+    @savings.of(:household(household.name)) == household.savings
   }
 }
 

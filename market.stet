@@ -6,7 +6,9 @@ import ./rules/parties { Totals }
 import ./rules/price_index { Level, level_of, opening_level }
 import ./rules/pricing { Change, Listing, changed_by, unit_cost }
 import ./rules/shopping { Line }
-import ./scenario { BadScenario, Household, Need, Shop }
+import ./scenario {
+  BadScenario, Good, Household, Need, Shop, goods_sold_by, has_no_repeats, names_of,
+}
 
 // A lasting change in what shops pay for supplies.
 pub type Shock =
@@ -22,11 +24,26 @@ pub data UnknownGood { good: Text }
 pub data Market { goods: Map<Text, Listing> }
 
 pub fn Market.open(shops: [Shop], bills: Totals) -> Market fails BadScenario | TooLarge {
+  proved require has_no_repeats(goods_sold_by(shops))
+
   claim if succeeds { result.is_at_rest(bills) }
+  claim if succeeds { result.sells_just(shops) }
 
   var goods = Map<Text, Listing>()
-  for shop in shops {
-    for good in shop.goods {
+  for at, shop in shops {
+    invariant goods.keys() == goods_sold_by(shops[..at])
+    invariant every done in shops[..at] { lists(goods, done, done.goods) }
+
+    for line, good in shop.goods {
+      invariant goods.keys() == goods_sold_by(shops[..at]) + names_of(shop.goods[..line])
+      invariant every done in shops[..at] { lists(goods, done, done.goods) }
+      invariant lists(goods, shop, shop.goods[..line])
+
+      prove goods_sold_by(shops)
+        == goods_sold_by(shops[..at]) + names_of(shop.goods) + goods_sold_by(shops[at + 1..])
+      prove goods_sold_by(shops)[goods.size] == good.name
+      prove every earlier, name in goods.keys() { goods_sold_by(shops)[earlier] == name }
+      prove not goods.has(good.name)
       cost = unit_cost(good.supply_cost, good.price, bills.of(:shop(shop.name)), shop.usual_sales)
       if cost > good.price { fail BadScenario.priced_below_cost(good.name, cost) }
       goods[good.name] = Listing {
@@ -126,6 +143,23 @@ pub fn Market.priced(self, list: [Need]) -> List<Line> {
 
 fn Market.listing(self, good: Str) -> read Listing {
   @goods.get(good) else panic("a checked scenario's lists name only goods that are on sale")
+}
+
+// The shops' goods, and no others, are on sale in the scenario's order and on its terms.
+pub spec fn Market.sells_just(self, shops: [Shop]) -> Bool {
+  @goods.keys() == goods_sold_by(shops) and every shop in shops { lists(@goods, shop, shop.goods) }
+}
+
+spec fn lists(listings: Map<Text, Listing>, shop: Shop, goods: [Good]) -> Bool {
+  every good in goods {
+    listings.get(good.name) is some(listing)
+      and listing.shop == shop.name
+      and listing.reviews == shop.reviews
+      and listing.thin_below == shop.thin_below
+      and listing.usual_sales == shop.usual_sales
+      and listing.price == good.price
+      and listing.supply_cost == good.supply_cost
+  }
 }
 
 // The level is what all the lists cost now as a percentage of what they cost at the opening, to the

@@ -81,13 +81,18 @@ BadScenario is Shown {
 // Checks that every name means exactly one thing, and that every household wants something.
 pub fn Scenario.check(self) fails BadScenario {
   claim if succeeds { has_distinct_names(@households) }
+  claim if succeeds { has_no_repeats(goods_sold_by(@shops)) }
 
   if @households.is_empty() { fail :no_households }
 
   var parties = Set<Party>(), goods = Set<Text>()
-  for shop in @shops {
+  for at, shop in @shops {
+    invariant goods.keys() == goods_sold_by(@shops[..at])
+
     if not parties.add(:shop(shop.name)) { fail :duplicate_shop(shop.name) }
-    for good in shop.goods {
+    for line, good in shop.goods {
+      invariant goods.keys() == goods_sold_by(@shops[..at]) + names_of(shop.goods[..line])
+
       if not goods.add(good.name) { fail :duplicate_good(good.name) }
     }
   }
@@ -120,5 +125,16 @@ fn check_party(contract: Contract, party: Party, known: Set<Party>) fails BadSce
 pub spec fn has_distinct_names(households: [Household]) -> Bool {
   every later in 0..households.size {
     every earlier in 0..later { households[earlier].name != households[later].name }
+  }
+}
+
+// The names of all the goods, shop by shop.
+pub spec fn goods_sold_by(shops: [Shop]) -> [Text] { shops.flat_map(shop => names_of(shop.goods)) }
+
+pub spec fn names_of(goods: [Good]) -> [Text] { goods.map(good => good.name) }
+
+pub spec fn has_no_repeats(names: [Text]) -> Bool {
+  every later in 0..names.size {
+    every earlier in 0..later { names[earlier] != names[later] }
   }
 }
