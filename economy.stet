@@ -3,13 +3,15 @@
 // A panic would cost the caller its economy, so every index and sum has to be proved safe.
 must only panic explicitly
 
+part proofs/settled
+
 import ./household { has_power_of_its_income, keeps_back_its_debts, shops_by_priority }
 import ./ledger { Ledger, charges_current_prices, reports_every_contract, reports_every_list }
-import ./market { Market, Shock, UnknownGood }
+import ./market { Market, Shock, UnknownGood, raises_no_cost }
 import ./rules/amounts { TooLarge }
 import ./rules/contracts { InForce, due_from, weekly_bills }
-import ./rules/parties { Totals }
-import ./rules/price_index { Figure, PriceIndex, opening_level }
+import ./rules/parties { Party, Totals }
+import ./rules/price_index { Figure, Level, PriceIndex, opening_level }
 import ./scenario {
   BadScenario, Household, Scenario, goods_sold_by, has_distinct_names, has_no_repeats,
 }
@@ -25,6 +27,7 @@ pub type Economy {
 }
   claim @ledger.arrears.size == @contracts.size
   claim has_distinct_names(@households)
+  claim @market.is_at_level(@index.current_level(), @households)
 
 // Why a week was refused.
 pub type BadWeek =
@@ -46,6 +49,7 @@ BadWeek is Shown {
 // ones that they'll defend.
 export fn Economy.new(scenario: Scenario) -> Economy fails BadScenario {
   claim if succeeds { result.opens_as(scenario) and result.is_at_rest() }
+  claim if succeeds { result.has_settled() }
 
   scenario.check()
   open(scenario) catch TooLarge(_) { fail BadScenario.too_large }
@@ -111,6 +115,13 @@ export fn Economy.step(edit self, shocks: [Shock]) -> Week fails BadWeek {
   // With no shock, prices stay where they are, however many weeks go by.
   claim if succeeds and (old self).is_at_rest() and shocks.is_empty() { @is_at_rest() }
 
+  // That's also so after any number of shocks, once their echoes have died out.
+  claim if succeeds and (old self).has_settled() and raises_no_cost(shocks) {
+    @has_settled() and @stands_still_since(old self)
+  } by {
+    settled_stays_still(old self, self, shocks, result)
+  }
+
   @run_week(shocks) catch problem {
     match problem {
       UnknownGood(unknown) => fail BadWeek.unknown_good(unknown.good)
@@ -165,6 +176,10 @@ fn Economy.run_week(edit self, shocks: [Shock]) -> Week fails UnknownGood | TooL
 }
 
 fn goods_this_week(market: Market, bills: Totals) -> List<GoodWeek> fails TooLarge {
+  claim if succeeds {
+    every good in result { market.goods.get(good.name)?.price == good.price }
+  }
+
   var goods = List<GoodWeek>()
   for name, listing in market.goods {
     goods.push(GoodWeek {
@@ -230,4 +245,20 @@ spec fn Economy.is_at_rest(self) -> Bool {
     and every _, listing in @market.goods {
       listing.is_at_rest(due_from(:shop(listing.shop), @contracts))
     }
+}
+
+// Nothing is left to pass on. No margin is thin, and every contract that's tied to the index has
+// been adjusted for the highest level that prices have reached, published or not.
+spec fn Economy.has_settled(self) -> Bool {
+  @market.has_no_thin_margin(@contracts) and every contract in @contracts {
+    contract.terms.indexation == 0 or every level in @index.history() { level <= contract.level }
+  }
+}
+
+// No price, wage or rent has moved, and nor has the level that the index measures.
+spec fn Economy.stands_still_since(self, before: Economy) -> Bool {
+  @market.has_prices_of(before.market)
+    and @contracts.map(contract => contract.amount)
+      == before.contracts.map(contract => contract.amount)
+    and @index.current_level() == before.index.current_level()
 }

@@ -1,4 +1,5 @@
 import ./rules/amounts { max_cents }
+import ./rules/pricing { Change }
 import ./sample { small_town }
 import ./week { ContractWeek }
 
@@ -47,6 +48,24 @@ test "with full indexation, the echoes die out when prices have risen as far as 
   last = weeks_after(:all_goods(48), 200, town)[199]
   expect last.goods.map(good => Int(good.price)) == [1480, 2960]
   expect last.contracts[0].amount == 14_800 and last.households[0].purchasing_power == 100
+}
+
+// The step's claim about a settled economy is only worth having if a shocked one gets there.
+test "a shocked economy settles, and then neither a shock of 0% nor cheaper supplies move it" {
+  var economy = Economy.new(small_town())
+  _ = economy.step([:all_goods(48)])
+  claim not economy.has_settled()
+  for _ in 0..30 { _ = economy.step([]) }
+  claim economy.has_settled()
+
+  settled = economy.step([])
+  expect settled.goods.map(good => Int(good.price)) == [1455, 2910]
+  change: Change = each(0, -5)
+  for _ in 0..20 {
+    week = economy.step([:all_goods(change)])
+    expect week.contracts == settled.contracts
+      and week.households[0].purchases == settled.households[0].purchases
+  }
 }
 
 test "rent that can't be paid is owed, and is paid before any shopping once the wage rises" {

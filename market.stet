@@ -170,11 +170,11 @@ pub spec fn Market.is_at_level(self, level: Level, households: [Household]) -> B
   -opening_cost < 2 * (level.units * opening_cost - cost_now * whole) <= opening_cost
 }
 
-spec fn Market.basket(self, households: [Household]) -> Int {
+pub spec fn Market.basket(self, households: [Household]) -> Int {
   households.sum(household => @price_of(household.shopping_list))
 }
 
-spec fn Market.opening_basket(self, households: [Household]) -> Int {
+pub spec fn Market.opening_basket(self, households: [Household]) -> Int {
   households.sum(household => @opening_price_of(household.shopping_list))
 }
 
@@ -183,7 +183,7 @@ pub spec fn Market.price_of(self, list: [Need]) -> Int {
   list.sum(need => need.quantity * (@goods.get(need.good)?.price else 0))
 }
 
-spec fn Market.opening_price_of(self, list: [Need]) -> Int {
+pub spec fn Market.opening_price_of(self, list: [Need]) -> Int {
   list.sum(need => need.quantity * (@goods.get(need.good)?.opening_price else 0))
 }
 
@@ -232,6 +232,9 @@ pub spec fn Market.takes_shocks(self, before: Market, shocks: [Shock]) -> Bool {
 }
 
 spec fn after_shocks(good: Str, supply_cost: Int, shocks: [Shock]) -> Int {
+  claim if supply_cost >= 0 { result >= 0 }
+  claim if supply_cost >= 0 and raises_no_cost(shocks) { result <= supply_cost }
+
   last = shocks.last() else return supply_cost
   last.applied_to(good, after_shocks(good, supply_cost, shocks[..shocks.size - 1]))
 }
@@ -245,4 +248,24 @@ spec fn Shock.applied_to(self, good: Str, supply_cost: Int) -> Int {
       supply_cost
     }
   }
+}
+
+// Every shock is of 0% or is a fall, if there are any.
+pub spec fn raises_no_cost(shocks: [Shock]) -> Bool {
+  every shock in shocks {
+    match shock {
+      :all_goods(change) | :one_good(_, change) => change <= 0
+    }
+  }
+}
+
+pub spec fn Market.has_no_thin_margin(self, contracts: [InForce]) -> Bool {
+  every _, listing in @goods {
+    cost = listing.exact_cost(due_from(:shop(listing.shop), contracts))
+    not listing.has_thin_margin(cost, listing.price)
+  }
+}
+
+pub spec fn Market.has_prices_of(self, other: Market) -> Bool {
+  every name: Text { @goods.get(name)?.price == other.goods.get(name)?.price }
 }

@@ -29,6 +29,9 @@ pub type PriceIndex {
 
 pub spec fn PriceIndex.history(self) -> [Level] { @levels }
 
+// The level in the last week that has ended, which may not have been published yet.
+pub spec fn PriceIndex.current_level(self) -> Level { @levels[@levels.size - 1] }
+
 pub spec fn IndexSchedule.has_published(self, measured_week: Int, by_week: Int) -> Bool {
   since_first = measured_week - @surveys.first_week
   is_survey = since_first >= 0 and since_first % @surveys.every_weeks == 0

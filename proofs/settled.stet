@@ -1,0 +1,71 @@
+// Why an economy that has settled stays still. Each stage of a week leaves the next one no reason
+// to move.
+
+part of economy
+
+proof fn settled_stays_still(before: Economy, after: Economy, shocks: [Shock], week: Week) {
+  require before.has_settled() and raises_no_cost(shocks)
+  require after.households == before.households
+  require after.market.goods.keys() == before.market.goods.keys()
+  require after.market.takes_shocks(before.market, shocks)
+  require after.market.reprices_thin_margins(before.market, week.number, before.contracts)
+  require after.publishes_on_schedule(before, week) and after.adjusts_on_schedule(before, week)
+
+  claim after.has_settled() and after.stands_still_since(before)
+
+  prices_stay(before.market, after.market, shocks, week.number, before.contracts)
+  level_stays(
+    before.market,
+    after.market,
+    before.households,
+    before.index.current_level(),
+    after.index.current_level(),
+  )
+  prove week.actual_level == before.index.current_level()
+  prove every at, contract in after.contracts {
+    was = before.contracts[at]
+    contract.amount == was.amount and contract.terms == was.terms and contract.level >= was.level
+  }
+
+  prove every party: Party {
+    due_from(party, after.contracts) == due_from(party, before.contracts)
+  }
+}
+
+proof fn prices_stay(
+  before: Market,
+  after: Market,
+  shocks: [Shock],
+  week: Int,
+  contracts: [InForce],
+) {
+  require before.has_no_thin_margin(contracts) and raises_no_cost(shocks)
+  require after.goods.keys() == before.goods.keys()
+  require after.takes_shocks(before, shocks)
+    and after.reprices_thin_margins(before, week, contracts)
+
+  claim after.has_prices_of(before) and after.has_no_thin_margin(contracts)
+  claim every name: Text {
+    after.goods.get(name)?.opening_price == before.goods.get(name)?.opening_price
+  }
+}
+
+proof fn level_stays(
+  before: Market,
+  after: Market,
+  households: [Household],
+  was: Level,
+  level: Level,
+) {
+  require after.has_prices_of(before)
+  require every name: Text {
+    after.goods.get(name)?.opening_price == before.goods.get(name)?.opening_price
+  }
+
+  require before.is_at_level(was, households) and after.is_at_level(level, households)
+
+  claim level == was
+
+  prove after.basket(households) == before.basket(households)
+  prove after.opening_basket(households) == before.opening_basket(households)
+}
