@@ -78,39 +78,9 @@ fn open(scenario: Scenario) -> Economy fails BadScenario | TooLarge {
 // adjusted and paid, and then households shop. A week that's refused changes nothing.
 export fn Economy.step(edit self, shocks: [Shock]) -> Week fails BadWeek {
   claim if fails { identical(self, old self) }
-  claim if succeeds { @publishes_on_schedule(old self, result) }
-  claim if succeeds { @market.is_at_level(result.actual_level, @households) }
-  claim if succeeds { @adjusts_on_schedule(old self, result) }
-  claim if succeeds { @market.takes_shocks(old @market, shocks) }
-  claim if succeeds { @market.reprices_on_schedule(old @market, result.number) }
-  claim if succeeds {
-    @market.reprices_thin_margins(old @market, result.number, old @contracts)
-  }
-
-  claim if succeeds { @market.goods.keys() == (old @market).goods.keys() }
-  claim if succeeds {
-    every good in result.goods { @market.goods.get(good.name)?.price == good.price }
-  }
-
-  claim if succeeds { reports_every_good(result.goods, @market, @contracts) }
-  claim if succeeds { reports_every_contract(result.contracts, @contracts) }
-  claim if succeeds { (old @ledger).pays_bills_in_turn(result.contracts) }
-  claim if succeeds { @ledger.carries_debts_from(old @ledger, result.contracts) }
-  claim if succeeds {
-    @ledger.balances_from(old @ledger, result.contracts, result.households)
-  }
-
-  claim identical(@households, old @households)
-  claim if succeeds { reports_every_list(result.households, @households) }
-  claim if succeeds {
-    charges_current_prices(result.households, @households, @market, @contracts)
-  }
-
-  claim if succeeds {
-    every week in result.households {
-      shops_by_priority(week) and keeps_back_its_debts(week) and has_power_of_its_income(week)
-    }
-  }
+  claim if succeeds { @sets_prices(old self, shocks, result) }
+  claim if succeeds { @pays_contracts(old self, result) }
+  claim if succeeds { @goes_shopping(old self, result) }
 
   // With no shock, prices stay where they are, however many weeks go by.
   claim if succeeds and (old self).is_at_rest() and shocks.is_empty() { @is_at_rest() }
@@ -131,6 +101,12 @@ export fn Economy.step(edit self, shocks: [Shock]) -> Week fails BadWeek {
 }
 
 fn Economy.run_week(edit self, shocks: [Shock]) -> Week fails UnknownGood | TooLarge {
+  claim if fails { identical(self, old self) }
+  claim if succeeds { @sets_prices(old self, shocks, result) }
+  claim if succeeds { @pays_contracts(old self, result) }
+  claim if succeeds { @goes_shopping(old self, result) }
+  claim if succeeds and (old self).is_at_rest() and shocks.is_empty() { @is_at_rest() }
+
   // The proof steps follow a quiet week, in which no stage gives the next a reason to move.
   spec is_quiet = @is_at_rest() and shocks.is_empty()
   number = @index.this_week()
@@ -158,6 +134,7 @@ fn Economy.run_week(edit self, shocks: [Shock]) -> Week fails UnknownGood | TooL
 
   prove if is_quiet { contracts == @contracts }
   goods = goods_this_week(market, weekly_bills(contracts))
+  prove reports_every_good(goods, market, contracts)
   closing = @ledger.close_week(contracts, @households, market)
 
   // Nothing can fail from here on, so a week takes effect either in full or not at all.
@@ -180,6 +157,15 @@ fn goods_this_week(market: Market, bills: Totals) -> List<GoodWeek> fails TooLar
     every good in result { market.goods.get(good.name)?.price == good.price }
   }
 
+  claim if succeeds {
+    result.size == market.goods.size and every at, good in result {
+      listing = market.goods.value_at(at)
+      good.name == market.goods.key_at(at)
+        and good.price == listing.price
+        and good.cost == listing.exact_cost(bills.of(:shop(listing.shop)))
+    }
+  }
+
   var goods = List<GoodWeek>()
   for name, listing in market.goods {
     goods.push(GoodWeek {
@@ -200,6 +186,39 @@ spec fn Economy.opens_as(self, scenario: Scenario) -> Bool {
     and @contracts.map(contract => contract.terms) == scenario.contracts
     and @index.schedule == scenario.index
     and @index.history() == [opening_level]
+}
+
+// The shocks land, shops reprice their thin margins, and the week reports and measures the prices.
+spec fn Economy.sets_prices(self, before: Economy, shocks: [Shock], week: Week) -> Bool {
+  @market.goods.keys() == before.market.goods.keys()
+    and @market.takes_shocks(before.market, shocks)
+    and @market.reprices_on_schedule(before.market, week.number)
+    and @market.reprices_thin_margins(before.market, week.number, before.contracts)
+    and @market.is_at_level(week.actual_level, @households)
+    and reports_every_good(week.goods, @market, @contracts)
+    and every good in week.goods { @market.goods.get(good.name)?.price == good.price }
+}
+
+// Contracts are adjusted by the newest published figure, and are paid between their own parties.
+spec fn Economy.pays_contracts(self, before: Economy, week: Week) -> Bool {
+  @publishes_on_schedule(before, week)
+    and @adjusts_on_schedule(before, week)
+    and reports_every_contract(week.contracts, @contracts)
+    and before.ledger.pays_bills_in_turn(week.contracts)
+    and @ledger.carries_debts_from(before.ledger, week.contracts)
+    and @ledger.balances_from(before.ledger, week.contracts, week.households)
+}
+
+// Each household buys down the same list as ever, at this week's prices.
+spec fn Economy.goes_shopping(self, before: Economy, week: Week) -> Bool {
+  @households == before.households
+    and reports_every_list(week.households, @households)
+    and charges_current_prices(week.households, @households, @market, @contracts)
+    and every household in week.households {
+      shops_by_priority(household)
+        and keeps_back_its_debts(household)
+        and has_power_of_its_income(household)
+    }
 }
 
 // Every good is reported in the market's order, with its price and what it now costs its shop.
