@@ -3,7 +3,7 @@
 // A panic would cost the caller its economy, so every index and sum has to be proved safe.
 must only panic explicitly
 
-part proofs/settled
+part proofs/free_goods, proofs/settled
 
 import ./household { has_power_of_its_income, keeps_back_its_debts, shops_by_priority }
 import ./ledger { Ledger, charges_current_prices, reports_every_contract, reports_every_list }
@@ -28,6 +28,7 @@ pub type Economy {
   claim @ledger.arrears.size == @contracts.size
   claim has_distinct_names(@households)
   claim @market.is_at_level(@index.current_level(), @households)
+  claim @market.keeps_free_goods_free(@contracts)
 
 // Why a week was refused.
 pub type BadWeek =
@@ -82,6 +83,11 @@ export fn Economy.step(edit self, shocks: [Shock]) -> Week fails BadWeek {
   claim if succeeds { @pays_contracts(old self, result) }
   claim if succeeds { @goes_shopping(old self, result) }
 
+  // No shop comes out of its review with a margin that's still thin.
+  claim if succeeds { @market.restores_margins(result.number, old @contracts) } by {
+    reviews_miss_nothing(old @market, @market, shocks, result.number, old @contracts)
+  }
+
   // With no shock, prices stay where they are, however many weeks go by.
   claim if succeeds and (old self).is_at_rest() and shocks.is_empty() { @is_at_rest() }
 
@@ -133,6 +139,8 @@ fn Economy.run_week(edit self, shocks: [Shock]) -> Week fails UnknownGood | TooL
   }
 
   prove if is_quiet { contracts == @contracts }
+  proof supplies_stay_free(@market, market, shocks, number, @contracts)
+  proof bills_stay_free(market, @contracts, contracts, number, published)
   goods = goods_this_week(market, weekly_bills(contracts))
   prove reports_every_good(goods, market, contracts)
   closing = @ledger.close_week(contracts, @households, market)

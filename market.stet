@@ -215,6 +215,22 @@ pub spec fn Market.reprices_thin_margins(
   }
 }
 
+// Each shop whose date it is has no thin margin left.
+pub spec fn Market.restores_margins(self, week: Int, contracts: [InForce]) -> Bool {
+  every _, listing in @goods {
+    cost = listing.exact_cost(due_from(:shop(listing.shop), contracts))
+    not (listing.reviews.includes(week) and listing.has_thin_margin(cost, listing.price))
+  }
+}
+
+// A good that cost its shop nothing at the opening still does, so it never needs repricing.
+pub spec fn Market.keeps_free_goods_free(self, contracts: [InForce]) -> Bool {
+  every _, listing in @goods {
+    listing.opening_cost > 0
+      or (listing.supply_cost == 0 and due_from(:shop(listing.shop), contracts) == 0)
+  }
+}
+
 // The same goods are on sale in the same order, at the same prices.
 pub spec fn Market.differs_only_in_supplies(self, before: Market) -> Bool {
   @goods.keys() == before.goods.keys() and every name, listing in @goods {
@@ -233,6 +249,7 @@ pub spec fn Market.takes_shocks(self, before: Market, shocks: [Shock]) -> Bool {
 
 spec fn after_shocks(good: Str, supply_cost: Int, shocks: [Shock]) -> Int {
   claim if supply_cost >= 0 { result >= 0 }
+  claim if supply_cost == 0 { result == 0 }
   claim if supply_cost >= 0 and raises_no_cost(shocks) { result <= supply_cost }
 
   last = shocks.last() else return supply_cost
