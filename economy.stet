@@ -79,6 +79,8 @@ fn open(scenario: Scenario) -> Economy fails BadScenario | TooLarge {
 // adjusted and paid, and then households shop. A week that's refused changes nothing.
 export fn Economy.step(edit self, shocks: [Shock]) -> Week fails BadWeek {
   claim if fails { identical(self, old self) }
+  claim if fails :unknown_good(good) { shocks.any(shock => @market.lacks(good, shock)) }
+  claim if succeeds { shocks.all(shock => @market.can_take(shock)) }
   claim if succeeds { @sets_prices(old self, shocks, result) }
   claim if succeeds { @pays_contracts(old self, result) }
   claim if succeeds { @goes_shopping(old self, result) }
@@ -108,6 +110,8 @@ export fn Economy.step(edit self, shocks: [Shock]) -> Week fails BadWeek {
 
 fn Economy.run_week(edit self, shocks: [Shock]) -> Week fails UnknownGood | TooLarge {
   claim if fails { identical(self, old self) }
+  claim if fails UnknownGood(unknown) { shocks.any(shock => @market.lacks(unknown.good, shock)) }
+  claim if succeeds { shocks.all(shock => @market.can_take(shock)) }
   claim if succeeds { @sets_prices(old self, shocks, result) }
   claim if succeeds { @pays_contracts(old self, result) }
   claim if succeeds { @goes_shopping(old self, result) }
@@ -121,6 +125,7 @@ fn Economy.run_week(edit self, shocks: [Shock]) -> Week fails UnknownGood | TooL
   for at, shock in shocks {
     invariant market.differs_only_in_supplies(@market)
     invariant market.takes_shocks(@market, shocks[..at])
+    invariant shocks[..at].all(done => @market.can_take(done))
 
     market.shock(shock)
   }

@@ -63,7 +63,11 @@ pub fn Market.open(shops: [Shop], bills: Totals) -> Market fails BadScenario | T
 }
 
 pub fn Market.shock(edit self, shock: Shock) fails UnknownGood | TooLarge {
-  claim if succeeds { @differs_only_in_supplies(old self) }
+  claim if fails UnknownGood(unknown) { (old self).lacks(unknown.good, shock) }
+  claim if succeeds {
+    (old self).can_take(shock) and @differs_only_in_supplies(old self)
+  }
+
   claim if succeeds {
     every name, listing in @goods {
       (old @goods).get(name) is some(was)
@@ -237,6 +241,15 @@ pub spec fn Market.differs_only_in_supplies(self, before: Market) -> Bool {
     before.goods.get(name) is some(was)
       and listing == Listing { ..was, supply_cost: listing.supply_cost }
   }
+}
+
+pub spec fn Market.can_take(self, shock: Shock) -> Bool {
+  if shock is :one_good(good, _) { @goods.has(good) } else { true }
+}
+
+// The shock names this good, and no shop sells it.
+pub spec fn Market.lacks(self, good: Str, shock: Shock) -> Bool {
+  shock is :one_good(named, _) and named == good and not @goods.has(good)
 }
 
 // Each good's supplies have changed by the shocks that hit it, and by nothing else.
