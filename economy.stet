@@ -51,6 +51,11 @@ BadWeek is Shown {
 export fn Economy.new(scenario: Scenario) -> Economy fails BadScenario {
   claim if succeeds { result.opens_as(scenario) and result.is_at_rest() }
   claim if succeeds { result.has_settled() }
+  claim if scenario.fits_together() {
+    succeeds or fails :priced_below_cost(_, _) or fails :too_large
+  } else {
+    fails
+  }
 
   scenario.check()
   open(scenario) catch TooLarge(_) { fail BadScenario.too_large }

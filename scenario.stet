@@ -82,22 +82,35 @@ BadScenario is Shown {
 pub fn Scenario.check(self) fails BadScenario {
   claim if succeeds { has_distinct_names(@households) }
   claim if succeeds { has_no_repeats(goods_sold_by(@shops)) }
+  claim succeeds == @fits_together()
 
   if @households.is_empty() { fail :no_households }
 
   var parties = Set<Party>(), goods = Set<Text>()
   for at, shop in @shops {
     invariant goods.keys() == goods_sold_by(@shops[..at])
+    invariant has_no_repeats(@shops[..at].map(done => done.name))
+    invariant every party: Party { parties.has(party) == is_among(party, @shops[..at], []) }
 
     if not parties.add(:shop(shop.name)) { fail :duplicate_shop(shop.name) }
     for line, good in shop.goods {
       invariant goods.keys() == goods_sold_by(@shops[..at]) + names_of(shop.goods[..line])
 
+      prove goods_sold_by(@shops)
+        == goods_sold_by(@shops[..at]) + names_of(shop.goods) + goods_sold_by(@shops[at + 1..])
+      prove goods_sold_by(@shops)[goods.size] == good.name
+      prove every earlier, name in goods.keys() { goods_sold_by(@shops)[earlier] == name }
       if not goods.add(good.name) { fail :duplicate_good(good.name) }
     }
   }
 
-  for household in @households {
+  for at, household in @households {
+    invariant has_distinct_names(@households[..at])
+    invariant every done in @households[..at] { done.wants_some_of(goods_sold_by(@shops)) }
+    invariant every party: Party {
+      parties.has(party) == is_among(party, @shops, @households[..at])
+    }
+
     name = household.name
     if not parties.add(:household(name)) { fail :duplicate_household(name) }
     if household.shopping_list.is_empty() { fail :empty_shopping_list(name) }
@@ -106,7 +119,9 @@ pub fn Scenario.check(self) fails BadScenario {
     }
   }
 
-  for contract in @contracts {
+  for at, contract in @contracts {
+    invariant every done in @contracts[..at] { @has_parties_of(done) }
+
     check_party(contract, contract.payer, parties)
     check_party(contract, contract.payee, parties)
     if contract.payer == contract.payee { fail :pays_itself(contract.name) }
@@ -119,6 +134,36 @@ fn check_party(contract: Contract, party: Party, known: Set<Party>) fails BadSce
     :household(name) => fail :unknown_party(contract.name, "household {name}")
     :shop(name) => fail :unknown_party(contract.name, "shop {name}")
     :outside => {}
+  }
+}
+
+// Every name means exactly one thing, every household wants something that's on sale, and every
+// contract is between two different parties.
+pub spec fn Scenario.fits_together(self) -> Bool {
+  not @households.is_empty()
+    and has_distinct_names(@households)
+    and has_no_repeats(@shops.map(shop => shop.name))
+    and has_no_repeats(goods_sold_by(@shops))
+    and @households.all(household => household.wants_some_of(goods_sold_by(@shops)))
+    and every contract in @contracts { @has_parties_of(contract) }
+}
+
+pub spec fn Household.wants_some_of(self, goods: [Text]) -> Bool {
+  not @shopping_list.is_empty() and every need in @shopping_list { goods.has(need.good) }
+}
+
+spec fn Scenario.has_parties_of(self, contract: Contract) -> Bool {
+  Contract { payer, payee, .. } = contract
+  payer != payee
+    and (payer is :outside or is_among(payer, @shops, @households))
+    and (payee is :outside or is_among(payee, @shops, @households))
+}
+
+spec fn is_among(party: Party, shops: [Shop], households: [Household]) -> Bool {
+  match party {
+    :household(name) => households.any(household => household.name == name)
+    :shop(name) => shops.any(shop => shop.name == name)
+    :outside => false
   }
 }
 
