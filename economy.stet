@@ -27,6 +27,7 @@ pub type Economy {
 }
   claim @ledger.arrears.size == @contracts.size
   claim has_distinct_names(@households)
+  claim not @households.is_empty() and @market.stocks(@households)
   claim @market.is_at_level(@index.current_level(), @households)
   claim @market.keeps_free_goods_free(@contracts)
 
@@ -49,6 +50,7 @@ BadWeek is Shown {
 // Opens an economy at week 0, with the index at 100. The margins that the shops have then are the
 // ones that they'll defend.
 export fn Economy.new(scenario: Scenario) -> Economy fails BadScenario {
+  claim never panics
   claim if succeeds { result.opens_as(scenario) and result.is_at_rest() }
   claim if succeeds { result.has_settled() }
   claim if scenario.fits_together() {
@@ -62,8 +64,9 @@ export fn Economy.new(scenario: Scenario) -> Economy fails BadScenario {
 }
 
 fn open(scenario: Scenario) -> Economy fails BadScenario | TooLarge {
-  proved require has_distinct_names(scenario.households)
-  proved require has_no_repeats(goods_sold_by(scenario.shops))
+  proved require scenario.fits_together()
+
+  claim succeeds or fails BadScenario.priced_below_cost(_, _) or fails TooLarge(_)
 
   contracts = scenario.contracts.map(terms => InForce.new(terms))
   market = Market.open(scenario.shops, weekly_bills(contracts))
@@ -83,6 +86,7 @@ fn open(scenario: Scenario) -> Economy fails BadScenario | TooLarge {
 // Runs the next week. The shocks land, shops reprice, the index is published, contracts are
 // adjusted and paid, and then households shop. A week that's refused changes nothing.
 export fn Economy.step(edit self, shocks: [Shock]) -> Week fails BadWeek {
+  claim never panics
   claim if fails { identical(self, old self) }
   claim if fails :unknown_good(good) { shocks.any(shock => @market.lacks(good, shock)) }
   claim if succeeds { shocks.all(shock => @market.can_take(shock)) }

@@ -33,6 +33,9 @@ pub spec fn has_power_of_its_income(week: HouseholdWeek) -> Bool {
 }
 
 pub fn live_week(name: Str, finances: Finances, list: [Line]) -> HouseholdWeek fails TooLarge {
+  proved require not list.is_empty()
+
+  claim never panics
   claim if succeeds {
     shops_by_priority(result) and keeps_back_its_debts(result) and has_power_of_its_income(result)
   }

@@ -50,6 +50,7 @@ pub fn Ledger.close_week(
   market: Market,
 ) -> Closing fails TooLarge {
   proved require @arrears.size == contracts.size and has_distinct_names(households)
+  proved require market.stocks(households)
 
   claim if succeeds { result.ledger.carries_debts_from(self, result.contracts) }
   claim if succeeds { reports_every_contract(result.contracts, contracts) }
@@ -210,7 +211,7 @@ fn live_weeks(
   settlement: Settlement,
   market: Market,
 ) -> List<HouseholdWeek> fails TooLarge {
-  proved require settlement.is_covered_by(savings)
+  proved require settlement.is_covered_by(savings) and market.stocks(households)
 
   households.map(household => {
     party: Party = :household(household.name)

@@ -105,6 +105,9 @@ pub fn Market.review(edit self, week: Int, bills: Totals) fails TooLarge {
 
 // The index's basket is everything on every household's list, whether it's bought or given up.
 pub fn Market.level(self, households: [Household]) -> Level fails TooLarge {
+  proved require not households.is_empty() and @stocks(households)
+
+  claim never panics
   claim if succeeds { @is_at_level(result, households) }
   claim if succeeds and every _, listing in @goods { listing.price == listing.opening_price } {
     result == opening_level
@@ -114,11 +117,13 @@ pub fn Market.level(self, households: [Household]) -> Level fails TooLarge {
   for at, household in households {
     invariant cost_now == @basket(households[..at])
     invariant opening_cost == @opening_basket(households[..at])
+    invariant at == 0 or opening_cost > 0
 
     list = household.shopping_list
     for line, need in list {
       invariant cost_now == @basket(households[..at]) + @price_of(list[..line])
       invariant opening_cost == @opening_basket(households[..at]) + @opening_price_of(list[..line])
+      invariant (at == 0 and line == 0) or opening_cost > 0
 
       listing = @listing(need.good)
       cost_now = to_cents(i128(need.quantity) * listing.price + cost_now)
@@ -130,6 +135,9 @@ pub fn Market.level(self, households: [Household]) -> Level fails TooLarge {
 }
 
 pub fn Market.priced(self, list: [Need]) -> List<Line> {
+  proved require @sells(list)
+
+  claim never panics
   claim result.size == list.size and every at, line in result {
     line.good == list[at].good
       and line.quantity == list[at].quantity
@@ -164,6 +172,15 @@ spec fn lists(listings: Map<Text, Listing>, shop: Shop, goods: [Good]) -> Bool {
       and listing.price == good.price
       and listing.supply_cost == good.supply_cost
   }
+}
+
+// Every household wants something, and all that it wants is on sale.
+pub spec fn Market.stocks(self, households: [Household]) -> Bool {
+  every household in households { @sells(household.shopping_list) }
+}
+
+pub spec fn Market.sells(self, list: [Need]) -> Bool {
+  not list.is_empty() and every need in list { @goods.has(need.good) }
 }
 
 // The level is what all the lists cost now as a percentage of what they cost at the opening, to the
