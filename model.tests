@@ -1,16 +1,18 @@
 // Compares the library with a plain model, on generated towns. The model is written from SPEC.md
-// and NOTES.md. It counts cent by cent and unit by unit, and calls none of the library's rules.
+// and NOTES.md. It searches for each price, shops unit by unit, and calls none of the library's
+// rules.
 
 import sim
-import ./economy { Economy }
+import ./economy { BadWeek, Economy }
 import ./market { Shock }
 import ./rules/amounts { Percent }
 import ./rules/calendar { Calendar }
 import ./rules/contracts { Contract }
 import ./rules/parties { Party }
-import ./rules/price_index { IndexSchedule }
+import ./rules/price_index { Figure, IndexSchedule }
+import ./rules/shopping { Purchase }
 import ./scenario { Good, Household, Need, Scenario, Shop }
-import ./week { Week }
+import ./week { ContractWeek, GoodWeek, HouseholdWeek, Week }
 
 const good_names: List<Text> = ["bread", "milk", "beef", "shoes"]
 const household_names: List<Text> = ["Ana", "Beto", "Carla"]
@@ -79,7 +81,15 @@ fn is_date(calendar: Calendar, week: Int) -> Bool {
   date == week
 }
 
-fn nearest(amount: Int, divisor: Int) -> Int { (2 * amount + divisor) / (2 * divisor) }
+fn nearest(amount: i128, divisor: i128) -> i128 { (2 * amount + divisor) / (2 * divisor) }
+
+// README.md's limit is a trillion pesos, for any amount or total.
+const limit = 1_000_000_000_000 * 100
+
+fn counted(amount: i128) -> Int fails BadWeek {
+  if amount > limit { fail :too_large }
+  Int(amount)
+}
 
 data Survey { week: Int, level: Int }
 
@@ -119,47 +129,58 @@ fn Model.bills(self, party: Party) -> Int {
     if contract.payer == party { total += @amounts[at] }
   }
 
-  total
+  counted(total)
 }
 
 fn Model.cost(self, shop: Shop, good: Good) -> Int {
-  overhead = (@bills(:shop(shop.name)) * good.price).ceil_div(shop.usual_sales)
-  @supply_costs[good.name] + overhead
+  bills = i128(@bills(:shop(shop.name)))
+  overhead = (bills * good.price + shop.usual_sales - 1) / shop.usual_sales
+  counted(overhead + @supply_costs[good.name])
 }
 
 fn Model.list_price(self, household: Household) -> Int {
   household.shopping_list.sum(need => need.quantity * @prices[need.good])
 }
 
-fn Model.basket(self) -> Int { @town.households.sum(household => @list_price(household)) }
+fn Model.basket(self) -> Int {
+  counted(@town.households.sum(household => @list_price(household)))
+}
 
 fn Model.shock(edit self, shock: Shock) {
+  if shock is :one_good(good, _) and not good_names.has(good) { fail BadWeek.unknown_good(good) }
   for name in good_names {
     change = match shock {
       :all_goods(change) => change.units
       :one_good(good, change) => if good == name { change.units } else { 0 }
     }
 
-    @supply_costs[name] = nearest(@supply_costs[name] * (10_000 + change), 10_000)
+    @supply_costs[name] = counted(nearest((i128(change) + 10_000) * @supply_costs[name], 10_000))
   }
 }
 
 fn Model.reprice(edit self, opening: Model) {
   for shop in opening.town.shops {
-    if not is_date(shop.reviews, @week) { continue }
     for good in shop.goods {
-      cost = @cost(shop, good)
-      opening_margin = good.price - opening.cost(shop, good)
+      cost = i128(@cost(shop, good))
+      if not is_date(shop.reviews, @week) { continue }
+      opening_margin = i128(good.price - opening.cost(shop, good))
 
       // A margin is (price - cost) / price, and these comparisons of two margins are multiplied
       // out.
-      var price = @prices[good.name]
+      var price = i128(@prices[good.name])
       if (price - cost) * good.price * 10_000 >= opening_margin * price * shop.thin_below.units {
         continue
       }
 
-      while (price - cost) * good.price < opening_margin * price { price += 1 }
-      @prices[good.name] = price
+      // Go up in ever smaller strides, to the last price that falls short of the opening margin.
+      var stride = i128(1) << 47
+      while stride >= 1 {
+        higher = price + stride
+        if (higher - cost) * good.price < opening_margin * higher { price = higher }
+        stride /= 2
+      }
+
+      @prices[good.name] = counted(price + 1)
     }
   }
 }
@@ -175,101 +196,152 @@ fn Model.adjust(edit self) {
   for at, contract in copy @town.contracts {
     if not is_date(contract.adjustments, @week) { continue }
     used = @levels_used[at]
-    raise = @amounts[at] * (@published.level - used) * contract.indexation.units
-    @amounts[at] += nearest(raise, used * 10_000)
+    raise = i128(@amounts[at]) * (@published.level - used) * contract.indexation.units
+    @amounts[at] = counted(nearest(raise, i128(used) * 10_000) + @amounts[at])
     @levels_used[at] = @published.level
   }
 }
 
-// Returns what was paid on each contract.
-fn Model.pay(edit self) -> List<Int> {
+fn Model.pay(edit self) -> List<ContractWeek> {
   var paid = @amounts.map(_ => 0)
   for is_households_turn in [false, true] {
     for at, contract in copy @town.contracts {
       if (contract.payer is :household(_)) != is_households_turn { continue }
-      due = @amounts[at] + @arrears[at]
+      due = counted(@amounts[at] + @arrears[at])
       paid[at] = if is_households_turn { min(due, @cash[contract.payer]) } else { due }
       @arrears[at] = due - paid[at]
-      @cash.get_or_insert(contract.payer, 0) -= paid[at]
-      @cash.get_or_insert(contract.payee, 0) += paid[at]
+      if is_households_turn { @cash[contract.payer] -= paid[at] }
+      if contract.payee is :household(_) { @cash[contract.payee] += paid[at] }
     }
   }
 
-  paid
+  List.filled_by(paid.size, at => {
+    Contract { name, payer, payee, .. } = @town.contracts[at]
+    ContractWeek { name, payer, payee, amount: @amounts[at], paid: paid[at], unpaid: @arrears[at] }
+  })
 }
 
-fn Model.expect_shopping(edit self, position: Size, paid: [Int], week: Week) {
-  household = copy @town.households[position]
-  party: Party = :household(household.name)
+data Account { income: Int, bills_paid: Int, debt: Int }
+
+fn account(party: Party, contracts: [ContractWeek]) -> Account {
   var income = 0, bills_paid = 0, debt = 0
-  for at, contract in @town.contracts {
-    if contract.payee == party { income += paid[at] }
+  for contract in contracts {
+    if contract.payee == party { income += contract.paid }
     if contract.payer == party {
-      (bills_paid, debt) = (bills_paid + paid[at], debt + @arrears[at])
+      (bills_paid, debt) = (bills_paid + contract.paid, debt + contract.unpaid)
     }
   }
+
+  Account { income: counted(income), bills_paid: counted(bills_paid), debt: counted(debt) }
+}
+
+fn Model.shop(edit self, household: Household, contracts: [ContractWeek]) -> HouseholdWeek {
+  party: Party = :household(household.name)
+  Account { income, bills_paid, debt } = account(party, contracts)
+  cash = counted(@cash[party])
 
   // Start with a full cart, and put back the least important unit until the rest is affordable.
   list = household.shopping_list
   var cart = list.map(need => Int(need.quantity)), total = @list_price(household)
-  while total > 0 and total > @cash[party] - debt {
+  while total > 0 and total > cash - debt {
     last = cart.find_last_where(count => count > 0) else panic("the cart isn't empty")
     cart[last] -= 1
     total -= @prices[list[last].good]
   }
 
-  @cash[party] -= total
-  cost_of_living = @bills(party) + @list_price(household)
-  seen = week.households[position]
-  expect seen.name == household.name and seen.purchases.size == list.size
-  for at, purchase in seen.purchases {
-    expect purchase.good == list[at].good and purchase.price == @prices[purchase.good]
-    expect purchase.bought == cart[at] and purchase.given_up == list[at].quantity - cart[at]
+  @cash[party] = cash - total
+  cost_of_living = counted(@bills(party) + @list_price(household))
+  HouseholdWeek {
+    name: household.name,
+    purchasing_power: Percent.units(income * 10_000 / cost_of_living),
+    income,
+    cost_of_living,
+    bills_paid,
+    spent: total,
+    savings: cash - total,
+    debt,
+    purchases: List.filled_by(list.size, at => Purchase {
+      good: list[at].good,
+      price: @prices[list[at].good],
+      bought: cart[at],
+      given_up: list[at].quantity - cart[at],
+    }),
   }
-
-  expect seen.income == income and seen.bills_paid == bills_paid and seen.debt == debt
-  expect seen.spent == total and seen.savings == @cash[party]
-  expect seen.cost_of_living == cost_of_living
-  expect seen.purchasing_power.units == income * 10_000 / cost_of_living
 }
 
-fn Model.expect_week(edit self, opening: Model, shocks: [Shock], week: Week) {
+// A week that's refused leaves the model partway through, so this is called on a copy.
+fn Model.step(edit self, opening: Model, shocks: [Shock]) -> Week fails BadWeek {
   @week += 1
   for shock in shocks { @shock(shock) }
   @reprice(opening)
-  level = nearest(@basket() * 10_000, opening.basket())
+  level = Int(nearest(i128(@basket()) * 10_000, opening.basket()))
   @publish(level)
   @adjust()
-  paid = @pay()
+  contracts = @pay()
 
-  expect week.number == @week and week.actual_level.units == level
-  expect week.published.measured_week == @published.week
-  expect week.published.level.units == @published.level
-  expect week.goods.map(good => (good.name, Int(good.price), Int(good.cost)))
-    == @town.shops.flat_map(shop => {
-      shop.goods.map(good => (good.name, @prices[good.name], @cost(shop, good)))
-    })
+  // Shops' and outsiders' totals aren't reported, but they have the same limit.
+  for contract in contracts {
+    _ = account(contract.payer, contracts)
+    _ = account(contract.payee, contracts)
+  }
 
-  expect week.contracts.map(each => (each.name, each.payer, each.payee))
-    == @town.contracts.map(each => (each.name, each.payer, each.payee))
-  expect week.contracts.map(contract => Int(contract.amount)) == @amounts
-  expect week.contracts.map(contract => Int(contract.paid)) == paid
-  expect week.contracts.map(contract => Int(contract.unpaid)) == @arrears
-  expect week.households.size == @town.households.size
-  for position in 0..week.households.size { @expect_shopping(position, paid, week) }
+  Week {
+    number: @week,
+    published: Figure { measured_week: @published.week, level: Percent.units(@published.level) },
+    actual_level: Percent.units(level),
+    goods: @town.shops.flat_map(shop => shop.goods.map(good => GoodWeek {
+      name: good.name,
+      price: @prices[good.name],
+      cost: @cost(shop, good),
+    })),
+    contracts,
+    households: opening.town.households.map(household => @shop(household, contracts)),
+  }
 }
 
-test "every week of a generated town agrees with the model" (_run: u8) {
-  town = draw_town()
+// The library and the model, running the same town side by side.
+type Trial { economy: Economy, model: Model, opening: Model }
+
+// Returns none if the model expects the town to be refused, and it is.
+fn Trial.open(town: Scenario) -> Trial? {
   opening = Model.new(town)
   if town.shops.any(shop => shop.goods.any(good => opening.cost(shop, good) > good.price)) {
     expect Economy.new(town) fails :priced_below_cost(_, _)
-    return
+    return none
   }
 
-  var economy = Economy.new(town), model = copy opening
-  for _ in 0..24 {
-    shocks = draw_shocks()
-    model.expect_week(opening, shocks, economy.step(shocks))
+  Trial { economy: Economy.new(town), model: opening, opening }
+}
+
+// Expects both to give the same week, or the same refusal. Returns the refusal, if there was one.
+fn Trial.step(edit self, shocks: [Shock]) -> BadWeek? {
+  var next = copy @model
+  expected = next.step(@opening, shocks) catch refusal {
+    before = copy @economy
+    expect @economy.step(shocks) fails refusal
+    expect @economy == before
+    return refusal
+  }
+
+  expect @economy.step(shocks) == expected
+  @model = next
+  none
+}
+
+test "every week of a generated town agrees with the model" (_run: u8) {
+  var trial = Trial.open(draw_town()) else return
+  for _ in 0..24 { expect trial.step(draw_shocks()) is none }
+}
+
+test "a town goes on after a refused week as if it had never been tried" (_run: u8) {
+  var trial = Trial.open(draw_town()) else return
+  for _ in 0..12 {
+    expect trial.step(draw_shocks()) is none
+    expect trial.step(draw_shocks() + [:one_good("soy", 10)]) == :unknown_good("soy")
+
+    // This takes even a cent past the limit.
+    has_supplies = trial.model.supply_costs.any((_, cost) => cost > 0)
+    refusal = trial.step([:all_goods(90_000_000_000_000_000)])
+    expect (refusal == :too_large) == has_supplies
   }
 }
