@@ -20,26 +20,39 @@ const shop_names: List<Text> = ["grocer", "market"]
 
 fn draw(low: Int, high: Int) -> Int { low + Sim.below(high - low + 1) }
 
+// Round figures are the ones that make ties.
+fn draw_percent(most: Int) -> Percent {
+  Percent.units(if draw(0, 3) < 3 { 2500 * draw(0, most / 25) } else { draw(0, 100 * most) })
+}
+
 fn draw_calendar() -> Calendar { Calendar { first_week: draw(1, 6), every_weeks: draw(1, 4) } }
 
-// Amounts are small, so that rounding matters and households often run short.
-fn draw_town() -> Scenario {
+// What a town's amounts are multiplied by. Small ones make rounding matter.
+table Scale  | times: Int {
+  cents      | 1
+  pesos      | 200_000         // A good costs up to 120,000 pesos, and a wage 400,000 a week.
+  near_limit | 30_000_000_000  // A few weeks' savings or debts can reach a trillion pesos.
+}
+
+// Households often run short, at any scale.
+fn draw_town(scale: Scale = :cents) -> Scenario {
+  times = scale.times
   var shops = shop_names.map(name => Shop {
     name,
     goods: [],
     reviews: draw_calendar(),
-    thin_below: Percent.units(2500 * draw(0, 4)),
-    usual_sales: draw(400, 3000),
+    thin_below: draw_percent(100),
+    usual_sales: draw(400 * times, 3000 * times),
   })
 
   for name in good_names {
-    price = draw(1, 60)
+    price = draw(1, 60 * times)
     shops[draw(0, 1)].goods.push(Good { name, price, supply_cost: draw(0, price * 2 / 3) })
   }
 
   households = household_names.map(name => Household {
     name,
-    savings: draw(0, 200),
+    savings: draw(0, 200 * times),
     shopping_list: List.filled_by(draw(1, 4), _ => Need {
       good: good_names[draw(0, 3)],
       quantity: draw(1, 3),
@@ -55,9 +68,9 @@ fn draw_town() -> Scenario {
       name: "contract {number}",
       payer: parties[payer],
       payee: parties[(payer + draw(1, 5)) % 6],
-      amount: draw(0, 200),
+      amount: draw(0, 200 * times),
       adjustments: draw_calendar(),
-      indexation: Percent.units(2500 * draw(0, 5)),
+      indexation: draw_percent(125),
     }
   })
 
@@ -329,12 +342,12 @@ fn Trial.step(edit self, shocks: [Shock]) -> BadWeek? {
 }
 
 test "every week of a generated town agrees with the model" (_run: u8) {
-  var trial = Trial.open(draw_town()) else return
+  var trial = Trial.open(draw_town(each(:cents, :pesos))) else return
   for _ in 0..24 { expect trial.step(draw_shocks()) is none }
 }
 
 test "a town goes on after a refused week as if it had never been tried" (_run: u8) {
-  var trial = Trial.open(draw_town()) else return
+  var trial = Trial.open(draw_town(each(:cents, :pesos))) else return
   for _ in 0..12 {
     expect trial.step(draw_shocks()) is none
     expect trial.step(draw_shocks() + [:one_good("soy", 10)]) == :unknown_good("soy")
@@ -344,4 +357,41 @@ test "a town goes on after a refused week as if it had never been tried" (_run: 
     refusal = trial.step([:all_goods(90_000_000_000_000_000)])
     expect (refusal == :too_large) == has_supplies
   }
+}
+
+// Supplies rise by 30% to 90% a year, and nothing passes the limit.
+test "ten years of inflation in real pesos agree with the model" (_run: u8) {
+  set_time_limit(120s)
+  var town = draw_town(:pesos)
+
+  // Above 100%, raises would feed on themselves until the limit, as the next test has them do.
+  for edit contract in town.contracts { contract.indexation = min(contract.indexation, 100) }
+  var trial = Trial.open(town) else return
+  crawl = Percent.units(draw(50, 125))
+  for _ in 0..520 { expect trial.step([:all_goods(crawl)]) is none }
+}
+
+test "a hyperinflation is refused in just the week that passes the limit" (_run: u8) {
+  set_time_limit(120s)
+  var town = draw_town(each(Scale.all))
+  for edit contract in town.contracts {
+    if draw(0, 9) == 9 { contract.indexation = draw_percent(10_000) }
+  }
+
+  var trial = Trial.open(town) else return
+  if trial.model.supply_costs.all((_, cost) => cost == 0) { return }
+
+  // At 50% a week, even a cent passes the limit within 80 weeks.
+  spiral: Shock = :all_goods(Percent.units(draw(5000, 9000)))
+  var weeks = 0
+  while trial.step([spiral]) is none { weeks += 1 }
+  expect weeks < 80
+
+  // Milder weeks may still fit, and the model says which.
+  for _ in 0..12 { _ = trial.step(draw_shocks()) }
+}
+
+test "savings and debts near the limit agree with the model, and so do their refusals" (_run: u8) {
+  var trial = Trial.open(draw_town(:near_limit)) else return
+  for _ in 0..52 { _ = trial.step(draw_shocks()) }
 }
