@@ -39,6 +39,8 @@ pub fn Market.open(shops: [Shop], bills: Totals) -> Market fails BadScenario | T
       invariant every done in shops[..at] { lists(goods, done, done.goods) }
       invariant lists(goods, shop, shop.goods[..line])
 
+      // The names so far are the start of a list with no repeats, so this one replaces none of
+      // them.
       prove goods_sold_by(shops)
         == goods_sold_by(shops[..at]) + names_of(shop.goods) + goods_sold_by(shops[at + 1..])
       prove goods_sold_by(shops)[goods.size] == good.name

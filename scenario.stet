@@ -96,6 +96,7 @@ pub fn Scenario.check(self) fails BadScenario {
     for line, good in shop.goods {
       invariant goods.keys() == goods_sold_by(@shops[..at]) + names_of(shop.goods[..line])
 
+      // The names so far are the start of the whole list, so a name that's among them is a repeat.
       prove goods_sold_by(@shops)
         == goods_sold_by(@shops[..at]) + names_of(shop.goods) + goods_sold_by(@shops[at + 1..])
       prove goods_sold_by(@shops)[goods.size] == good.name

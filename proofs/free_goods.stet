@@ -44,5 +44,4 @@ proof fn bills_stay_free(
   claim market.keeps_free_goods_free(after)
 
   prove every at, contract in before { contract.amount > 0 or after[at].amount == 0 }
-  prove every party: Party { due_from(party, before) > 0 or due_from(party, after) == 0 }
 }

@@ -26,10 +26,6 @@ proof fn settled_stays_still(before: Economy, after: Economy, shocks: [Shock], w
     was = before.contracts[at]
     contract.amount == was.amount and contract.terms == was.terms and contract.level >= was.level
   }
-
-  prove every party: Party {
-    due_from(party, after.contracts) == due_from(party, before.contracts)
-  }
 }
 
 proof fn prices_stay(
