@@ -13,7 +13,8 @@
 2. A wage or a rent changes only on its own dates.
 3. Every payment is in whole cents, and no household gains or loses a cent that wasn't paid.
 4. A household gives up its least important purchases first, and no more than it has to.
-5. With no shock or change in costs, prices stay where they are.
+5. With no shock or change in costs, prices stay where they are. That's so at the opening, and again
+   whenever a shock's echoes have died out.
 6. A week that's refused leaves the economy as it was.
 
 ## Other rules
@@ -35,3 +36,6 @@
 - A line of a shopping list is given up a unit at a time, and isn't made up for in a later week.
 - Several shocks in one week apply in order. A shock can be as low as -100%, and indexation can be
   from 0% to 10,000%.
+- The limit of a trillion pesos also covers totals that a week doesn't report: the index's basket,
+  and what any one shop, or all outsiders together, pay or are paid. Savings and debts count too, so
+  an economy can reach it with no shock. Weeks are then refused for as long as they would pass it.

@@ -81,26 +81,60 @@ just covers the week. No amount or total may pass a trillion pesos, and a week i
 is refused as `TooLarge`. NOTES.md has the finer rules.
 
 ## What's proved
-These hold for every economy, in every week that `step` returns:
-- A contract changes only on its own dates, and only by its share of the rise in the published
-  index, to the nearest cent. That figure is the opening one, or from a survey whose delay is over.
-- Payments are whole cents. What's due on a contract is either paid or still owed. A household's
-  savings change by exactly what it was paid and what it paid, and never go below zero.
-- A household buys nothing that ranks below something it gave up. What it has left, after its
-  debts, wouldn't buy one more of the first thing that it gave up.
-- A price changes only on its shop's dates, and never falls.
-- From the opening until the first shock, no price, wage, rent or index figure moves.
+An economy opens with just the households, goods, contracts and index that its scenario gives, and
+with nothing owed. Then these hold for every economy, in every week that `step` returns.
 
-Also, a week that's refused changes nothing, and no sum overflows.
+**Prices**
+- A good's supplies change by exactly the shocks that hit it. Its cost is its supplies and its share
+  of the contracts that its shop pays.
+- A price changes only on its shop's dates, and only if its margin is thin. It then rises to the
+  lowest price that restores the opening margin. No price falls, and no margin is still thin at the
+  end of a review, though that week's raises may thin it again.
+- From the opening until the first shock, no price, wage, rent or index figure moves.
+- An economy has *settled* when no margin is thin, and every indexed contract has been adjusted for
+  the highest level that prices have reached. It opens that way. Whenever it has settled, no price,
+  wage or rent moves until a shock raises a cost, so a shock of 0% or a fall moves none of them.
+- The week reports every good, in the scenario's order, with its price and its cost.
+
+**The index and contracts**
+- The level of prices is what all the shopping lists cost that week, against their opening cost.
+- The published figure is the level from the newest survey whose delay is over, or the opening one
+  if there's none yet.
+- A contract changes only on its own dates, and only by its share of the rise in that figure, to
+  the nearest cent.
+- Payments are whole cents, and go from each contract's own payer to its own payee. What's due is
+  either paid or still owed. Shops and outsiders pay first and in full. Households then pay in the
+  scenario's order, and a bill is only left unpaid if the money has run out by its turn.
+
+**Households**
+- A household's savings change by exactly what it was paid and what it paid, and never go below zero.
+- Its list stays as the scenario gave it, and every unit on it is reported as bought or given up,
+  at that week's price.
+- It buys nothing that ranks below something it gave up, and doesn't shop with money that it owes.
+  What it has left, after its debts, wouldn't buy one more of the first thing that it gave up.
+- Its purchasing power is what it was paid that week, as a percentage of that week's bills and of
+  its whole list at that week's prices.
+
+**Refusals**
+- A week that's refused changes nothing. A shock to a good that nobody sells is always refused, and
+  `UnknownGood` always names such a good.
+- A scenario is refused if it has no households, an empty list, a repeated or unknown name of a
+  household, shop or good, or a contract whose payer is its payee. Any other scenario can only be
+  refused as `PricedBelowCost` or `TooLarge`.
+- Neither `Economy::new` nor `step` can panic or overflow, short of running out of memory.
 
 ## What's only tested
-The formulas for a good's cost, a new price, the index and purchasing power are proved one at a time,
-but that a week feeds them the right numbers, and charges households the shops' prices, is only
-tested. So are the size of a shock, when a margin counts as thin, the order in which bills are paid,
-that the economy opens as the scenario describes it, and which scenarios and weeks are refused. The
-tests include weeks worked out by hand, generated towns compared with a plain model, and the Rust
-caller's own in hosts/rust/tests.
+- That a week or a scenario is refused as `TooLarge` only when it passes the limit. The proofs would
+  allow any week to be refused that way.
+- That `PricedBelowCost` is only given for such a good, and which reason a bad scenario is given.
+- That a shocked economy ever settles. Some never do, as when raises are well above inflation.
+- The generated Rust crate and the sample caller, by the tests in hosts/rust/tests. The proofs stop
+  at the Stet functions that the crate calls.
 
-Numbers are checked against their ranges on every call. Three facts that `Economy::new` establishes
-are checked again at run time: that listed goods are on sale, that each household's week costs
-something, and that the index's basket does.
+The other tests are weeks worked out by hand, and generated towns compared week by week with a plain
+model. Those towns have amounts of a few cents, of real pesos and near the limit. Their runs include
+ten years of inflation, hyperinflations that reach the limit, and refused weeks along the way. Each
+has three households, two shops and four goods.
+
+## What's checked at run time
+Each number that Rust passes in is checked against its range, on every call.
