@@ -93,7 +93,7 @@ with nothing owed. Then these hold for every economy, in every week that `step` 
 - From the opening until the first shock, no price, wage, rent or index figure moves.
 - An economy has *settled* when no margin is thin, and every indexed contract has been adjusted for
   the highest level that prices have reached. It opens that way. Whenever it has settled, no price,
-  wage or rent moves until a shock raises a cost, so a shock of 0% or a fall moves none of them.
+  wage or rent moves until there's a shock of more than 0%. Cheaper supplies move none of them.
 - The week reports every good, in the scenario's order, with its price and its cost.
 
 **The index and contracts**
@@ -127,7 +127,7 @@ with nothing owed. Then these hold for every economy, in every week that `step` 
 - That a week or a scenario is refused as `TooLarge` only when it passes the limit. The proofs would
   allow any week to be refused that way.
 - That `PricedBelowCost` is only given for such a good, and which reason a bad scenario is given.
-- That a shocked economy ever settles. Some never do, as when raises are well above inflation.
+- That a shocked economy ever settles. One may not, if its raises are well above inflation.
 - The generated Rust crate and the sample caller, by the tests in hosts/rust/tests. The proofs stop
   at the Stet functions that the crate calls.
 
