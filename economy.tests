@@ -1,4 +1,5 @@
 import ./rules/amounts { max_cents }
+import ./rules/contracts { Contract }
 import ./rules/pricing { Change }
 import ./sample { small_town }
 import ./week { ContractWeek }
@@ -82,6 +83,22 @@ test "rent that can't be paid is owed, and is paid before any shopping once the 
     paid: 12_500,
     unpaid: 0,
   }
+}
+
+// Ana works for Beto, so her wage of 100.00 arrives after the rent's turn and before the loan's.
+test "a household that's paid by another doesn't give its rent money to a lower bill" {
+  var town = small_town()
+  town.households.push(Household { ..town.households[0], name: "Beto", savings: 1_000_000 })
+  [wage, rent] = town.contracts else panic("the town has two contracts")
+  town.contracts = [
+    rent,
+    Contract { ..wage, payer: :household("Beto") },
+    Contract { ..rent, name: "loan", amount: 10_000 },
+  ]
+
+  weeks = weeks_after(:all_goods(0), 4, town)
+  expect weeks.map(week => Int(week.contracts[0].paid)) == [0, 4000, 4000, 4000]
+  expect weeks.map(week => Int(week.contracts[2].paid)) == [6000, 6000, 6000, 6000]
 }
 
 test "a week that's refused changes nothing, even by its earlier shocks" {
