@@ -8,7 +8,8 @@ import ./rules/amounts { Cents, TooLarge, to_cents }
 import ./rules/contracts { InForce, due_from, weekly_bills }
 import ./rules/parties { Party, Totals }
 import ./rules/payments {
-  Bill, Payment, Settlement, paid_by, paid_to, pays_in_turn, settle, unpaid_by,
+  Bill, Payment, Settlement, paid_by, paid_to, pays_in_turn, puts_first_bills_first, settle,
+  unpaid_by,
 }
 import ./rules/shopping { spent_on }
 import ./scenario { Household, has_distinct_names }
@@ -110,9 +111,11 @@ pub spec fn Ledger.carries_debts_from(self, before: Ledger, contracts: [Contract
     }
 }
 
-// Starting from these savings, a bill is left unpaid only if its payer has run out of money.
+// Starting from these savings, a bill is left unpaid only if its payer has run out of money, and
+// is never paid at the expense of one above it.
 pub spec fn Ledger.pays_bills_in_turn(self, contracts: [ContractWeek]) -> Bool {
-  pays_in_turn(payments_of(contracts), @savings)
+  payments = payments_of(contracts)
+  pays_in_turn(payments, @savings) and puts_first_bills_first(payments, @savings)
 }
 
 // A household's savings change by exactly what was paid to it and by it.

@@ -58,6 +58,16 @@ pub spec fn pays_in_turn(payments: [Payment], savings: Totals) -> Bool {
   }
 }
 
+// A household that paid anything on a bill is left with all that it still owes on the bills above.
+pub spec fn puts_first_bills_first(payments: [Payment], savings: Totals) -> Bool {
+  every at, payment in payments {
+    payer = payment.payer
+    if payer is :household(_) and payment.paid > 0 {
+      savings.of(payer) + net_of(payer, payments) >= unpaid_by(payer, payments[..at])
+    }
+  }
+}
+
 spec fn net_of(party: Party, payments: [Payment]) -> Int {
   paid_to(party, payments) - paid_by(party, payments)
 }
@@ -94,6 +104,7 @@ pub fn settle(bills: [Bill], savings: Totals) -> Settlement fails TooLarge {
 
   claim if succeeds { result.is_covered_by(savings) }
   claim if succeeds { pays_in_turn(result.payments, savings) }
+  claim if succeeds { puts_first_bills_first(result.payments, savings) }
 
   var received = Totals.new(), paid = Totals.new(), unpaid = Totals.new()
   for at, bill in bills {
