@@ -30,7 +30,8 @@
 - The index's basket is fixed at the opening. With a delay of 0, a contract can use that week's survey.
 - A contract's raises compound, and there's no back pay for the weeks before an adjustment.
 - Shops and outsiders pay first. Households then pay their bills in the scenario's order, before any
-  shopping. Money from another household can only pay the bills that are listed after it.
+  shopping. Money from another household comes too late for the bills that are listed above it. What
+  they lack is kept back for the next week, and only the rest goes to the bills below.
 - What a household can't pay is owed without interest, and is due again the next week. It doesn't
   spend money that it owes. Its landlord's income is what was really paid.
 - A line of a shopping list is given up a unit at a time, and isn't made up for in a later week.

@@ -104,7 +104,9 @@ with nothing owed. Then these hold for every economy, in every week that `step` 
   the nearest cent.
 - Payments are whole cents, and go from each contract's own payer to its own payee. What's due is
   either paid or still owed. Shops and outsiders pay first and in full. Households then pay in the
-  scenario's order, and a bill is only left unpaid if the money has run out by its turn.
+  scenario's order. A bill is only left unpaid if, by its turn, the money has run out or is owed on
+  the bills above it.
+- A household that pays anything on a bill has kept back all that it owes on those above it.
 
 **Households**
 - A household's savings change by exactly what it was paid and what it paid, and never go below zero.

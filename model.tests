@@ -215,13 +215,24 @@ fn Model.adjust(edit self) {
   }
 }
 
+// What the bill's payer has, after setting aside its debts on the bills above.
+fn Model.spare_for(self, bill: Int) -> Int {
+  payer = @town.contracts[bill].payer
+  var spare = @cash[payer]
+  for above in 0..bill {
+    if @town.contracts[above].payer == payer { spare -= min(spare, @arrears[above]) }
+  }
+
+  spare
+}
+
 fn Model.pay(edit self) -> List<ContractWeek> {
   var paid = @amounts.map(_ => 0)
   for is_households_turn in [false, true] {
     for at, contract in copy @town.contracts {
       if (contract.payer is :household(_)) != is_households_turn { continue }
       due = counted(@amounts[at] + @arrears[at])
-      paid[at] = if is_households_turn { min(due, @cash[contract.payer]) } else { due }
+      paid[at] = if is_households_turn { min(due, @spare_for(at)) } else { due }
       @arrears[at] = due - paid[at]
       if is_households_turn { @cash[contract.payer] -= paid[at] }
       if contract.payee is :household(_) { @cash[contract.payee] += paid[at] }

@@ -11,7 +11,8 @@ import ./rules/shopping { Quantity }
 pub data Scenario {
   households: List<Household>,
   shops: List<Shop>,
-  // A household that can't pay all its bills pays them in this order.
+  // A household that can't pay all its bills pays them in this order. List what one household pays
+  // another above the bills that depend on it, or those are paid a week late.
   contracts: List<Contract>,
   index: IndexSchedule,
 }

@@ -45,13 +45,13 @@ pub spec fn Settlement.is_covered_by(self, savings: Totals) -> Bool {
 }
 
 // Shops and outsiders pay in full, and a household pays as much as it has when the bill's turn
-// comes.
+// comes, apart from what it owes on the bills above.
 pub spec fn pays_in_turn(payments: [Payment], savings: Totals) -> Bool {
   every at, payment in payments {
     Payment { payer, paid, unpaid, .. } = payment
     if payer is :household(_) {
       cash = savings.of(payer) + net_of(payer, payments[..at]) + advanced_to(payer, payments[at..])
-      paid == min(paid + unpaid, cash)
+      paid == min(paid + unpaid, max(cash - unpaid_by(payer, payments[..at]), 0))
     } else {
       unpaid == 0
     }
@@ -90,7 +90,7 @@ spec fn paid_early_to(party: Party, bills: [Bill]) -> Int {
 }
 
 // Shops and outsiders pay first, and always in full. Then households pay in the order of the
-// bills, each with as much as it has by then.
+// bills, each with as much as it has by then and doesn't owe on an earlier one.
 pub fn settle(bills: [Bill], savings: Totals) -> Settlement fails TooLarge {
   claim if succeeds { result.adds_up() and result.payments.size == bills.size }
   claim if succeeds {
@@ -126,13 +126,24 @@ pub fn settle(bills: [Bill], savings: Totals) -> Settlement fails TooLarge {
       cash = savings.of(party)
         + net_of(party, payments[..earlier])
         + paid_early_to(party, bills[earlier..])
-      party is not :household(_) or payment.paid == min(bills[earlier].due, cash)
+      spare = max(cash - unpaid_by(party, payments[..earlier]), 0)
+      party is not :household(_) or payment.paid == min(bills[earlier].due, spare)
+    }
+
+    invariant every earlier, payment in payments {
+      party = payment.payer
+      if party is :household(_) and payment.paid > 0 {
+        savings.of(party) + received.of(party) - paid.of(party)
+          >= unpaid_by(party, payments[..earlier])
+      }
     }
 
     Bill { payer, payee, due } = bill
     var amount = due
     if payer is :household(_) {
-      amount = min(due, savings.of(payer) + received.of(payer) - paid.of(payer))
+      // Money that came too late for an earlier bill is kept back, to pay that one next week.
+      cash = savings.of(payer) + received.of(payer) - paid.of(payer)
+      amount = min(due, max(cash - unpaid.of(payer), 0))
       received.add(payee, amount)
     }
 
