@@ -51,6 +51,27 @@ test "with full indexation, the echoes die out when prices have risen as far as 
   expect last.contracts[0].amount == 14_800 and last.households[0].purchasing_power == 100
 }
 
+// A cent on bread is worth two and a half cents of this wage, which is most of the bread's cost.
+test "rounding the raises doesn't turn one shock into an inflation that never ends" {
+  var town = small_town()
+  town.households[0].shopping_list.truncate(1)
+  edit bakery = town.shops[0]
+  bakery.goods.truncate(1)
+  bakery.goods[0].supply_cost = 100
+  bakery.thin_below = 100
+  bakery.usual_sales = 3125
+  town.contracts[0].amount = 2500
+  last = weeks_after(:all_goods(10), 520, town)[519]
+  expect last.actual_level == 110 and last.contracts[0].amount == 2750
+}
+
+// Each is less than half a cent of bread's 5.00, but a year of them comes to 23 cents.
+test "small shocks add up" {
+  var economy = Economy.new(small_town())
+  for _ in 0..51 { _ = economy.step([:one_good("bread", -0.09)]) }
+  expect economy.step([:one_good("bread", -0.09)]).goods[0].cost == 800 - 23
+}
+
 // The step's claim about a settled economy is only worth having if a shocked one gets there.
 test "a shocked economy settles, and then neither a shock of 0% nor cheaper supplies move it" {
   var economy = Economy.new(small_town())
