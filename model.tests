@@ -402,6 +402,38 @@ test "a hyperinflation is refused in just the week that passes the limit" (_run:
   for _ in 0..12 { _ = trial.step(draw_shocks()) }
 }
 
+// The model rounds as the library does, so these floats say what no rounding at all would give.
+test "years of small shocks and raises leave every amount within a cent of the exact one" (
+  _run: u8,
+) {
+  set_time_limit(120s)
+  var town = draw_town()
+
+  // With no bills, a shop's costs are just its supplies.
+  town.contracts.retain(contract => contract.payer is not :shop(_))
+  var economy = Economy.new(town)
+  var supplies = town.shops.flat_map(shop => shop.goods.map(good => F64(good.supply_cost)))
+  var amounts = town.contracts.map(contract => F64(contract.amount))
+  var levels_used = town.contracts.map(_ => 10_000.0)
+  for _ in 0..156 {
+    change = draw(-50, 100)
+    week = economy.step([:all_goods(Percent.units(change))])
+    for at, good in week.goods {
+      supplies[at] *= 1.0 + F64(change) / 10_000.0
+      expect (F64(good.cost) - supplies[at]).abs() < 1.0
+    }
+
+    level = F64(week.published.level.units)
+    for at, contract in town.contracts {
+      if not is_date(contract.adjustments, week.number) { continue }
+      share = F64(contract.indexation.units) / 10_000.0
+      amounts[at] *= 1.0 + share * (level / levels_used[at] - 1.0)
+      levels_used[at] = level
+      expect (F64(week.contracts[at].amount) - amounts[at]).abs() < 1.0
+    }
+  }
+}
+
 test "savings and debts near the limit agree with the model, and so do their refusals" (_run: u8) {
   var trial = Trial.open(draw_town(:near_limit)) else return
   for _ in 0..52 { _ = trial.step(draw_shocks()) }

@@ -22,12 +22,16 @@ pub data Contract {
 }
 
 // A contract as it stands now.
-pub data InForce {
-  terms: Contract,
-  amount: Cents,
+pub type InForce {
+  pub readonly terms: Contract,
+  pub readonly amount: Cents,
   // The highest level of the index that the amount has been adjusted for.
-  level: Level,
+  pub readonly level: Level,
 } where level >= opening_level
+  // However many raises it took, full indexation is within half a cent of following the index.
+  claim if @terms.indexation == 100 {
+    -whole < 2 * (@amount * whole - @terms.amount * @level.units) <= whole
+  }
 
 pub fn InForce.new(take terms: Contract) -> InForce {
   InForce { amount: terms.amount, terms, level: opening_level }
