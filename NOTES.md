@@ -25,8 +25,9 @@
   prices. What it's paid on a contract doesn't lower its costs.
 - A shop reviews its prices before that week's adjustments, so a raise first counts at its next review.
 - Shops never run out of goods or money, and their usual sales don't change when households cut back.
-- Costs and prices round up to a cent. Shocks and raises round to the nearest cent, the index to the
-  nearest hundredth of a point, and purchasing power down to one.
+- Shocks and raises compound in ten-thousandths of a cent, and what's charged is the nearest cent.
+- Costs and prices round up to a cent, the index to the nearest hundredth of a point, and purchasing
+  power down to one.
 - The index's basket is fixed at the opening. With a delay of 0, a contract can use that week's survey.
 - A contract's raises compound, and there's no back pay for the weeks before an adjustment.
 - Shops and outsiders pay first. Households then pay their bills in the scenario's order, before any

@@ -85,8 +85,8 @@ An economy opens with just the households, goods, contracts and index that its s
 with nothing owed. Then these hold for every economy, in every week that `step` returns.
 
 **Prices**
-- A good's supplies change by exactly the shocks that hit it. Its cost is its supplies and its share
-  of the contracts that its shop pays.
+- A good's supplies change only by the shocks that hit it, each to a ten-thousandth of a cent. Its
+  cost is its supplies, to the nearest cent, and its share of the contracts that its shop pays.
 - A price changes only on its shop's dates, and only if its margin is thin. It then rises to the
   lowest price that restores the opening margin. No price falls, and no margin is still thin at the
   end of a review, though that week's raises may thin it again.
@@ -100,8 +100,10 @@ with nothing owed. Then these hold for every economy, in every week that `step` 
 - The level of prices is what all the shopping lists cost that week, against their opening cost.
 - The published figure is the level from the newest survey whose delay is over, or the opening one
   if there's none yet.
-- A contract changes only on its own dates, and only by its share of the rise in that figure, to
-  the nearest cent.
+- A contract changes only on its own dates, and only by its share of the rise in that figure.
+  Fractions of a cent are carried from one raise to the next.
+- A contract with 100% indexation is its opening amount times the last figure that it used, to the
+  nearest cent, however many raises it has had.
 - Payments are whole cents, and go from each contract's own payer to its own payee. What's due is
   either paid or still owed. Shops and outsiders pay first and in full. Households then pay in the
   scenario's order. A bill is only left unpaid if, by its turn, the money has run out or is owed on

@@ -12,6 +12,7 @@ import ./rules/amounts { TooLarge }
 import ./rules/contracts { InForce, due_from, weekly_bills }
 import ./rules/parties { Party, Totals }
 import ./rules/price_index { Figure, Level, PriceIndex, opening_level }
+import ./rules/unrounded { parts_per_cent }
 import ./scenario {
   BadScenario, Household, Scenario, goods_sold_by, has_distinct_names, has_no_repeats,
 }
@@ -272,7 +273,7 @@ spec fn Economy.adjusts_on_schedule(self, before: Economy, week: Week) -> Bool {
   @contracts.size == before.contracts.size
     and week.contracts.size == @contracts.size
     and every at, contract in @contracts {
-      week.contracts[at].amount == contract.amount
+      week.contracts[at].amount == contract.amount()
         and before.contracts[at].becomes(contract, week.number, week.published)
     }
 }
@@ -281,7 +282,8 @@ spec fn Economy.adjusts_on_schedule(self, before: Economy, week: Week) -> Bool {
 spec fn Economy.is_at_rest(self) -> Bool {
   @index.history().all(level => level == opening_level)
     and @contracts.all(
-      contract => contract.level == opening_level and contract.amount == contract.terms.amount
+      contract => contract.level == opening_level
+        and contract.unrounded.parts == contract.terms.amount * parts_per_cent
     )
     and every _, listing in @market.goods {
       listing.is_at_rest(due_from(:shop(listing.shop), @contracts))
@@ -299,7 +301,7 @@ spec fn Economy.has_settled(self) -> Bool {
 // No price, wage or rent has moved, and nor has the level that the index measures.
 spec fn Economy.stands_still_since(self, before: Economy) -> Bool {
   @market.has_prices_of(before.market)
-    and @contracts.map(contract => contract.amount)
-      == before.contracts.map(contract => contract.amount)
+    and @contracts.map(contract => contract.amount())
+      == before.contracts.map(contract => contract.amount())
     and @index.current_level() == before.index.current_level()
 }

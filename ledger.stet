@@ -97,7 +97,7 @@ pub spec fn reports_every_contract(weeks: [ContractWeek], contracts: [InForce]) 
     week.name == terms.name
       and week.payer == terms.payer
       and week.payee == terms.payee
-      and week.amount == contracts[at].amount
+      and week.amount == contracts[at].amount()
   }
 }
 
@@ -194,13 +194,13 @@ fn bills_due(contracts: [InForce], arrears: [Cents]) -> List<Bill> fails TooLarg
     result.size == contracts.size and every at, bill in result {
       bill.payer == contracts[at].terms.payer
         and bill.payee == contracts[at].terms.payee
-        and bill.due == contracts[at].amount + arrears[at]
+        and bill.due == contracts[at].amount() + arrears[at]
     }
   }
 
   var bills = List<Bill>()
   for at, contract in contracts {
-    due = to_cents(contract.amount + arrears[at])
+    due = to_cents(contract.amount() + arrears[at])
     bills.push(Bill { payer: contract.terms.payer, payee: contract.terms.payee, due })
   }
 
@@ -265,7 +265,7 @@ fn contract_weeks(contracts: [InForce], payments: [Payment]) -> List<ContractWee
       name: contracts[at].terms.name,
       payer,
       payee,
-      amount: contracts[at].amount,
+      amount: contracts[at].amount(),
       paid,
       unpaid,
     }

@@ -6,6 +6,7 @@ import ./rules/parties { Totals }
 import ./rules/price_index { Level, level_of, opening_level }
 import ./rules/pricing { Change, Listing, changed_by, unit_cost }
 import ./rules/shopping { Line }
+import ./rules/unrounded { Unrounded, parts_per_cent }
 import ./scenario {
   BadScenario, Good, Household, Need, Shop, goods_sold_by, has_no_repeats, names_of,
 }
@@ -55,7 +56,7 @@ pub fn Market.open(shops: [Shop], bills: Totals) -> Market fails BadScenario | T
         usual_sales: shop.usual_sales,
         opening_price: good.price,
         opening_cost: cost,
-        supply_cost: good.supply_cost,
+        supply_cost: Unrounded.new(good.supply_cost),
         price: good.price,
       }
     }
@@ -73,7 +74,7 @@ pub fn Market.shock(edit self, shock: Shock) fails UnknownGood | TooLarge {
   claim if succeeds {
     every name, listing in @goods {
       (old @goods).get(name) is some(was)
-        and listing.supply_cost == shock.applied_to(name, was.supply_cost)
+        and listing.supply_cost.parts == shock.applied_to(name, was.supply_cost.parts)
     }
   }
 
@@ -172,7 +173,7 @@ spec fn lists(listings: Map<Text, Listing>, shop: Shop, goods: [Good]) -> Bool {
       and listing.thin_below == shop.thin_below
       and listing.usual_sales == shop.usual_sales
       and listing.price == good.price
-      and listing.supply_cost == good.supply_cost
+      and listing.supply_cost.parts == good.supply_cost * parts_per_cent
   }
 }
 
@@ -250,7 +251,7 @@ pub spec fn Market.restores_margins(self, week: Int, contracts: [InForce]) -> Bo
 pub spec fn Market.keeps_free_goods_free(self, contracts: [InForce]) -> Bool {
   every _, listing in @goods {
     listing.opening_cost > 0
-      or (listing.supply_cost == 0 and due_from(:shop(listing.shop), contracts) == 0)
+      or (listing.supply_cost.parts == 0 and due_from(:shop(listing.shop), contracts) == 0)
   }
 }
 
@@ -275,7 +276,7 @@ pub spec fn Market.lacks(self, good: Str, shock: Shock) -> Bool {
 pub spec fn Market.takes_shocks(self, before: Market, shocks: [Shock]) -> Bool {
   every name, listing in @goods {
     before.goods.get(name) is some(was)
-      and listing.supply_cost == after_shocks(name, was.supply_cost, shocks)
+      and listing.supply_cost.parts == after_shocks(name, was.supply_cost.parts, shocks)
   }
 }
 

@@ -104,6 +104,14 @@ fn counted(amount: i128) -> Int fails BadWeek {
   Int(amount)
 }
 
+// Supplies and contracts are kept in ten-thousandths of a cent.
+fn in_cents(parts: i128) -> Int fails BadWeek { counted(nearest(parts, 10_000)) }
+
+fn counted_parts(parts: i128) -> Int fails BadWeek {
+  _ = in_cents(parts)
+  Int(parts)
+}
+
 data Survey { week: Int, level: Int }
 
 type Model {
@@ -122,13 +130,13 @@ type Model {
 fn Model.new(town: Scenario) -> Model {
   var model = Model {
     town,
-    amounts: town.contracts.map(contract => Int(contract.amount)),
+    amounts: town.contracts.map(contract => contract.amount * 10_000),
     levels_used: town.contracts.map(_ => 10_000),
     arrears: town.contracts.map(_ => 0),
   }
 
   for good in town.shops.flat_map(shop => shop.goods) {
-    model.supply_costs[good.name] = good.supply_cost
+    model.supply_costs[good.name] = good.supply_cost * 10_000
     model.prices[good.name] = good.price
   }
 
@@ -139,7 +147,7 @@ fn Model.new(town: Scenario) -> Model {
 fn Model.bills(self, party: Party) -> Int {
   var total = 0
   for at, contract in @town.contracts {
-    if contract.payer == party { total += @amounts[at] }
+    if contract.payer == party { total += in_cents(@amounts[at]) }
   }
 
   counted(total)
@@ -148,7 +156,7 @@ fn Model.bills(self, party: Party) -> Int {
 fn Model.cost(self, shop: Shop, good: Good) -> Int {
   bills = i128(@bills(:shop(shop.name)))
   overhead = (bills * good.price + shop.usual_sales - 1) / shop.usual_sales
-  counted(overhead + @supply_costs[good.name])
+  counted(overhead + in_cents(@supply_costs[good.name]))
 }
 
 fn Model.list_price(self, household: Household) -> Int {
@@ -167,7 +175,8 @@ fn Model.shock(edit self, shock: Shock) {
       :one_good(good, change) => if good == name { change.units } else { 0 }
     }
 
-    @supply_costs[name] = counted(nearest((i128(change) + 10_000) * @supply_costs[name], 10_000))
+    scaled = (i128(change) + 10_000) * @supply_costs[name]
+    @supply_costs[name] = counted_parts(nearest(scaled, 10_000))
   }
 }
 
@@ -209,8 +218,9 @@ fn Model.adjust(edit self) {
   for at, contract in copy @town.contracts {
     if not is_date(contract.adjustments, @week) { continue }
     used = @levels_used[at]
-    raise = i128(@amounts[at]) * (@published.level - used) * contract.indexation.units
-    @amounts[at] = counted(nearest(raise, i128(used) * 10_000) + @amounts[at])
+    caught_up = nearest(i128(@amounts[at]) * @published.level, used)
+    raise = nearest((caught_up - @amounts[at]) * contract.indexation.units, 10_000)
+    @amounts[at] = counted_parts(raise + @amounts[at])
     @levels_used[at] = @published.level
   }
 }
@@ -231,7 +241,7 @@ fn Model.pay(edit self) -> List<ContractWeek> {
   for is_households_turn in [false, true] {
     for at, contract in copy @town.contracts {
       if (contract.payer is :household(_)) != is_households_turn { continue }
-      due = counted(@amounts[at] + @arrears[at])
+      due = counted(in_cents(@amounts[at]) + @arrears[at])
       paid[at] = if is_households_turn { min(due, @spare_for(at)) } else { due }
       @arrears[at] = due - paid[at]
       if is_households_turn { @cash[contract.payer] -= paid[at] }
@@ -241,7 +251,8 @@ fn Model.pay(edit self) -> List<ContractWeek> {
 
   List.filled_by(paid.size, at => {
     Contract { name, payer, payee, .. } = @town.contracts[at]
-    ContractWeek { name, payer, payee, amount: @amounts[at], paid: paid[at], unpaid: @arrears[at] }
+    amount = in_cents(@amounts[at])
+    ContractWeek { name, payer, payee, amount, paid: paid[at], unpaid: @arrears[at] }
   })
 }
 
@@ -363,9 +374,10 @@ test "a town goes on after a refused week as if it had never been tried" (_run: 
     expect trial.step(draw_shocks()) is none
     expect trial.step(draw_shocks() + [:one_good("soy", 10)]) == :unknown_good("soy")
 
-    // This takes even a cent past the limit.
+    // Two of these take even a fraction of a cent past the limit.
+    huge: Shock = :all_goods(90_000_000_000_000_000)
     has_supplies = trial.model.supply_costs.any((_, cost) => cost > 0)
-    refusal = trial.step([:all_goods(90_000_000_000_000_000)])
+    refusal = trial.step([huge, huge])
     expect (refusal == :too_large) == has_supplies
   }
 }

@@ -43,5 +43,5 @@ proof fn bills_stay_free(
 
   claim market.keeps_free_goods_free(after)
 
-  prove every at, contract in before { contract.amount > 0 or after[at].amount == 0 }
+  prove every at, contract in before { contract.amount() > 0 or after[at].amount() == 0 }
 }

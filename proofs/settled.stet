@@ -24,7 +24,9 @@ proof fn settled_stays_still(before: Economy, after: Economy, shocks: [Shock], w
   prove week.actual_level == before.index.current_level()
   prove every at, contract in after.contracts {
     was = before.contracts[at]
-    contract.amount == was.amount and contract.terms == was.terms and contract.level >= was.level
+    contract.unrounded == was.unrounded
+      and contract.terms == was.terms
+      and contract.level >= was.level
   }
 }
 

@@ -1,9 +1,10 @@
 // Wages, rents and other weekly payments that are tied to past inflation.
 
-import ./amounts { Cents, Percent, TooLarge, divide_to_nearest, to_cents, whole }
+import ./amounts { Cents, Percent, TooLarge, divide_to_nearest, whole }
 import ./calendar { Calendar }
 import ./parties { Party, Totals }
 import ./price_index { Figure, Level, opening_level }
+import ./unrounded { Unrounded, parts_per_cent }
 
 // How much of inflation a contract makes up for. 100 is all of it, and 0 is a fixed amount. The
 // upper limit keeps the arithmetic within 128 bits.
@@ -24,17 +25,26 @@ pub data Contract {
 // A contract as it stands now.
 pub type InForce {
   pub readonly terms: Contract,
-  pub readonly amount: Cents,
+  pub readonly unrounded: Unrounded,
   // The highest level of the index that the amount has been adjusted for.
   pub readonly level: Level,
 } where level >= opening_level
-  // However many raises it took, full indexation is within half a cent of following the index.
-  claim if @terms.indexation == 100 {
-    -whole < 2 * (@amount * whole - @terms.amount * @level.units) <= whole
-  }
+  claim if @terms.indexation == 100 { @unrounded.parts == @terms.amount * @level.units }
+  // What shows as nothing really is nothing, so no raise can bring it up to a cent.
+  claim @unrounded.parts == 0 or @unrounded.parts >= parts_per_cent
 
 pub fn InForce.new(take terms: Contract) -> InForce {
-  InForce { amount: terms.amount, terms, level: opening_level }
+  InForce { unrounded: Unrounded.new(terms.amount), terms, level: opening_level }
+}
+
+// Returns what's due each week.
+pub fn InForce.amount(self) -> Cents {
+  // However many raises it took, full indexation is within half a cent of following the index.
+  claim if @terms.indexation == 100 {
+    -whole < 2 * (result * whole - @terms.amount * @level.units) <= whole
+  }
+
+  @unrounded.cents()
 }
 
 // Returns the contract as it stands in `week`, given the newest published figure.
@@ -43,30 +53,40 @@ pub fn InForce.adjusted(self, week: Int, figure: Figure) -> InForce fails TooLar
   claim if not @terms.adjustments.includes(week) or figure.level <= @level { succeeds }
 
   // Nobody's wage is ever cut.
-  claim if succeeds { result.amount >= @amount }
+  claim if succeeds { result.amount() >= @amount() }
 
   if not @terms.adjustments.includes(week) or figure.level <= @level { return self }
 
-  rise = i128(figure.level.units - @level.units) * @terms.indexation.units
-  raise = divide_to_nearest(rise * @amount, i128(@level.units) * whole)
-  InForce { terms: @terms, amount: to_cents(raise + @amount), level: figure.level }
+  // It takes two steps to stay within 128 bits.
+  rise = i128(figure.level.units - @level.units)
+  full_raise = divide_to_nearest(rise * @unrounded.parts, @level.units)
+  raise = divide_to_nearest(full_raise * @terms.indexation.units, whole)
+  unrounded = Unrounded.from_parts(raise + @unrounded.parts)
+  InForce { terms: @terms, unrounded, level: figure.level }
 }
 
 // The contract is raised if this is one of its dates and the figure is higher than the last that it
 // used. Otherwise it's left alone.
 pub spec fn InForce.becomes(self, next: InForce, week: Int, figure: Figure) -> Bool {
   if @terms.adjustments.includes(week) and figure.level > @level {
-    next.terms == @terms and next.level == figure.level and @is_raised_to(next.amount, figure.level)
+    next.terms == @terms
+      and next.level == figure.level
+      and next.unrounded.parts == @raised_for(figure.level)
   } else {
     next == self
   }
 }
 
-// The raise is the contract's share of inflation since its last figure, to the nearest cent.
-spec fn InForce.is_raised_to(self, amount: Int, level: Level) -> Bool {
-  divisor = @level.units * whole
-  exact_raise = @amount * @terms.indexation.units * (level.units - @level.units)
-  -divisor < 2 * ((amount - @amount) * divisor - exact_raise) <= divisor
+// The raise is the contract's share of inflation since its last figure, in parts of a cent.
+spec fn InForce.raised_for(self, level: Level) -> Int {
+  full_raise = nearest(@unrounded.parts * (level.units - @level.units), @level.units)
+  @unrounded.parts + nearest(full_raise * @terms.indexation.units, whole)
+}
+
+spec fn nearest(amount: Int, divisor: Int) -> Int {
+  require divisor >= 1
+
+  (2 * amount + divisor) / (2 * divisor)
 }
 
 // Returns the total that each party has to pay in a week, leaving out its old debts.
@@ -76,10 +96,10 @@ pub fn weekly_bills(contracts: [InForce]) -> Totals fails TooLarge {
   }
 
   var bills = Totals.new()
-  for contract in contracts { bills.add(contract.terms.payer, contract.amount) }
+  for contract in contracts { bills.add(contract.terms.payer, contract.amount()) }
   bills
 }
 
 pub spec fn due_from(party: Party, contracts: [InForce]) -> Int {
-  contracts.sum(contract => if contract.terms.payer == party { contract.amount } else { 0 })
+  contracts.sum(contract => if contract.terms.payer == party { contract.amount() } else { 0 })
 }

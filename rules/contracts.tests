@@ -14,25 +14,25 @@ fn wage(amount: Cents, indexation: Indexation) -> InForce {
 fn figure(level: Level) -> Figure { Figure { measured_week: 1, level } }
 
 test "an amount waits for its date, however high the index is" {
-  expect wage(1000, 100).adjusted(each(1, 3, 5, 7), figure(900)).amount == 1000
+  expect wage(1000, 100).adjusted(each(1, 3, 5, 7), figure(900)).amount() == 1000
 }
 
 test "a raise makes up for the agreed share of inflation" {
-  expect wage(1000, 0).adjusted(4, figure(120)).amount == 1000
-  expect wage(1000, 50).adjusted(4, figure(120)).amount == 1100
-  expect wage(1000, 100).adjusted(4, figure(120)).amount == 1200
-  expect wage(1000, 150).adjusted(4, figure(120)).amount == 1300
+  expect wage(1000, 0).adjusted(4, figure(120)).amount() == 1000
+  expect wage(1000, 50).adjusted(4, figure(120)).amount() == 1100
+  expect wage(1000, 100).adjusted(4, figure(120)).amount() == 1200
+  expect wage(1000, 150).adjusted(4, figure(120)).amount() == 1300
 }
 
 test "each raise covers only the inflation since the last figure used" {
   raised = wage(1000, 50).adjusted(4, figure(120))
-  expect raised.adjusted(8, figure(120)).amount == 1100
-  expect raised.adjusted(8, figure(144)).amount == 1210
+  expect raised.adjusted(8, figure(120)).amount() == 1100
+  expect raised.adjusted(8, figure(144)).amount() == 1210
 }
 
 test "a raise is rounded to the nearest cent" {
-  expect wage(1000, 100).adjusted(4, figure(100.04)).amount == 1000
-  expect wage(1000, 100).adjusted(4, figure(100.05)).amount == 1001
+  expect wage(1000, 100).adjusted(4, figure(100.04)).amount() == 1000
+  expect wage(1000, 100).adjusted(4, figure(100.05)).amount() == 1001
 }
 
 test "an amount that's too large to count is refused" {

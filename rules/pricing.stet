@@ -2,6 +2,7 @@
 
 import ./amounts { Cents, Percent, Price, TooLarge, divide_to_nearest, to_cents, whole }
 import ./calendar { Calendar }
+import ./unrounded { Unrounded }
 
 // A part of something, from none of it to all.
 pub type Share = Percent where 0 <= it <= 100
@@ -17,7 +18,7 @@ pub data Listing {
   usual_sales: Price,
   opening_price: Price,
   opening_cost: Cents,
-  supply_cost: Cents,
+  supply_cost: Unrounded,
   price: Price,
 } where opening_cost <= opening_price
 
@@ -40,15 +41,17 @@ pub fn Listing.cost(self, bills: Cents) -> Cents fails TooLarge {
   claim if succeeds { result == @exact_cost(bills) }
   claim if succeeds and @is_at_rest(bills) { result == @opening_cost }
 
-  unit_cost(@supply_cost, @opening_price, bills, @usual_sales)
+  unit_cost(@supply_cost.cents(), @opening_price, bills, @usual_sales)
 }
 
 pub fn Listing.shock(edit self, change: Change) fails TooLarge {
   claim identical(self, Listing { ..old self, supply_cost: @supply_cost })
-  claim if succeeds { @supply_cost == changed_by(old @supply_cost, change) }
+  claim if succeeds {
+    @supply_cost.parts == changed_by(old @supply_cost.parts, change)
+  }
 
-  scaled = (i128(change.units) + whole) * @supply_cost
-  @supply_cost = to_cents(divide_to_nearest(scaled, whole))
+  scaled = (i128(change.units) + whole) * @supply_cost.parts
+  @supply_cost = Unrounded.from_parts(divide_to_nearest(scaled, whole))
 }
 
 // A margin is the part of the price that's left after the cost. It's thin once it's less than
@@ -85,14 +88,14 @@ pub fn Listing.reviewed_price(self, week: Int, cost: Cents) -> Price fails TooLa
   to_cents(divide_up(i128(cost) * @opening_price, @opening_cost))
 }
 
-// The amount after a shock, to the nearest cent. A half rounds up.
+// The amount after a shock, to the nearest part of a cent. A half rounds up.
 pub spec fn changed_by(amount: Int, change: Change) -> Int {
   (2 * amount * (whole + change.units) + whole) / (2 * whole)
 }
 
 // Its supplies, and its share of the shop's bills rounded up to a cent.
 pub spec fn Listing.exact_cost(self, bills: Int) -> Int {
-  @supply_cost + (bills * @opening_price + @usual_sales - 1) / @usual_sales
+  @supply_cost.cents() + (bills * @opening_price + @usual_sales - 1) / @usual_sales
 }
 
 // The margin, (price - cost) / price, is less than `thin_below` of the opening one.
@@ -129,7 +132,9 @@ pub spec fn Listing.has_terms_of(self, other: Listing) -> Bool {
 // With these bills, the good has the price and the cost that it opened with.
 pub spec fn Listing.is_at_rest(self, bills: Int) -> Bool {
   @price == @opening_price
-    and 0 <= (@opening_cost - @supply_cost) * @usual_sales - bills * @opening_price < @usual_sales
+    and 0
+      <= (@opening_cost - @supply_cost.cents()) * @usual_sales - bills * @opening_price
+      < @usual_sales
 }
 
 fn divide_up(amount: i128, divisor: Price) -> i128 {

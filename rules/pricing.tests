@@ -8,7 +8,7 @@ const bread = Listing {
   usual_sales: 100_000,
   opening_price: 1000,
   opening_cost: 800,
-  supply_cost: 500,
+  supply_cost: Unrounded.new(500),
   price: 1000,
 }
 
@@ -36,9 +36,9 @@ test "a good that opened at cost is repriced when it would make a loss" {
 test "a shock changes the cost of supplies, to the nearest cent" {
   var shocked = bread
   shocked.shock(10.10)
-  expect shocked.supply_cost == 551
+  expect shocked.supply_cost.cents() == 551
   shocked.shock(-100)
-  expect shocked.supply_cost == 0
+  expect shocked.supply_cost.cents() == 0
 }
 
 test "a price that's too large to count is refused" {
