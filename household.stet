@@ -1,6 +1,6 @@
 // A household's week, once the contracts have been paid.
 
-import ./rules/amounts { Cents, Percent, Price, TooLarge, to_cents, whole }
+import ./rules/amounts { Cents, Percent, Price, TooLarge, max_cents, to_cents, whole }
 import ./rules/shopping {
   Line, drops_last_first, drops_no_more_than_needed, full_cost, go_shopping, spent_on,
 }
@@ -36,6 +36,10 @@ pub fn live_week(name: Str, finances: Finances, list: [Line]) -> HouseholdWeek f
   proved require not list.is_empty()
 
   claim never panics
+  claim fails
+    == (finances.savings + finances.income - finances.bills_paid > max_cents
+      or finances.bills + list.sum(line => line.quantity * line.price) > max_cents)
+
   claim if succeeds {
     shops_by_priority(result) and keeps_back_its_debts(result) and has_power_of_its_income(result)
   }

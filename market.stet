@@ -1,6 +1,6 @@
 // All the goods on sale, in every shop.
 
-import ./rules/amounts { Price, TooLarge, to_cents, whole }
+import ./rules/amounts { Price, TooLarge, max_cents, to_cents, whole }
 import ./rules/contracts { InForce, due_from }
 import ./rules/parties { Totals }
 import ./rules/price_index { Level, level_of, opening_level }
@@ -111,6 +111,7 @@ pub fn Market.level(self, households: [Household]) -> Level fails TooLarge {
   proved require not households.is_empty() and @stocks(households)
 
   claim never panics
+  claim fails == (max(@basket(households), @opening_basket(households)) > max_cents)
   claim if succeeds { @is_at_level(result, households) }
   claim if succeeds and every _, listing in @goods { listing.price == listing.opening_price } {
     result == opening_level

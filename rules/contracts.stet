@@ -1,10 +1,10 @@
 // Wages, rents and other weekly payments that are tied to past inflation.
 
-import ./amounts { Cents, Percent, TooLarge, divide_to_nearest, whole }
+import ./amounts { Cents, Percent, TooLarge, divide_to_nearest, max_cents, whole }
 import ./calendar { Calendar }
 import ./parties { Party, Totals }
 import ./price_index { Figure, Level, opening_level }
-import ./unrounded { Unrounded, parts_per_cent }
+import ./unrounded { Unrounded, max_parts, parts_per_cent }
 
 // How much of inflation a contract makes up for. 100 is all of it, and 0 is a fixed amount. The
 // upper limit keeps the arithmetic within 128 bits.
@@ -51,6 +51,7 @@ pub fn InForce.amount(self) -> Cents {
 pub fn InForce.adjusted(self, week: Int, figure: Figure) -> InForce fails TooLarge {
   claim if succeeds { @becomes(result, week, figure) }
   claim if not @terms.adjustments.includes(week) or figure.level <= @level { succeeds }
+  claim if fails { @raised_for(figure.level) > max_parts }
 
   // Nobody's wage is ever cut.
   claim if succeeds { result.amount() >= @amount() }
@@ -91,6 +92,10 @@ spec fn nearest(amount: Int, divisor: Int) -> Int {
 
 // Returns the total that each party has to pay in a week, leaving out its old debts.
 pub fn weekly_bills(contracts: [InForce]) -> Totals fails TooLarge {
+  claim if fails {
+    contracts.any(contract => due_from(contract.terms.payer, contracts) > max_cents)
+  }
+
   claim if succeeds {
     every party: Party { result.of(party) == due_from(party, contracts) }
   }

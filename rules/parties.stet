@@ -1,6 +1,6 @@
 // Those who pay and are paid, and totals of money for each of them.
 
-import ./amounts { Cents, TooLarge, to_cents }
+import ./amounts { Cents, TooLarge, max_cents, to_cents }
 
 // One side of a contract. Households and shops are given by name.
 pub type Party =
@@ -21,6 +21,7 @@ pub fn Totals.new() -> Totals {
 pub fn Totals.of(self, party: Party) -> Cents { @amounts.get(party) else 0 }
 
 pub fn Totals.add(edit self, party: Party, amount: Cents) fails TooLarge {
+  claim fails == ((old self).of(party) + amount > max_cents)
   claim if succeeds { @of(party) == (old self).of(party) + amount }
   claim every other: Party { other == party or @of(other) == (old self).of(other) }
 

@@ -1,8 +1,8 @@
 // Decides what a good costs its shop, and when the shop raises its price.
 
-import ./amounts { Cents, Percent, Price, TooLarge, divide_to_nearest, to_cents, whole }
+import ./amounts { Cents, Percent, Price, TooLarge, divide_to_nearest, max_cents, to_cents, whole }
 import ./calendar { Calendar }
-import ./unrounded { Unrounded }
+import ./unrounded { Unrounded, max_parts }
 
 // A part of something, from none of it to all.
 pub type Share = Percent where 0 <= it <= 100
@@ -30,6 +30,7 @@ pub fn unit_cost(
   bills: Cents,
   usual_sales: Price,
 ) -> Cents fails TooLarge {
+  claim fails == (bills * opening_price > (max_cents - supply_cost) * usual_sales)
   claim if succeeds {
     0 <= (result - supply_cost) * usual_sales - bills * opening_price < usual_sales
   }
@@ -38,6 +39,7 @@ pub fn unit_cost(
 }
 
 pub fn Listing.cost(self, bills: Cents) -> Cents fails TooLarge {
+  claim fails == (@exact_cost(bills) > max_cents)
   claim if succeeds { result == @exact_cost(bills) }
   claim if succeeds and @is_at_rest(bills) { result == @opening_cost }
 
@@ -45,6 +47,7 @@ pub fn Listing.cost(self, bills: Cents) -> Cents fails TooLarge {
 }
 
 pub fn Listing.shock(edit self, change: Change) fails TooLarge {
+  claim fails == (changed_by(old @supply_cost.parts, change) > max_parts)
   claim identical(self, Listing { ..old self, supply_cost: @supply_cost })
   claim if succeeds {
     @supply_cost.parts == changed_by(old @supply_cost.parts, change)
@@ -69,6 +72,7 @@ pub fn Listing.is_thin(self, cost: Cents) -> Bool {
 pub fn Listing.reviewed_price(self, week: Int, cost: Cents) -> Price fails TooLarge {
   claim if succeeds { @is_reviewed_to(result, week, cost) }
   claim if not @reviews.includes(week) or not @has_thin_margin(cost, @price) { succeeds }
+  claim if fails { cost * @opening_price > max_cents * @opening_cost }
   claim if @price == @opening_price and cost == @opening_cost { succeeds and result == @price }
 
   // A review never cuts a price, and never leaves a shop selling at a loss.

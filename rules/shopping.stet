@@ -19,6 +19,7 @@ pub data Purchase {
 }
 
 pub fn full_cost(list: [Line]) -> Cents fails TooLarge {
+  claim fails == (list.sum(line => line.quantity * line.price) > max_cents)
   claim if succeeds { result == list.sum(line => line.quantity * line.price) }
 
   var total: Cents = 0
