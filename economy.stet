@@ -54,6 +54,7 @@ export fn Economy.new(scenario: Scenario) -> Economy fails BadScenario {
   claim never panics
   claim if succeeds { result.opens_as(scenario) and result.is_at_rest() }
   claim if succeeds { result.has_settled() }
+  claim if fails BadScenario(problem) { scenario.has_problem(problem) }
   claim if scenario.fits_together() {
     succeeds or fails :priced_below_cost(_, _) or fails :too_large
   } else {
@@ -68,8 +69,10 @@ fn open(scenario: Scenario) -> Economy fails BadScenario | TooLarge {
   proved require scenario.fits_together()
 
   claim succeeds or fails BadScenario.priced_below_cost(_, _) or fails TooLarge(_)
+  claim if fails BadScenario(problem) { scenario.has_problem(problem) }
 
   contracts = scenario.contracts.map(terms => InForce.new(terms))
+  prove every party: Party { due_from(party, contracts) == scenario.bills_of(party) }
   market = Market.open(scenario.shops, weekly_bills(contracts))
 
   // A basket that costs too much to count is refused now, and not in every week.

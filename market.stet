@@ -29,6 +29,15 @@ pub fn Market.open(shops: [Shop], bills: Totals) -> Market fails BadScenario | T
 
   claim if succeeds { result.is_at_rest(bills) }
   claim if succeeds { result.sells_just(shops) }
+  claim if fails BadScenario(problem) {
+    problem is :priced_below_cost(name, cost) and any shop in shops {
+      any good in shop.goods {
+        good.name == name
+          and cost > good.price
+          and cost == shop.cost_of(good, bills.of(:shop(shop.name)))
+      }
+    }
+  }
 
   var goods = Map<Text, Listing>()
   for at, shop in shops {

@@ -84,6 +84,7 @@ pub fn Scenario.check(self) fails BadScenario {
   claim if succeeds { has_distinct_names(@households) }
   claim if succeeds { has_no_repeats(goods_sold_by(@shops)) }
   claim succeeds == @fits_together()
+  claim if fails BadScenario(problem) { @has_problem(problem) }
 
   if @households.is_empty() { fail :no_households }
 
@@ -150,15 +151,64 @@ pub spec fn Scenario.fits_together(self) -> Bool {
     and every contract in @contracts { @has_parties_of(contract) }
 }
 
+// What the refusal says is true of the scenario.
+pub spec fn Scenario.has_problem(self, problem: BadScenario) -> Bool {
+  match problem {
+    :no_households => @households.is_empty()
+    :duplicate_household(name) => is_repeated(name, @households.map(household => household.name))
+    :duplicate_shop(name) => is_repeated(name, @shops.map(shop => shop.name))
+    :duplicate_good(name) => is_repeated(name, goods_sold_by(@shops))
+    :empty_shopping_list(name) => any household in @households {
+      household.name == name and household.shopping_list.is_empty()
+    }
+    :unknown_good(name, good) => not goods_sold_by(@shops).has(good)
+      and any household in @households {
+        household.name == name and household.shopping_list.any(need => need.good == good)
+      }
+    :unknown_party(name, _) => any contract in @contracts {
+      contract.name == name and not (@knows(contract.payer) and @knows(contract.payee))
+    }
+    :pays_itself(name) => any contract in @contracts {
+      contract.name == name and contract.payer == contract.payee
+    }
+    :priced_below_cost(name, cost) => any shop in @shops {
+      any good in shop.goods {
+        good.name == name
+          and cost > good.price
+          and cost == shop.cost_of(good, @bills_of(:shop(shop.name)))
+      }
+    }
+    // Only the tests say when a scenario is too large.
+    :too_large => true
+  }
+}
+
+// The good's supplies, and its share of the shop's bills rounded up to a cent.
+pub spec fn Shop.cost_of(self, good: Good, bills: Int) -> Int {
+  good.supply_cost + (bills * good.price + @usual_sales - 1) / @usual_sales
+}
+
+pub spec fn Scenario.bills_of(self, party: Party) -> Int {
+  @contracts.sum(contract => if contract.payer == party { contract.amount } else { 0 })
+}
+
+spec fn is_repeated(name: Str, names: [Text]) -> Bool {
+  any later in 0..names.size {
+    any earlier in 0..later { names[earlier] == name and names[later] == name }
+  }
+}
+
 pub spec fn Household.wants_some_of(self, goods: [Text]) -> Bool {
   not @shopping_list.is_empty() and every need in @shopping_list { goods.has(need.good) }
 }
 
 spec fn Scenario.has_parties_of(self, contract: Contract) -> Bool {
   Contract { payer, payee, .. } = contract
-  payer != payee
-    and (payer is :outside or is_among(payer, @shops, @households))
-    and (payee is :outside or is_among(payee, @shops, @households))
+  payer != payee and @knows(payer) and @knows(payee)
+}
+
+spec fn Scenario.knows(self, party: Party) -> Bool {
+  party is :outside or is_among(party, @shops, @households)
 }
 
 spec fn is_among(party: Party, shops: [Shop], households: [Household]) -> Bool {
