@@ -446,6 +446,15 @@ test "years of small shocks and raises leave every amount within a cent of the e
   }
 }
 
+test "if no raise is above inflation, doubling supplies never more than doubles prices" (_run: u8) {
+  set_time_limit(120s)
+  var town = draw_town(each(:cents, :pesos))
+  for edit contract in town.contracts { contract.indexation = min(contract.indexation, 100) }
+  var trial = Trial.open(town) else return
+  _ = trial.economy.step([:all_goods(100)])
+  for _ in 0..156 { expect trial.economy.step([]).actual_level <= 200 }
+}
+
 test "savings and debts near the limit agree with the model, and so do their refusals" (_run: u8) {
   var trial = Trial.open(draw_town(:near_limit)) else return
   for _ in 0..52 { _ = trial.step(draw_shocks()) }
