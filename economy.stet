@@ -8,7 +8,7 @@ part proofs/free_goods, proofs/settled
 import ./household { has_power_of_its_income, keeps_back_its_debts, shops_by_priority }
 import ./ledger { Ledger, charges_current_prices, reports_every_contract, reports_every_list }
 import ./market { Market, Shock, UnknownGood, raises_no_cost }
-import ./rules/amounts { TooLarge }
+import ./rules/amounts { TooLarge, max_cents }
 import ./rules/contracts { InForce, due_from, weekly_bills }
 import ./rules/parties { Party, Totals }
 import ./rules/price_index { Figure, Level, PriceIndex, opening_level }
@@ -103,7 +103,9 @@ export fn Economy.step(edit self, shocks: [Shock]) -> Week fails BadWeek {
     reviews_miss_nothing(old @market, @market, shocks, result.number, old @contracts)
   }
 
-  // With no shock, prices stay where they are, however many weeks go by.
+  // With no shock, prices stay where they are, however many weeks go by. Such a week is only
+  // refused near the limit.
+  claim if (old self).is_at_rest() and shocks.is_empty() and (old self).has_room() { succeeds }
   claim if succeeds and (old self).is_at_rest() and shocks.is_empty() { @is_at_rest() }
 
   // That's also so after any number of shocks, once their echoes have died out.
@@ -128,6 +130,7 @@ fn Economy.run_week(edit self, shocks: [Shock]) -> Week fails UnknownGood | TooL
   claim if succeeds { @sets_prices(old self, shocks, result) }
   claim if succeeds { @pays_contracts(old self, result) }
   claim if succeeds { @goes_shopping(old self, result) }
+  claim if (old self).is_at_rest() and shocks.is_empty() and (old self).has_room() { succeeds }
   claim if succeeds and (old self).is_at_rest() and shocks.is_empty() { @is_at_rest() }
 
   // The proof steps follow a quiet week, in which no stage gives the next a reason to move.
@@ -148,6 +151,13 @@ fn Economy.run_week(edit self, shocks: [Shock]) -> Week fails UnknownGood | TooL
   market.review(number, bills)
   prove market.reprices_thin_margins(@market, number, @contracts)
   prove if is_quiet { market.is_at_rest(bills) }
+
+  prove if is_quiet and @has_room() {
+    max(market.basket(@households), market.opening_basket(@households)) <= max_cents
+      and @ledger.has_room_for(@contracts, @households, market)
+  } by {
+    room_stays(self, market)
+  }
 
   actual_level = market.level(@households)
   published = @index.latest_figure(actual_level)
@@ -179,6 +189,7 @@ fn Economy.run_week(edit self, shocks: [Shock]) -> Week fails UnknownGood | TooL
 }
 
 fn goods_this_week(market: Market, bills: Totals) -> List<GoodWeek> fails TooLarge {
+  claim if market.is_at_rest(bills) { succeeds }
   claim if succeeds {
     every good in result { market.goods.get(good.name)?.price == good.price }
   }
@@ -307,4 +318,10 @@ spec fn Economy.stands_still_since(self, before: Economy) -> Bool {
     and @contracts.map(contract => contract.amount())
       == before.contracts.map(contract => contract.amount())
     and @index.current_level() == before.index.current_level()
+}
+
+// The week's payments can't take any total past the limit.
+spec fn Economy.has_room(self) -> Bool {
+  @market.basket(@households) <= max_cents
+    and @ledger.has_room_for(@contracts, @households, @market)
 }

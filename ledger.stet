@@ -4,12 +4,12 @@ import ./household {
   Finances, has_power_of_its_income, keeps_back_its_debts, live_week, shops_by_priority,
 }
 import ./market { Market }
-import ./rules/amounts { Cents, TooLarge, to_cents }
+import ./rules/amounts { Cents, TooLarge, max_cents, to_cents }
 import ./rules/contracts { InForce, due_from, weekly_bills }
 import ./rules/parties { Party, Totals }
 import ./rules/payments {
   Bill, Payment, Settlement, paid_by, paid_to, pays_in_turn, puts_first_bills_first, settle,
-  unpaid_by,
+  total_due, unpaid_by,
 }
 import ./rules/shopping { spent_on }
 import ./scenario { Household, has_distinct_names }
@@ -53,6 +53,7 @@ pub fn Ledger.close_week(
   proved require @arrears.size == contracts.size and has_distinct_names(households)
   proved require market.stocks(households)
 
+  claim if @has_room_for(contracts, households, market) { succeeds }
   claim if succeeds { result.ledger.carries_debts_from(self, result.contracts) }
   claim if succeeds { reports_every_contract(result.contracts, contracts) }
   claim if succeeds { @pays_bills_in_turn(result.contracts) }
@@ -72,6 +73,10 @@ pub fn Ledger.close_week(
   }
 
   settlement = settle(bills_due(contracts, @arrears), @savings)
+  prove every party: Party {
+    due_from(party, contracts) <= contracts.sum(contract => contract.amount())
+  }
+
   weeks = live_weeks(households, @savings, weekly_bills(contracts), settlement, market)
   Closing {
     ledger: Ledger {
@@ -80,6 +85,20 @@ pub fn Ledger.close_week(
     },
     contracts: contract_weeks(contracts, settlement.payments),
     households: weeks,
+  }
+}
+
+// No household would pass the limit, even if all that's due this week were paid to it or by it.
+pub spec fn Ledger.has_room_for(
+  self,
+  contracts: [InForce],
+  households: [Household],
+  market: Market,
+) -> Bool {
+  due = contracts.sum(contract => contract.amount()) + @arrears.sum()
+  due <= max_cents and every household in households {
+    due + @savings.of(:household(household.name)) <= max_cents
+      and due + market.price_of(household.shopping_list) <= max_cents
   }
 }
 
@@ -190,6 +209,9 @@ spec fn outlay_of(party: Party, contracts: [ContractWeek]) -> Int {
 fn bills_due(contracts: [InForce], arrears: [Cents]) -> List<Bill> fails TooLarge {
   require arrears.size == contracts.size
 
+  spec total = contracts.sum(contract => contract.amount()) + arrears.sum()
+
+  claim if succeeds { total_due(result) == total } else { total > max_cents }
   claim if succeeds {
     result.size == contracts.size and every at, bill in result {
       bill.payer == contracts[at].terms.payer
@@ -200,6 +222,8 @@ fn bills_due(contracts: [InForce], arrears: [Cents]) -> List<Bill> fails TooLarg
 
   var bills = List<Bill>()
   for at, contract in contracts {
+    invariant total_due(bills) == contracts[..at].sum(done => done.amount()) + arrears[..at].sum()
+
     due = to_cents(contract.amount() + arrears[at])
     bills.push(Bill { payer: contract.terms.payer, payee: contract.terms.payee, due })
   }

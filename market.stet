@@ -99,7 +99,7 @@ pub fn Market.shock(edit self, shock: Shock) fails UnknownGood | TooLarge {
 // Has each shop whose date it is reprice the goods whose margins have worn thin.
 pub fn Market.review(edit self, week: Int, bills: Totals) fails TooLarge {
   claim if succeeds { @reprices_on_schedule(old self, week) }
-  claim if succeeds and (old self).is_at_rest(bills) { @is_at_rest(bills) }
+  claim if (old self).is_at_rest(bills) { succeeds and @is_at_rest(bills) }
   claim if succeeds { @goods.keys() == (old @goods).keys() }
   claim if succeeds {
     every name, listing in @goods {

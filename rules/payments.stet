@@ -1,6 +1,6 @@
 // Moves the week's wages, rents and other contract payments.
 
-import ./amounts { Cents, TooLarge }
+import ./amounts { Cents, TooLarge, max_cents }
 import ./parties { Party, Totals }
 
 // What's due on one contract, including what was left unpaid before.
@@ -81,6 +81,8 @@ spec fn advanced_to(party: Party, payments: [Payment]) -> Int {
   })
 }
 
+pub spec fn total_due(bills: [Bill]) -> Int { bills.sum(bill => bill.due) }
+
 spec fn paid_early_to(party: Party, bills: [Bill]) -> Int {
   bills.sum(bill => if bill.payee == party and bill.payer is not :household(_) {
     bill.due
@@ -92,6 +94,7 @@ spec fn paid_early_to(party: Party, bills: [Bill]) -> Int {
 // Shops and outsiders pay first, and always in full. Then households pay in the order of the
 // bills, each with as much as it has by then and doesn't owe on an earlier one.
 pub fn settle(bills: [Bill], savings: Totals) -> Settlement fails TooLarge {
+  claim if fails { total_due(bills) > max_cents }
   claim if succeeds { result.adds_up() and result.payments.size == bills.size }
   claim if succeeds {
     every at, payment in result.payments {
@@ -100,6 +103,10 @@ pub fn settle(bills: [Bill], savings: Totals) -> Settlement fails TooLarge {
         and payment.paid + payment.unpaid == bills[at].due
         and (payment.payer is :household(_) or payment.unpaid == 0)
     }
+  }
+
+  claim if succeeds {
+    every party: Party { result.received.of(party) <= total_due(bills) }
   }
 
   claim if succeeds { result.is_covered_by(savings) }
@@ -119,6 +126,8 @@ pub fn settle(bills: [Bill], savings: Totals) -> Settlement fails TooLarge {
       received.of(party) == paid_to(party, payments) + paid_early_to(party, bills[at..])
     }
 
+    invariant every party: Party { paid_to(party, payments) <= total_due(bills[..at]) }
+    invariant every party: Party { paid.of(party) + unpaid.of(party) <= total_due(bills[..at]) }
     invariant every party: Party { paid.of(party) == paid_by(party, payments) }
     invariant every party: Party { unpaid.of(party) == unpaid_by(party, payments) }
     invariant every earlier, payment in payments {
@@ -139,6 +148,12 @@ pub fn settle(bills: [Bill], savings: Totals) -> Settlement fails TooLarge {
     }
 
     Bill { payer, payee, due } = bill
+    prove every earlier in 0..at {
+      unpaid_by(payer, payments[..earlier]) <= unpaid_by(payer, payments)
+    }
+
+    prove total_due(bills) == total_due(bills[..at]) + due + total_due(bills[at + 1..])
+    prove paid_early_to(payee, bills[at + 1..]) <= total_due(bills[at + 1..])
     var amount = due
     if payer is :household(_) {
       // Money that came too late for an earlier bill is kept back, to pay that one next week.
@@ -152,9 +167,18 @@ pub fn settle(bills: [Bill], savings: Totals) -> Settlement fails TooLarge {
     payments.push(Payment { payer, payee, paid: amount, unpaid: due - amount })
   }
 
-  prove every at, payment in payments {
-    advanced_to(payment.payer, payments[at..]) == paid_early_to(payment.payer, bills[at..])
+  proof advances_are_paid(bills, payments)
+  Settlement { payments, received, paid, unpaid }
+}
+
+proof fn advances_are_paid(bills: [Bill], payments: [Payment]) {
+  require payments.size == bills.size and every at, payment in payments {
+    payment.payer == bills[at].payer
+      and payment.payee == bills[at].payee
+      and (payment.payer is :household(_) or payment.paid == bills[at].due)
   }
 
-  Settlement { payments, received, paid, unpaid }
+  claim every at, payment in payments {
+    advanced_to(payment.payer, payments[at..]) == paid_early_to(payment.payer, bills[at..])
+  }
 }
