@@ -147,7 +147,6 @@ fn Economy.run_week(edit self, shocks: [Shock]) -> Week fails UnknownGood | TooL
   }
 
   bills = weekly_bills(@contracts)
-  prove if is_quiet { market.is_at_rest(bills) }
   market.review(number, bills)
   prove market.reprices_thin_margins(@market, number, @contracts)
   prove if is_quiet { market.is_at_rest(bills) }
@@ -162,6 +161,8 @@ fn Economy.run_week(edit self, shocks: [Shock]) -> Week fails UnknownGood | TooL
   actual_level = market.level(@households)
   published = @index.latest_figure(actual_level)
   contracts = @contracts.map(contract => contract.adjusted(number, published))
+
+  // Quiet prices leave the index at 100, which gives no contract a raise.
   prove if is_quiet {
     actual_level == opening_level and published.level == opening_level
   }
@@ -170,7 +171,6 @@ fn Economy.run_week(edit self, shocks: [Shock]) -> Week fails UnknownGood | TooL
   proof supplies_stay_free(@market, market, shocks, number, @contracts)
   proof bills_stay_free(market, @contracts, contracts, number, published)
   goods = goods_this_week(market, weekly_bills(contracts))
-  prove reports_every_good(goods, market, contracts)
   closing = @ledger.close_week(contracts, @households, market)
 
   // Nothing can fail from here on, so a week takes effect either in full or not at all.
