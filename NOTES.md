@@ -7,6 +7,12 @@
   first" is read strictly: it buys nothing that ranks below something it gave up, and saves the change.
 - **What is purchasing power measured against?** Here it's the week's income as a percentage of the
   week's bills and the whole shopping list. It leaves savings and old debts out.
+- **Should a bill wait for money that another household pays later that week?** Here it doesn't. If a
+  cleaner's rent is listed above her wage, and she has no savings, her landlady is paid a week late
+  and may go without. Listing the wage first avoids that. The library could reorder them instead, but
+  would need a rule for households that pay each other.
+- **Is a trillion pesos enough?** Here weeks past it are refused. The sample barrio gets there in three
+  years if supplies rise by 10% a week. The alternative is to strike zeros off the currency.
 
 ## What must always hold
 1. A wage or a rent never moves on an index figure that hasn't been published yet.
@@ -16,6 +22,8 @@
 5. With no shock or change in costs, prices stay where they are. That's so at the opening, and again
    whenever a shock's echoes have died out.
 6. A week that's refused leaves the economy as it was.
+7. A household never pays a bill with money that it owes on one that's listed above it.
+8. Rounding to the cent doesn't build up from one shock or raise to the next.
 
 ## Other rules
 - The economy opens at rest, with no past inflation still to be passed on.
@@ -37,7 +45,8 @@
   spend money that it owes. Its landlord's income is what was really paid.
 - A line of a shopping list is given up a unit at a time, and isn't made up for in a later week.
 - Several shocks in one week apply in order. A shock can be as low as -100%, and indexation can be
-  from 0% to 10,000%.
+  from 0% to 10,000%. Supplies that cost nothing, as they do after -100%, stay free whatever follows.
 - The limit of a trillion pesos also covers totals that a week doesn't report: the index's basket,
-  and what any one shop, or all outsiders together, pay or are paid. Savings and debts count too, so
-  an economy can reach it with no shock. Weeks are then refused for as long as they would pass it.
+  a household's cash before it shops, and what any one shop, or all outsiders together, pay or are
+  paid. Savings and debts count too, so an economy can reach it with no shock. Weeks are then refused
+  for as long as they would pass it.

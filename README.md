@@ -125,13 +125,20 @@ with nothing owed. Then these hold for every economy, in every week that `step` 
 - A scenario is refused if it has no households, an empty list, a repeated or unknown name of a
   household, shop or good, or a contract whose payer is its payee. Any other scenario can only be
   refused as `PricedBelowCost` or `TooLarge`.
+- Unless it's `TooLarge`, the reason that a scenario is refused for is true of the household, shop,
+  good or contract that it's about.
+- Until the first shock, a week with no shocks is accepted if the index's basket is within the limit,
+  and so is all that's due on the contracts, added to any one household's savings or to its list.
 - Neither `Economy::new` nor `step` can panic or overflow, short of running out of memory.
 
 ## What's only tested
-- That a week or a scenario is refused as `TooLarge` only when it passes the limit. The proofs would
-  allow any week to be refused that way.
-- That `PricedBelowCost` is only given for such a good, and which reason a bad scenario is given.
-- That a shocked economy ever settles. One may not, if its raises are well above inflation.
+- That a week or a scenario is refused as `TooLarge` only when it passes the limit. That's proved
+  of each cost, price and raise by itself, but not of a whole scenario, or of a whole week from the
+  first shock on.
+- Which of a contract's two parties `UnknownParty` names.
+- That rounding doesn't build up over many shocks, or over raises that aren't 100% of inflation.
+- That a shocked economy ever settles, and that doubling supplies at most doubles prices. Both are
+  tested with indexation up to 100%. Where wages are most of the costs, 105% can spiral for ever.
 - The generated Rust crate and the sample caller, by the tests in hosts/rust/tests. The proofs stop
   at the Stet functions that the crate calls.
 
