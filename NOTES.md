@@ -1,36 +1,38 @@
 # Notes
 
 ## Open questions about the spec
-- **Should prices ever fall?** The spec only has shops reprice when a margin has worn thin. So here
-  a fall in costs widens the margin, and prices, the index and contracts only ever go up.
-- **Should a household skip something dear to afford something cheap?** "Lowest-priority purchases
-  first" is read strictly: it buys nothing that ranks below something it gave up, and saves the change.
-- **What is purchasing power measured against?** Here it's the week's income as a percentage of the
-  week's bills and the whole shopping list. It leaves savings and old debts out.
-- **Should a bill wait for money that another household pays later that week?** Here it doesn't. If a
-  cleaner's rent is listed above her wage, and she has no savings, her landlady is paid a week late
-  and may go without. Listing the wage first avoids that. The library could reorder them instead, but
-  would need a rule for households that pay each other.
-- **Is a trillion pesos enough?** Here weeks past it are refused. The sample barrio gets there in three
-  years if supplies rise by 10% a week. The alternative is to strike zeros off the currency.
+- **Should a household keep money back from a lower bill, for a higher one that isn't due yet?** Here
+  it doesn't, since what isn't due is not debt. So if it can't afford both, a weekly loan is paid
+  ahead of a monthly rent that's listed above it, until the rent falls due. Only shopping looks ahead.
 
 ## What must always hold
 1. A wage or a rent never moves on an index figure that hasn't been published yet.
 2. A wage or a rent changes only on its own dates.
 3. Every payment is in whole cents, and no household gains or loses a cent that wasn't paid.
-4. A household gives up its least important purchases first, and no more than it has to.
+4. A household never spends more than its allowance. It gives up its least important purchases first,
+   and no more than the allowance requires.
 5. With no shock or change in costs, prices stay where they are. That's so at the opening, and again
    whenever a shock's echoes have died out.
 6. A week that's refused leaves the economy as it was.
 7. A household never pays a bill with money that it owes on one that's listed above it.
 8. Rounding to the cent doesn't build up from one shock or raise to the next.
+9. Paydays change when money moves, never how much. Every cent that a contract has built up is paid,
+   owed or not yet due, and falls due only on a payday.
+10. Paydays never move a price, the index or a weekly amount. With weekly paydays, each week's amount
+    is due that week, counted income is income, and the allowance is cash less debts, or else zero.
 
 ## Other rules
+- Prices never fall. A fall in costs widens the margin, so the index and contracts only go up too.
+- Lists are followed strictly. A household buys nothing that ranks below something it gave up.
+- Purchasing power is counted income as a percentage of the bills' weekly amounts and the whole
+  shopping list. It leaves out savings and old debts.
 - The economy opens at rest, with no past inflation still to be passed on.
 - A scenario is refused if a good opens below its cost, a household wants nothing, there are no
   households, a contract's payer is its payee, or a household's, shop's or good's name is repeated or unknown.
-- A shop's wages and rent are the contracts that it pays, spread over its goods by their opening
-  prices. What it's paid on a contract doesn't lower its costs.
+- It's also refused, naming the contract, if paydays are more than 52 weeks apart, or the first week
+  is greater than the spacing.
+- A shop's wages and rent are the weekly amounts of the contracts that it pays, spread over its goods
+  by their opening prices. What it's paid on a contract doesn't lower its costs.
 - A shop reviews its prices before that week's adjustments, so a raise first counts at its next review.
 - Shops never run out of goods or money, and their usual sales don't change when households cut back.
 - Shocks and raises compound in ten-thousandths of a cent, and what's charged is the nearest cent.
@@ -38,15 +40,30 @@
   power down to one.
 - The index's basket is fixed at the opening. With a delay of 0, a contract can use that week's survey.
 - A contract's raises compound, and there's no back pay for the weeks before an adjustment.
+- Each week's amount builds up, in whole cents and after any adjustment. On a payday all of it falls
+  due, that week's included. What isn't due yet is not debt.
+- A contract opens with its opening amount built up for (spacing minus first week) weeks, so that the
+  first payday is a full one.
 - Shops and outsiders pay first. Households then pay their bills in the scenario's order, before any
-  shopping. Money from another household comes too late for the bills that are listed above it. What
-  they lack is kept back for the next week, and only the rest goes to the bills below.
-- What a household can't pay is owed without interest, and is due again the next week. It doesn't
-  spend money that it owes. Its landlord's income is what was really paid.
+  shopping. A bill doesn't wait for money from another household that's listed below it. What it
+  lacks is kept back for the next week, and only the rest goes to the bills below.
+- What a household can't pay is owed without interest, and is due again every week, payday or not. It
+  doesn't spend money that it owes. Its landlord's income is what was really paid.
+- After paying its bills, a household looks ahead to the furthest of the next paydays of its
+  non-weekly contracts, whichever side of them it's on. If it has none, it looks at this week alone.
+- Its allowance is the most, in whole cents, that it could spend in this week and in every week up to
+  and including that day, without ending one below zero. If even spending nothing leaves it short, the
+  allowance is zero. It's worked out afresh each week.
+- The look-ahead starts from cash less debts. It assumes that weekly amounts stay as they are, and that
+  whatever falls due later is paid in full that week. It doesn't count on money that's overdue.
+- Each week, a contract counts as income what it has paid but not yet counted, divided by the weeks
+  left before its next payday, this one included, and rounded down to a cent. Before its first payday
+  it counts its opening amount, which isn't taken off later.
 - A line of a shopping list is given up a unit at a time, and isn't made up for in a later week.
 - Several shocks in one week apply in order. A shock can be as low as -100%, and indexation can be
   from 0% to 10,000%. Supplies that cost nothing, as they do after -100%, stay free whatever follows.
-- The limit of a trillion pesos also covers totals that a week doesn't report: the index's basket,
-  a household's cash before it shops, and what any one shop, or all outsiders together, pay or are
-  paid. Savings and debts count too, so an economy can reach it with no shock. Weeks are then refused
-  for as long as they would pass it.
+- A trillion pesos is the limit, and no zeros are ever struck off. It covers every amount that a week
+  reports, and some that it doesn't: what a contract opens with built up, all that's due on one in a
+  week, the index's basket, a household's cash before it shops, and what any one shop, or all outsiders
+  together, pay or are paid. Savings and debts count too, so an economy can reach it with no shock.
+  Weeks are then refused for as long as they would pass it. Sums in the look-ahead have no limit.
