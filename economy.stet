@@ -26,7 +26,7 @@ pub type Economy {
   contracts: List<InForce>,
   ledger: Ledger,
 }
-  claim @ledger.arrears.size == @contracts.size
+  claim @ledger.accounts.size == @contracts.size
   claim has_distinct_names(@households)
   claim not @households.is_empty() and @market.stocks(@households)
   claim @market.is_at_level(@index.current_level(), @households)
@@ -82,7 +82,7 @@ fn open(scenario: Scenario) -> Economy fails BadScenario | TooLarge {
     households: scenario.households,
     market,
     index: PriceIndex.new(scenario.index),
-    ledger: Ledger.open(scenario.households, contracts.size),
+    ledger: Ledger.open(scenario.households, scenario.contracts),
     contracts,
   }
 }
@@ -171,7 +171,7 @@ fn Economy.run_week(edit self, shocks: [Shock]) -> Week fails UnknownGood | TooL
   proof supplies_stay_free(@market, market, shocks, number, @contracts)
   proof bills_stay_free(market, @contracts, contracts, number, published)
   goods = goods_this_week(market, weekly_bills(contracts))
-  closing = @ledger.close_week(contracts, @households, market)
+  closing = @ledger.close_week(number, contracts, @households, market)
 
   // Nothing can fail from here on, so a week takes effect either in full or not at all.
   @market = market
@@ -218,7 +218,7 @@ fn goods_this_week(market: Market, bills: Totals) -> List<GoodWeek> fails TooLar
 // The economy is at week 0, with just the scenario's households, goods, contracts and index.
 spec fn Economy.opens_as(self, scenario: Scenario) -> Bool {
   @households == scenario.households
-    and @ledger.opens_with(scenario.households)
+    and @ledger.opens_with(scenario.households, scenario.contracts)
     and @market.sells_just(scenario.shops)
     and @contracts.map(contract => contract.terms) == scenario.contracts
     and @index.schedule == scenario.index
@@ -241,6 +241,7 @@ spec fn Economy.pays_contracts(self, before: Economy, week: Week) -> Bool {
   @publishes_on_schedule(before, week)
     and @adjusts_on_schedule(before, week)
     and reports_every_contract(week.contracts, @contracts)
+    and before.ledger.waits_for_paydays(week.number, @contracts, week.contracts)
     and before.ledger.pays_bills_in_turn(week.contracts)
     and @ledger.carries_debts_from(before.ledger, week.contracts)
     and @ledger.balances_from(before.ledger, week.contracts, week.households)

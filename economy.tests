@@ -103,6 +103,7 @@ test "rent that can't be paid is owed, and is paid before any shopping once the 
     amount: 10_500,
     paid: 12_500,
     unpaid: 0,
+    not_yet_due: 0,
   }
 }
 

@@ -1,11 +1,12 @@
-// Keeps the savings and debts that carry over from week to week.
+// Keeps the savings, debts and money not yet due that carry over from week to week.
 
 import ./household {
   Finances, has_power_of_its_income, keeps_back_its_debts, live_week, shops_by_priority,
 }
 import ./market { Market }
-import ./rules/amounts { Cents, TooLarge, max_cents, to_cents }
-import ./rules/contracts { InForce, due_from, weekly_bills }
+import ./rules/accounts { Account }
+import ./rules/amounts { TooLarge, max_cents }
+import ./rules/contracts { Contract, InForce, due_from, weekly_bills }
 import ./rules/parties { Party, Totals }
 import ./rules/payments {
   Bill, Payment, Settlement, paid_by, paid_to, pays_in_turn, puts_first_bills_first, settle,
@@ -17,19 +18,18 @@ import ./week { ContractWeek, HouseholdWeek }
 
 pub data Ledger {
   savings: Totals,
-  // What's still owed on each contract.
-  arrears: List<Cents>,
+  // There's one for each contract, in the same order.
+  accounts: List<Account>,
 }
 
 // A week's payments and purchases, and the ledger that they leave.
 pub data Closing { ledger: Ledger, contracts: List<ContractWeek>, households: List<HouseholdWeek> }
 
-pub fn Ledger.open(households: [Household], contract_count: Size) -> Ledger fails TooLarge {
+pub fn Ledger.open(households: [Household], contracts: [Contract]) -> Ledger fails TooLarge {
   proved require has_distinct_names(households)
+  proved require every terms in contracts { terms.has_valid_paydays() }
 
-  claim if succeeds {
-    result.arrears.size == contract_count and result.opens_with(households)
-  }
+  claim if succeeds { result.opens_with(households, contracts) }
 
   var savings = Totals.new()
   for at, household in households {
@@ -40,21 +40,23 @@ pub fn Ledger.open(households: [Household], contract_count: Size) -> Ledger fail
     savings.add(:household(household.name), household.savings)
   }
 
-  Ledger { savings, arrears: List.filled(contract_count, 0) }
+  Ledger { savings, accounts: contracts.map(terms => Account.open(terms)) }
 }
 
 // Pays the contracts, and then sends each household shopping.
 pub fn Ledger.close_week(
   self,
+  number: Size,
   contracts: [InForce],
   households: [Household],
   market: Market,
 ) -> Closing fails TooLarge {
-  proved require @arrears.size == contracts.size and has_distinct_names(households)
+  proved require @accounts.size == contracts.size and has_distinct_names(households)
   proved require market.stocks(households)
 
   claim if @has_room_for(contracts, households, market) { succeeds }
   claim if succeeds { result.ledger.carries_debts_from(self, result.contracts) }
+  claim if succeeds { @waits_for_paydays(number, contracts, result.contracts) }
   claim if succeeds { reports_every_contract(result.contracts, contracts) }
   claim if succeeds { @pays_bills_in_turn(result.contracts) }
   claim if succeeds {
@@ -72,41 +74,43 @@ pub fn Ledger.close_week(
     }
   }
 
-  settlement = settle(bills_due(contracts, @arrears), @savings)
+  settlement = settle(bills_due(number, contracts, @accounts), @savings)
   prove every party: Party {
     due_from(party, contracts) <= contracts.sum(contract => contract.amount())
   }
 
+  accounts = accounts_after(number, contracts, @accounts, settlement.payments)
   weeks = live_weeks(households, @savings, weekly_bills(contracts), settlement, market)
   Closing {
-    ledger: Ledger {
-      savings: savings_after(weeks),
-      arrears: settlement.payments.map(payment => payment.unpaid),
-    },
-    contracts: contract_weeks(contracts, settlement.payments),
+    contracts: contract_weeks(contracts, settlement.payments, accounts),
+    ledger: Ledger { savings: savings_after(weeks), accounts },
     households: weeks,
   }
 }
 
-// No household would pass the limit, even if all that's due this week were paid to it or by it.
+// No household would pass the limit, even if all that's outstanding were paid to it or by it.
 pub spec fn Ledger.has_room_for(
   self,
   contracts: [InForce],
   households: [Household],
   market: Market,
 ) -> Bool {
-  due = contracts.sum(contract => contract.amount()) + @arrears.sum()
+  due = contracts.sum(contract => contract.amount())
+    + @accounts.sum(account => account.outstanding())
   due <= max_cents and every household in households {
     due + @savings.of(:household(household.name)) <= max_cents
       and due + market.price_of(household.shopping_list) <= max_cents
   }
 }
 
-// Each household has the savings that it was given, and nothing is owed.
-pub spec fn Ledger.opens_with(self, households: [Household]) -> Bool {
-  @arrears.all(owed => owed == 0) and every household in households {
-    @savings.of(:household(household.name)) == household.savings
-  }
+// Each household has the savings that it was given, each contract has built up enough for a full
+// first payday, and nothing is owed.
+pub spec fn Ledger.opens_with(self, households: [Household], contracts: [Contract]) -> Bool {
+  @accounts.size == contracts.size
+    and (every at, account in @accounts { account.opens_for(contracts[at]) })
+    and every household in households {
+      @savings.of(:household(household.name)) == household.savings
+    }
 }
 
 // Each payment goes from its contract's own payer to its own payee.
@@ -120,14 +124,33 @@ pub spec fn reports_every_contract(weeks: [ContractWeek], contracts: [InForce]) 
   }
 }
 
-// Whatever was due on a contract is either paid or still owed.
+// Every cent that a contract has built up is paid, owed or not yet due.
 pub spec fn Ledger.carries_debts_from(self, before: Ledger, contracts: [ContractWeek]) -> Bool {
-  contracts.size == @arrears.size
-    and contracts.size == before.arrears.size
+  contracts.size == @accounts.size
+    and contracts.size == before.accounts.size
     and every at, contract in contracts {
-      contract.paid + contract.unpaid == contract.amount + before.arrears[at]
-        and contract.unpaid == @arrears[at]
+      was = before.accounts[at]
+      contract.paid + contract.unpaid + contract.not_yet_due
+          == contract.amount + was.arrears + was.not_yet_due
+        and contract.unpaid == @accounts[at].arrears
+        and contract.not_yet_due == @accounts[at].not_yet_due
     }
+}
+
+// A payday leaves nothing that's not yet due. In any other week, only the old debts are asked for.
+pub spec fn Ledger.waits_for_paydays(
+  self,
+  number: Size,
+  contracts: [InForce],
+  weeks: [ContractWeek],
+) -> Bool {
+  weeks.size == contracts.size and weeks.size == @accounts.size and every at, week in weeks {
+    if contracts[at].terms.paydays.includes(number) {
+      week.not_yet_due == 0
+    } else {
+      week.paid + week.unpaid == @accounts[at].arrears
+    }
+  }
 }
 
 // Starting from these savings, a bill is left unpaid only if its payer has run out of money, and
@@ -206,29 +229,47 @@ spec fn outlay_of(party: Party, contracts: [ContractWeek]) -> Int {
   contracts.sum(contract => if contract.payer == party { contract.paid } else { 0 })
 }
 
-fn bills_due(contracts: [InForce], arrears: [Cents]) -> List<Bill> fails TooLarge {
-  require arrears.size == contracts.size
+fn bills_due(number: Size, contracts: [InForce], accounts: [Account]) -> List<Bill> fails TooLarge {
+  require accounts.size == contracts.size
 
-  spec total = contracts.sum(contract => contract.amount()) + arrears.sum()
+  spec total =
+    contracts.sum(contract => contract.amount()) + accounts.sum(account => account.outstanding())
 
-  claim if succeeds { total_due(result) == total } else { total > max_cents }
+  claim if succeeds { total_due(result) <= total } else { total > max_cents }
   claim if succeeds {
     result.size == contracts.size and every at, bill in result {
       bill.payer == contracts[at].terms.payer
         and bill.payee == contracts[at].terms.payee
-        and bill.due == contracts[at].amount() + arrears[at]
+        and bill.due == accounts[at].exact_due(contracts[at], number)
     }
   }
 
   var bills = List<Bill>()
   for at, contract in contracts {
-    invariant total_due(bills) == contracts[..at].sum(done => done.amount()) + arrears[..at].sum()
+    invariant total_due(bills)
+      <= contracts[..at].sum(done => done.amount()) + accounts[..at].sum(done => done.outstanding())
 
-    due = to_cents(contract.amount() + arrears[at])
+    due = accounts[at].due(contract, number)
     bills.push(Bill { payer: contract.terms.payer, payee: contract.terms.payee, due })
   }
 
   bills
+}
+
+fn accounts_after(
+  number: Size,
+  contracts: [InForce],
+  accounts: [Account],
+  payments: [Payment],
+) -> List<Account> fails TooLarge {
+  require accounts.size == contracts.size and payments.size == contracts.size
+
+  var after = List<Account>()
+  for at, account in accounts {
+    after.push(account.after(contracts[at], number, payments[at]))
+  }
+
+  after
 }
 
 fn live_weeks(
@@ -273,8 +314,12 @@ fn savings_after(weeks: [HouseholdWeek]) -> Totals fails TooLarge {
   savings
 }
 
-fn contract_weeks(contracts: [InForce], payments: [Payment]) -> List<ContractWeek> {
-  require payments.size == contracts.size
+fn contract_weeks(
+  contracts: [InForce],
+  payments: [Payment],
+  accounts: [Account],
+) -> List<ContractWeek> {
+  require payments.size == contracts.size and accounts.size == contracts.size
 
   claim payments_of(result) == payments
   claim every party: Party {
@@ -292,6 +337,7 @@ fn contract_weeks(contracts: [InForce], payments: [Payment]) -> List<ContractWee
       amount: contracts[at].amount(),
       paid,
       unpaid,
+      not_yet_due: accounts[at].not_yet_due,
     }
   })
 }

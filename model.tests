@@ -27,6 +27,17 @@ fn draw_percent(most: Int) -> Percent {
 
 fn draw_calendar() -> Calendar { Calendar { first_week: draw(1, 6), every_weeks: draw(1, 4) } }
 
+// Half of all contracts are weekly, and most of the rest are paid several times in a short run.
+fn draw_paydays() -> Calendar {
+  every_weeks = match draw(0, 7) {
+    0..=3 => 1
+    7 => draw(2, 52)
+    else => draw(2, 5)
+  }
+
+  Calendar { first_week: draw(1, every_weeks), every_weeks }
+}
+
 // What a town's amounts are multiplied by. Small ones make rounding matter.
 table Scale  | times: Int {
   cents      | 1
@@ -69,6 +80,7 @@ fn draw_town(scale: Scale = :cents) -> Scenario {
       payer: parties[payer],
       payee: parties[(payer + draw(1, 5)) % 6],
       amount: draw(0, 200 * times),
+      paydays: draw_paydays(),
       adjustments: draw_calendar(),
       indexation: draw_percent(125),
     }
@@ -122,9 +134,14 @@ type Model {
   cash: Map<Party, Int> = Map(),
   amounts: List<Int>,
   levels_used: List<Int>,
+  built_up: List<Int>,
   arrears: List<Int>,
   published: Survey = Survey { week: 0, level: 10_000 },
   at_the_printer: List<Survey> = [],
+}
+
+fn opening_build_up(contract: Contract) -> Int {
+  contract.amount * (contract.paydays.every_weeks - contract.paydays.first_week)
 }
 
 fn Model.new(town: Scenario) -> Model {
@@ -132,6 +149,7 @@ fn Model.new(town: Scenario) -> Model {
     town,
     amounts: town.contracts.map(contract => contract.amount * 10_000),
     levels_used: town.contracts.map(_ => 10_000),
+    built_up: town.contracts.map(contract => opening_build_up(contract)),
     arrears: town.contracts.map(_ => 0),
   }
 
@@ -225,6 +243,15 @@ fn Model.adjust(edit self) {
   }
 }
 
+fn Model.build_up(edit self) {
+  for at, contract in copy @town.contracts {
+    @built_up[at] = counted(@built_up[at] + in_cents(@amounts[at]))
+    if is_date(contract.paydays, @week) {
+      (@arrears[at], @built_up[at]) = (@arrears[at] + @built_up[at], 0)
+    }
+  }
+}
+
 // What the bill's payer has, after setting aside its debts on the bills above.
 fn Model.spare_for(self, bill: Int) -> Int {
   payer = @town.contracts[bill].payer
@@ -241,7 +268,7 @@ fn Model.pay(edit self) -> List<ContractWeek> {
   for is_households_turn in [false, true] {
     for at, contract in copy @town.contracts {
       if (contract.payer is :household(_)) != is_households_turn { continue }
-      due = counted(in_cents(@amounts[at]) + @arrears[at])
+      due = counted(@arrears[at])
       paid[at] = if is_households_turn { min(due, @spare_for(at)) } else { due }
       @arrears[at] = due - paid[at]
       if is_households_turn { @cash[contract.payer] -= paid[at] }
@@ -252,7 +279,15 @@ fn Model.pay(edit self) -> List<ContractWeek> {
   List.filled_by(paid.size, at => {
     Contract { name, payer, payee, .. } = @town.contracts[at]
     amount = in_cents(@amounts[at])
-    ContractWeek { name, payer, payee, amount, paid: paid[at], unpaid: @arrears[at] }
+    ContractWeek {
+      name,
+      payer,
+      payee,
+      amount,
+      paid: paid[at],
+      unpaid: @arrears[at],
+      not_yet_due: @built_up[at],
+    }
   })
 }
 
@@ -312,6 +347,7 @@ fn Model.step(edit self, opening: Model, shocks: [Shock]) -> Week fails BadWeek 
   level = Int(nearest(i128(@basket()) * 10_000, opening.basket()))
   @publish(level)
   @adjust()
+  @build_up()
   contracts = @pay()
 
   // Shops' and outsiders' totals aren't reported, but they have the same limit.
@@ -342,6 +378,11 @@ fn Trial.open(town: Scenario) -> Trial? {
   opening = Model.new(town)
   if town.shops.any(shop => shop.goods.any(good => opening.cost(shop, good) > good.price)) {
     expect Economy.new(town) fails :priced_below_cost(_, _)
+    return none
+  }
+
+  if opening.built_up.any(amount => amount > limit) {
+    expect Economy.new(town) fails :too_large
     return none
   }
 
@@ -458,4 +499,29 @@ test "if no raise is above inflation, doubling supplies never more than doubles 
 test "savings and debts near the limit agree with the model, and so do their refusals" (_run: u8) {
   var trial = Trial.open(draw_town(:near_limit)) else return
   for _ in 0..52 { _ = trial.step(draw_shocks()) }
+}
+
+test "paydays never move a price, the index or a weekly amount, or change what's earned" (
+  _run: u8,
+) {
+  var town = draw_town(each(:cents, :pesos))
+  var trial = Trial.open(town) else return
+  openings = town.contracts.map(contract => opening_build_up(contract))
+  for edit contract in town.contracts {
+    contract.paydays = Calendar { first_week: 1, every_weeks: 1 }
+  }
+
+  // For each contract, this is how much more has been paid than with weekly paydays.
+  var weekly = Economy.new(town), extra = town.contracts.map(_ => 0)
+  for _ in 0..24 {
+    shocks = draw_shocks()
+    (week, plain) = (trial.economy.step(shocks), weekly.step(shocks))
+    expect Week { ..week, contracts: plain.contracts, households: plain.households } == plain
+    for at, contract in week.contracts {
+      same = plain.contracts[at]
+      extra[at] += contract.paid - same.paid
+      expect contract.amount == same.amount and same.not_yet_due == 0
+      expect extra[at] + contract.unpaid + contract.not_yet_due == openings[at] + same.unpaid
+    }
+  }
 }

@@ -30,6 +30,7 @@ pub fn small_town() -> Scenario {
     payer: :shop("bakery"),
     payee: :household("Ana"),
     amount: 10_000,
+    paydays: Calendar { first_week: 1, every_weeks: 1 },
     adjustments: Calendar { first_week: 5, every_weeks: 5 },
     indexation: 100,
   }
@@ -39,6 +40,7 @@ pub fn small_town() -> Scenario {
     payer: :household("Ana"),
     payee: :outside,
     amount: 4000,
+    paydays: Calendar { first_week: 1, every_weeks: 1 },
     adjustments: Calendar { first_week: 3, every_weeks: 4 },
     indexation: 100,
   }

@@ -57,6 +57,9 @@ pub type BadScenario =
   | unknown_good(household: Text, good: Text)
   | unknown_party(contract: Text, party: Text)
   | pays_itself(Text)
+  // The contract's paydays are over 52 weeks apart, or their first week is greater than their
+  // spacing.
+  | bad_paydays(Text)
   // The good opens at a loss, so it has no margin for its shop to defend.
   | priced_below_cost(good: Text, cost: Cents)
   // Some total would be over a trillion pesos.
@@ -73,13 +76,16 @@ BadScenario is Shown {
       :unknown_good(household, good) => "{household} wants {good}, which no shop sells"
       :unknown_party(contract, party) => "{contract} names the unknown {party}"
       :pays_itself(contract) => "{contract} has the same payer and payee"
+      :bad_paydays(contract) =>
+        "{contract} needs paydays 1 to 52 weeks apart, and a first one within that many weeks"
       :priced_below_cost(good, cost) => "{good} is priced below its cost of {cost} cents"
       :too_large => "an amount would be over a trillion pesos"
     }
   }
 }
 
-// Checks that every name means exactly one thing, and that every household wants something.
+// Checks that every name means exactly one thing, that every household wants something, and that
+// every contract's paydays are allowed.
 pub fn Scenario.check(self) fails BadScenario {
   claim if succeeds { has_distinct_names(@households) }
   claim if succeeds { has_no_repeats(goods_sold_by(@shops)) }
@@ -123,11 +129,12 @@ pub fn Scenario.check(self) fails BadScenario {
   }
 
   for at, contract in @contracts {
-    invariant every done in @contracts[..at] { @has_parties_of(done) }
+    invariant every done in @contracts[..at] { @has_parties_of(done) and done.has_valid_paydays() }
 
     check_party(contract, contract.payer, parties)
     check_party(contract, contract.payee, parties)
     if contract.payer == contract.payee { fail :pays_itself(contract.name) }
+    if not contract.has_valid_paydays() { fail :bad_paydays(contract.name) }
   }
 }
 
@@ -141,14 +148,14 @@ fn check_party(contract: Contract, party: Party, known: Set<Party>) fails BadSce
 }
 
 // Every name means exactly one thing, every household wants something that's on sale, and every
-// contract is between two different parties.
+// contract is between two different parties and has paydays that are allowed.
 pub spec fn Scenario.fits_together(self) -> Bool {
   not @households.is_empty()
     and has_distinct_names(@households)
     and has_no_repeats(@shops.map(shop => shop.name))
     and has_no_repeats(goods_sold_by(@shops))
     and @households.all(household => household.wants_some_of(goods_sold_by(@shops)))
-    and every contract in @contracts { @has_parties_of(contract) }
+    and every contract in @contracts { @has_parties_of(contract) and contract.has_valid_paydays() }
 }
 
 // What the refusal says is true of the scenario.
@@ -170,6 +177,9 @@ pub spec fn Scenario.has_problem(self, problem: BadScenario) -> Bool {
     }
     :pays_itself(name) => any contract in @contracts {
       contract.name == name and contract.payer == contract.payee
+    }
+    :bad_paydays(name) => any contract in @contracts {
+      contract.name == name and not contract.has_valid_paydays()
     }
     :priced_below_cost(name, cost) => any shop in @shops {
       any good in shop.goods {

@@ -29,10 +29,12 @@ pub data ContractWeek {
   payee: Party,
   // The weekly amount, after any adjustment this week.
   amount: Cents,
-  // What changed hands. It's less if the payer was short, and more if it was catching up.
+  // What changed hands. Between paydays, that's nothing unless the payer was catching up.
   paid: Cents,
-  // What's still owed, from this week and earlier ones.
+  // What has fallen due and is still owed, from this week and earlier ones.
   unpaid: Cents,
+  // What has built up for the next payday, this week included. It isn't debt.
+  not_yet_due: Cents,
 }
 
 pub data HouseholdWeek {

@@ -1,4 +1,4 @@
-// Wages, rents and other weekly payments that are tied to past inflation.
+// Wages, rents and other regular payments that are tied to past inflation.
 
 import ./amounts { Cents, Percent, TooLarge, divide_to_nearest, max_cents, whole }
 import ./calendar { Calendar }
@@ -10,16 +10,27 @@ import ./unrounded { Unrounded, max_parts, parts_per_cent }
 // upper limit keeps the arithmetic within 128 bits.
 pub type Indexation = Percent where 0 <= it <= 10_000
 
-// A wage, a rent, a pension or any other amount that's paid every week.
+// A wage, a rent, a pension or any other amount that builds up every week.
 pub data Contract {
   name: Text,
   payer: Party,
   payee: Party,
   // The weekly amount at the opening.
   amount: Cents,
+  // The weeks in which all that has built up falls due. `every_weeks` can be at most 52, and
+  // `first_week` at most `every_weeks`. The first payday is a full one, however soon it comes.
+  paydays: Calendar,
   // The only weeks in which the amount can change.
   adjustments: Calendar,
   indexation: Indexation,
+}
+
+pub const max_weeks_between_paydays = 52
+
+pub fn Contract.has_valid_paydays(self) -> Bool {
+  claim result == (@paydays.first_week <= @paydays.every_weeks <= 52)
+
+  @paydays.first_week <= @paydays.every_weeks <= max_weeks_between_paydays
 }
 
 // A contract as it stands now.
@@ -37,7 +48,7 @@ pub fn InForce.new(take terms: Contract) -> InForce {
   InForce { unrounded: Unrounded.new(terms.amount), terms, level: opening_level }
 }
 
-// Returns what's due each week.
+// Returns what builds up each week.
 pub fn InForce.amount(self) -> Cents {
   // However many raises it took, full indexation is within half a cent of following the index.
   claim if @terms.indexation == 100 {
@@ -90,7 +101,7 @@ spec fn nearest(amount: Int, divisor: Int) -> Int {
   (2 * amount + divisor) / (2 * divisor)
 }
 
-// Returns the total that each party has to pay in a week, leaving out its old debts.
+// Returns the total of the weekly amounts that each party pays, whatever their paydays.
 pub fn weekly_bills(contracts: [InForce]) -> Totals fails TooLarge {
   claim if fails {
     contracts.any(contract => due_from(contract.terms.payer, contracts) > max_cents)

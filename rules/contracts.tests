@@ -6,6 +6,7 @@ fn wage(amount: Cents, indexation: Indexation) -> InForce {
     payer: :shop("bakery"),
     payee: :household("Ana"),
     amount,
+    paydays: Calendar { first_week: 1, every_weeks: 1 },
     adjustments: Calendar { first_week: 4, every_weeks: 4 },
     indexation,
   })

@@ -110,5 +110,5 @@ fn contract(
     indexation: i64,
 ) -> Contract {
     let (amount, indexation) = (cents(weekly_pesos), percent(indexation));
-    Contract { name: name.into(), payer, payee, amount, adjustments, indexation }
+    Contract { name: name.into(), payer, payee, amount, paydays: every(1), adjustments, indexation }
 }

@@ -1,0 +1,129 @@
+// Paydays, worked out by hand. Amounts are in cents, and lists of figures run from week 1.
+
+import ./economy { Economy }
+import ./market { Shock }
+import ./rules/amounts { Cents, max_cents }
+import ./rules/calendar { Calendar, Weeks }
+import ./rules/contracts { Contract }
+import ./rules/parties { Party }
+import ./sample { small_town }
+import ./scenario { Household, Need, Scenario }
+import ./week { Week }
+
+const weekly = Calendar { first_week: 1, every_weeks: 1 }
+
+fn paydays(first_week: Weeks, every_weeks: Weeks) -> Calendar {
+  Calendar { first_week, every_weeks }
+}
+
+fn wage(amount: Cents, paydays: Calendar) -> Contract {
+  Contract {
+    name: "wage",
+    payer: :outside,
+    payee: :household("Ana"),
+    amount,
+    paydays,
+    adjustments: weekly,
+    indexation: 0,
+  }
+}
+
+fn rent(amount: Cents, paydays: Calendar, landlord: Party = :outside) -> Contract {
+  Contract { ..wage(amount, paydays), name: "rent", payer: :household("Ana"), payee: landlord }
+}
+
+fn with_a_raise_in(first_week: Weeks, contract: Contract) -> Contract {
+  Contract { ..contract, adjustments: Calendar { first_week, every_weeks: 52 }, indexation: 100 }
+}
+
+// Ana wants six loaves at 10.00. Prices follow supplies at once, and the index has no delay.
+fn town_with(contracts: [Contract]) -> Scenario {
+  var town = small_town()
+  town.households[0].shopping_list = [Need { good: "bread", quantity: 6 }]
+  town.shops[0].reviews = weekly
+  town.shops[0].thin_below = 100
+  town.index.delay_weeks = 0
+  town.contracts = copy contracts
+  town
+}
+
+fn run(town: Scenario, count: Size, shock: Shock = :all_goods(0), in_week: Int = 1) -> List<Week> {
+  var economy = Economy.new(town), weeks = List<Week>()
+  for number in 1..=count {
+    weeks.push(if number == in_week { economy.step([shock]) } else { economy.step([]) })
+  }
+
+  weeks
+}
+
+fn paid_on(contract: Size, weeks: [Week]) -> List<Int> {
+  weeks.map(week => Int(week.contracts[contract].paid))
+}
+
+fn not_yet_due_on(contract: Size, weeks: [Week]) -> List<Int> {
+  weeks.map(week => Int(week.contracts[contract].not_yet_due))
+}
+
+test "the rent is kept back" {
+  weeks = run(town_with([wage(10_000, paydays(1, 4)), rent(4000, paydays(3, 4))]), 5)
+  expect paid_on(0, weeks) == [40_000, 0, 0, 0, 40_000]
+  expect paid_on(1, weeks) == [0, 0, 16_000, 0, 0]
+  expect not_yet_due_on(0, weeks) == [0, 10_000, 20_000, 30_000, 0]
+  expect not_yet_due_on(1, weeks) == [8000, 12_000, 0, 4000, 8000]
+
+  ana = weeks.map(week => week.households[0])
+  expect ana.all(week => week.purchases[0].bought == 6 and week.debt == 0)
+  expect ana.map(week => Int(week.savings)) == [34_000, 28_000, 6000, 0, 34_000]
+}
+
+test "a raise arrives late" {
+  town = town_with([with_a_raise_in(3, wage(6000, paydays(1, 4)))])
+  weeks = run(town, 9, :all_goods(50), in_week: 2)
+  expect weeks.map(week => Int(week.goods[0].price)) == [1000] + List.filled(8, 1500)
+  expect weeks.map(week => Int(week.contracts[0].amount)) == [6000, 6000] + List.filled(7, 9000)
+  expect paid_on(0, weeks) == [24_000, 0, 0, 0, 33_000, 0, 0, 0, 36_000]
+}
+
+test "before the first payday" {
+  var town = town_with([wage(6000, paydays(3, 4))])
+  town.households[0].savings = 7001
+  ana = run(town, 3).map(week => week.households[0])
+  expect ana.map(week => Int(week.income)) == [0, 0, 24_000]
+}
+
+test "late rent doesn't wait for the next payday" {
+  var town = town_with([wage(10_000, weekly), rent(4000, paydays(1, 4), :household("Rosa"))])
+  town.households.push(Household {
+    name: "Rosa",
+    savings: 0,
+    shopping_list: [Need { good: "bread", quantity: 4 }],
+  })
+
+  weeks = run(town, 5)
+  expect paid_on(1, weeks)[..4] == [10_000, 6000, 0, 0]
+
+  ana = weeks.map(week => week.households[0])
+  expect ana.map(week => Int(week.debt))[..4] == [6000, 0, 0, 0]
+}
+
+test "paydays are at most 52 weeks apart, and the first comes within that spacing" {
+  bad = each(paydays(5, 4), paydays(1, 53), paydays(53, 53), paydays(1, 1 << 56))
+  expect Economy.new(town_with([rent(1, weekly), wage(10_000, bad)])) fails :bad_paydays("wage")
+  expect paid_on(0, run(town_with([wage(10_000, paydays(52, 52))]), 52))
+    == List.filled(51, 0) + [520_000]
+}
+
+test "a contract can open with a trillion pesos built up, but no more" {
+  expect Economy.new(town_with([wage(2_000_000_000_000, paydays(1, 52))])) fails :too_large
+  expect Economy.new(town_with([wage(max_cents / 50 + 1, paydays(2, 52))])) fails :too_large
+  _ = Economy.new(town_with([wage(max_cents / 50, paydays(2, 52))]))
+}
+
+test "a week that would build up more than a trillion pesos is refused" {
+  var economy = Economy.new(town_with([wage(max_cents / 2, paydays(4, 4))]))
+  _ = economy.step([])
+  expect economy.step([]).contracts[0].not_yet_due == max_cents
+  before = copy economy
+  expect economy.step([]) fails :too_large
+  expect economy == before
+}
