@@ -245,6 +245,9 @@ spec fn Economy.pays_contracts(self, before: Economy, week: Week) -> Bool {
     and before.ledger.pays_bills_in_turn(week.contracts)
     and @ledger.carries_debts_from(before.ledger, week.contracts)
     and @ledger.balances_from(before.ledger, week.contracts, week.households)
+    and @ledger.counts_income_from(
+      before.ledger, week.number, @contracts, week.contracts, week.households,
+    )
 }
 
 // Each household buys down the same list as ever, at this week's prices.

@@ -11,6 +11,7 @@ pub data Finances {
   // What it began the week with.
   savings: Cents,
   income: Cents,
+  counted_income: Cents,
   // The weekly amounts of its bills, whether it paid them or not.
   bills: Cents,
   bills_paid: Cents,
@@ -29,7 +30,9 @@ pub spec fn keeps_back_its_debts(week: HouseholdWeek) -> Bool {
 }
 
 pub spec fn has_power_of_its_income(week: HouseholdWeek) -> Bool {
-  0 <= week.income * whole - week.purchasing_power.units * week.cost_of_living < week.cost_of_living
+  0
+    <= week.counted_income * whole - week.purchasing_power.units * week.cost_of_living
+    < week.cost_of_living
 }
 
 pub fn live_week(name: Str, finances: Finances, list: [Line]) -> HouseholdWeek fails TooLarge {
@@ -57,13 +60,14 @@ pub fn live_week(name: Str, finances: Finances, list: [Line]) -> HouseholdWeek f
   claim if succeeds {
     result.name == name
       and result.income == finances.income
+      and result.counted_income == finances.counted_income
       and result.bills_paid == finances.bills_paid
       and result.debt == finances.debt
       and result.spent == spent_on(result.purchases)
       and result.savings == finances.savings + result.income - result.bills_paid - result.spent
   }
 
-  Finances { savings, income, bills, bills_paid, debt } = finances
+  Finances { savings, income, counted_income, bills, bills_paid, debt } = finances
   cash = to_cents(savings + income - bills_paid)
 
   // A household can have both cash and debts, if another paid it after its own bills were due. It
@@ -72,8 +76,9 @@ pub fn live_week(name: Str, finances: Finances, list: [Line]) -> HouseholdWeek f
   cost_of_living = to_cents(bills + full_cost(list))
   HouseholdWeek {
     name,
-    purchasing_power: purchasing_power(income, cost_of_living),
+    purchasing_power: purchasing_power(counted_income, cost_of_living),
     income,
+    counted_income,
     cost_of_living,
     bills_paid,
     spent: trip.spent,

@@ -63,6 +63,10 @@ pub fn Ledger.close_week(
     result.ledger.balances_from(self, result.contracts, result.households)
   }
 
+  claim if succeeds {
+    result.ledger.counts_income_from(self, number, contracts, result.contracts, result.households)
+  }
+
   claim if succeeds { reports_every_list(result.households, households) }
   claim if succeeds {
     charges_current_prices(result.households, households, market, contracts)
@@ -80,7 +84,8 @@ pub fn Ledger.close_week(
   }
 
   accounts = accounts_after(number, contracts, @accounts, settlement.payments)
-  weeks = live_weeks(households, @savings, weekly_bills(contracts), settlement, market)
+  counted = counted_incomes(contracts, accounts)
+  weeks = live_weeks(households, @savings, counted, weekly_bills(contracts), settlement, market)
   Closing {
     contracts: contract_weeks(contracts, settlement.payments, accounts),
     ledger: Ledger { savings: savings_after(weeks), accounts },
@@ -178,6 +183,26 @@ pub spec fn Ledger.balances_from(
   }
 }
 
+// Each contract spreads what it really paid, and a household counts the contracts that pay it.
+pub spec fn Ledger.counts_income_from(
+  self,
+  before: Ledger,
+  number: Size,
+  contracts: [InForce],
+  weeks: [ContractWeek],
+  households: [HouseholdWeek],
+) -> Bool {
+  @accounts.size == contracts.size
+    and before.accounts.size == contracts.size
+    and weeks.size == contracts.size
+    and (every at, account in @accounts {
+      account.counts_from(before.accounts[at], contracts[at].terms, number, weeks[at].paid)
+    })
+    and every week in households {
+      week.counted_income == counted_for(:household(week.name), contracts, @accounts)
+    }
+}
+
 // Every unit that a household wanted is reported as either bought or given up, in its list's order.
 pub spec fn reports_every_list(weeks: [HouseholdWeek], households: [Household]) -> Bool {
   weeks.size == households.size and every at, week in weeks {
@@ -223,6 +248,13 @@ spec fn debt_of(party: Party, contracts: [ContractWeek]) -> Int {
 
 spec fn income_of(party: Party, contracts: [ContractWeek]) -> Int {
   contracts.sum(contract => if contract.payee == party { contract.paid } else { 0 })
+}
+
+spec fn counted_for(party: Party, contracts: [InForce], accounts: [Account]) -> Int {
+  require accounts.size == contracts.size
+
+  range_list(0, contracts.size)
+    .sum(at => if contracts[at].terms.payee == party { accounts[at].counted } else { 0 })
 }
 
 spec fn outlay_of(party: Party, contracts: [ContractWeek]) -> Int {
@@ -272,9 +304,23 @@ fn accounts_after(
   after
 }
 
+// Only households count their income, so no other party's total can get a week refused.
+fn counted_incomes(contracts: [InForce], accounts: [Account]) -> Totals fails TooLarge {
+  require accounts.size == contracts.size
+
+  var counted = Totals.new()
+  for at, contract in contracts {
+    payee = contract.terms.payee
+    if payee is :household(_) { counted.add(payee, accounts[at].counted) }
+  }
+
+  counted
+}
+
 fn live_weeks(
   households: [Household],
   savings: Totals,
+  counted: Totals,
   bills: Totals,
   settlement: Settlement,
   market: Market,
@@ -286,6 +332,7 @@ fn live_weeks(
     finances = Finances {
       savings: savings.of(party),
       income: settlement.received.of(party),
+      counted_income: counted.of(party),
       bills: bills.of(party),
       bills_paid: settlement.paid.of(party),
       debt: settlement.unpaid.of(party),

@@ -106,6 +106,12 @@ fn is_date(calendar: Calendar, week: Int) -> Bool {
   date == week
 }
 
+fn date_after(calendar: Calendar, week: Int) -> Int {
+  var date = Int(calendar.first_week)
+  while date <= week { date += calendar.every_weeks }
+  date
+}
+
 fn nearest(amount: i128, divisor: i128) -> i128 { (2 * amount + divisor) / (2 * divisor) }
 
 // README.md's limit is a trillion pesos, for any amount or total.
@@ -136,6 +142,7 @@ type Model {
   levels_used: List<Int>,
   built_up: List<Int>,
   arrears: List<Int>,
+  uncounted: List<Int>,
   published: Survey = Survey { week: 0, level: 10_000 },
   at_the_printer: List<Survey> = [],
 }
@@ -151,6 +158,7 @@ fn Model.new(town: Scenario) -> Model {
     levels_used: town.contracts.map(_ => 10_000),
     built_up: town.contracts.map(contract => opening_build_up(contract)),
     arrears: town.contracts.map(_ => 0),
+    uncounted: town.contracts.map(_ => 0),
   }
 
   for good in town.shops.flat_map(shop => shop.goods) {
@@ -305,10 +313,29 @@ fn account(party: Party, contracts: [ContractWeek]) -> Account {
   Account { income: counted(income), bills_paid: counted(bills_paid), debt: counted(debt) }
 }
 
+fn Model.count_income(edit self, party: Party, contracts: [ContractWeek]) -> Int {
+  var total = 0
+  for at, contract in copy @town.contracts {
+    if contract.payee != party { continue }
+    if @week < contract.paydays.first_week {
+      total += contract.amount
+      continue
+    }
+
+    @uncounted[at] += contracts[at].paid
+    share = @uncounted[at] / (date_after(contract.paydays, @week) - @week)
+    @uncounted[at] -= share
+    total += share
+  }
+
+  counted(total)
+}
+
 fn Model.shop(edit self, household: Household, contracts: [ContractWeek]) -> HouseholdWeek {
   party: Party = :household(household.name)
   Account { income, bills_paid, debt } = account(party, contracts)
   cash = counted(@cash[party])
+  counted_income = @count_income(party, contracts)
 
   // Start with a full cart, and put back the least important unit until the rest is affordable.
   list = household.shopping_list
@@ -323,8 +350,9 @@ fn Model.shop(edit self, household: Household, contracts: [ContractWeek]) -> Hou
   cost_of_living = counted(@bills(party) + @list_price(household))
   HouseholdWeek {
     name: household.name,
-    purchasing_power: Percent.units(income * 10_000 / cost_of_living),
+    purchasing_power: Percent.units(counted_income * 10_000 / cost_of_living),
     income,
+    counted_income,
     cost_of_living,
     bills_paid,
     spent: total,

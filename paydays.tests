@@ -1,6 +1,6 @@
 // Paydays, worked out by hand. Amounts are in cents, and lists of figures run from week 1.
 
-import ./economy { Economy }
+import ./economy { BadWeek, Economy }
 import ./market { Shock }
 import ./rules/amounts { Cents, max_cents }
 import ./rules/calendar { Calendar, Weeks }
@@ -74,6 +74,7 @@ test "the rent is kept back" {
   ana = weeks.map(week => week.households[0])
   expect ana.all(week => week.purchases[0].bought == 6 and week.debt == 0)
   expect ana.map(week => Int(week.savings)) == [34_000, 28_000, 6000, 0, 34_000]
+  expect ana.all(week => week.counted_income == 10_000 and week.purchasing_power == 100)
 }
 
 test "a raise arrives late" {
@@ -82,6 +83,10 @@ test "a raise arrives late" {
   expect weeks.map(week => Int(week.goods[0].price)) == [1000] + List.filled(8, 1500)
   expect weeks.map(week => Int(week.contracts[0].amount)) == [6000, 6000] + List.filled(7, 9000)
   expect paid_on(0, weeks) == [24_000, 0, 0, 0, 33_000, 0, 0, 0, 36_000]
+
+  ana = weeks.map(week => week.households[0])
+  expect ana.map(week => week.purchasing_power.units)
+    == [10_000, 6666, 6666, 6666, 9166, 9166, 9166, 9166, 10_000]
 }
 
 test "before the first payday" {
@@ -89,6 +94,7 @@ test "before the first payday" {
   town.households[0].savings = 7001
   ana = run(town, 3).map(week => week.households[0])
   expect ana.map(week => Int(week.income)) == [0, 0, 24_000]
+  expect ana.all(week => week.counted_income == 6000 and week.purchasing_power == 100)
 }
 
 test "late rent doesn't wait for the next payday" {
@@ -104,6 +110,18 @@ test "late rent doesn't wait for the next payday" {
 
   ana = weeks.map(week => week.households[0])
   expect ana.map(week => Int(week.debt))[..4] == [6000, 0, 0, 0]
+
+  rosa = weeks.map(week => week.households[1])
+  expect rosa.map(week => Int(week.counted_income))[..4] == [2500, 4500, 4500, 4500]
+}
+
+test "no cent goes uncounted" {
+  var town = town_with([with_a_raise_in(4, wage(1000, paydays(1, 3)))])
+  town.households[0].shopping_list[0].quantity = 1
+  weeks = run(town, 6, :all_goods(0.2), in_week: 4)
+  expect weeks[3].goods[0].price == 1002 and weeks[3].contracts[0].amount == 1002
+  expect weeks[3].contracts[0].paid == 3002
+  expect weeks[3..].map(week => Int(week.households[0].counted_income)) == [1000, 1001, 1001]
 }
 
 test "paydays are at most 52 weeks apart, and the first comes within that spacing" {
@@ -126,4 +144,21 @@ test "a week that would build up more than a trillion pesos is refused" {
   before = copy economy
   expect economy.step([]) fails :too_large
   expect economy == before
+}
+
+test "a household's counted income has the limit, and nobody else has any to count" {
+  half = wage(max_cents / 2, paydays(2, 2))
+  expect run(town_with([half, half]), 1)[0].households[0].counted_income == max_cents
+  tip = Contract { ..half, payer: :shop("bakery"), amount: 1 }
+  expect run(town_with([half, half, tip]), 1) fails BadWeek.too_large
+
+  var town = town_with([rent(max_cents / 2, paydays(2, 2))])
+  town.households.push(Household { ..town.households[0], name: "Beto" })
+  town.contracts.push(Contract {
+    ..town.contracts[0],
+    payer: :household("Beto"),
+    amount: max_cents / 2 + 1,
+  })
+
+  expect run(town, 1)[0].households.all(week => week.counted_income == 0)
 }

@@ -39,11 +39,14 @@ pub data ContractWeek {
 
 pub data HouseholdWeek {
   name: Text,
-  // `income` as a percentage of `cost_of_living`, rounded down. Below 100, the week's income
+  // `counted_income` as a percentage of `cost_of_living`, rounded down. Below 100, that income
   // doesn't cover the week.
   purchasing_power: Percent,
   // What its contracts paid it this week.
   income: Cents,
+  // This week's share of what it has been paid, with each payment spread over the weeks before
+  // that contract's next payday. Until its first payday, a contract counts its opening amount.
+  counted_income: Cents,
   // The weekly amounts of its bills, and the price of its whole shopping list.
   cost_of_living: Cents,
   // What it paid on its contracts.

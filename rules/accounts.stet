@@ -1,4 +1,5 @@
-// Holds a contract's money from the week that it's earned until its payday.
+// Holds a contract's money from the week that it's earned until its payday, and then spreads
+// it over the weeks that it has to last.
 
 import ./amounts { Cents, TooLarge, max_cents, to_cents }
 import ./contracts { Contract, InForce }
@@ -10,6 +11,10 @@ pub data Account {
   not_yet_due: Cents,
   // What has fallen due and is still owed.
   arrears: Cents,
+  // What the week counted as the payee's income.
+  counted: Cents,
+  // What has been paid, and is left for later weeks to count.
+  uncounted: Cents,
 }
 
 // The weeks before the opening have built up too, so that the first payday is a full one.
@@ -19,7 +24,8 @@ pub fn Account.open(terms: Contract) -> Account fails TooLarge {
   claim if succeeds { result.opens_for(terms) } else { built_up_at_opening(terms) > max_cents }
 
   weeks_before = terms.paydays.every_weeks - terms.paydays.first_week
-  Account { not_yet_due: to_cents(i128(weeks_before) * terms.amount), arrears: 0 }
+  not_yet_due = to_cents(i128(weeks_before) * terms.amount)
+  Account { not_yet_due, arrears: 0, counted: 0, uncounted: 0 }
 }
 
 // Returns what the payer is asked for in `week`.
@@ -35,13 +41,39 @@ pub fn Account.due(self, contract: InForce, week: Size) -> Cents fails TooLarge 
 // Returns the account at the end of `week`, given what became of the amount that was due.
 pub fn Account.after(self, contract: InForce, week: Size, payment: Payment) -> Account
     fails TooLarge {
-  is_payday = contract.terms.paydays.includes(week)
-  not_yet_due = if is_payday { 0 } else { to_cents(@not_yet_due + contract.amount()) }
-  Account { not_yet_due, arrears: payment.unpaid }
+  claim if succeeds { result.counts_from(self, contract.terms, week, payment.paid) }
+
+  paydays = contract.terms.paydays
+  not_yet_due = if paydays.includes(week) { 0 } else { to_cents(@not_yet_due + contract.amount()) }
+  arrears = payment.unpaid
+  to_count = to_cents(@uncounted + payment.paid)
+  if week < paydays.first_week {
+    return Account { not_yet_due, arrears, counted: contract.terms.amount, uncounted: to_count }
+  }
+
+  counted = to_count / paydays.weeks_to_next(week)
+  Account { not_yet_due, arrears, counted, uncounted: to_count - counted }
+}
+
+// Before its first payday a contract counts its opening amount. From then on it counts an even
+// share of what it has paid, rounded down, and keeps the rest for the weeks before the next payday.
+pub spec fn Account.counts_from(
+  self,
+  before: Account,
+  terms: Contract,
+  week: Size,
+  paid: Int,
+) -> Bool {
+  to_count = before.uncounted + paid
+  if week < terms.paydays.first_week {
+    @counted == terms.amount and @uncounted == to_count
+  } else {
+    @counted == to_count / terms.paydays.weeks_to_next(week) and @uncounted == to_count - @counted
+  }
 }
 
 pub spec fn Account.opens_for(self, terms: Contract) -> Bool {
-  @not_yet_due == built_up_at_opening(terms) and @arrears == 0
+  @not_yet_due == built_up_at_opening(terms) and @arrears == 0 and @uncounted == 0
 }
 
 spec fn built_up_at_opening(terms: Contract) -> Int {
@@ -50,8 +82,12 @@ spec fn built_up_at_opening(terms: Contract) -> Int {
 
 // Old debts are due every week, and what has built up is due on a payday.
 pub spec fn Account.exact_due(self, contract: InForce, week: Size) -> Int {
-  if contract.terms.paydays.includes(week) { @outstanding() + contract.amount() } else { @arrears }
+  if contract.terms.paydays.includes(week) {
+    @arrears + @not_yet_due + contract.amount()
+  } else {
+    @arrears
+  }
 }
 
-// All that's still to be paid, whether it's due or not.
-pub spec fn Account.outstanding(self) -> Int { @not_yet_due + @arrears }
+// All that's still to be paid, whether it's due or not, or still to be counted.
+pub spec fn Account.outstanding(self) -> Int { @not_yet_due + @arrears + @uncounted }

@@ -22,3 +22,12 @@ pub fn Calendar.latest_by(self, week: Int) -> Int? {
   if week < @first_week { return none }
   week - (week - @first_week) % @every_weeks
 }
+
+// Returns how long it is from `week` to the first date after it.
+pub fn Calendar.weeks_to_next(self, week: Size) -> Weeks {
+  claim @includes(week + result)
+  claim every between in week + 1..week + result { not @includes(between) }
+
+  latest = @latest_by(week) else return @first_week - week
+  latest + @every_weeks - week
+}

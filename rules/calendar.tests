@@ -10,3 +10,9 @@ test "the latest date may be this week" {
   expect quarterly.latest_by(32) == 20
   expect quarterly.latest_by(33) == 33
 }
+
+test "the next date is never this week" {
+  expect quarterly.weeks_to_next(1) == 19
+  expect quarterly.weeks_to_next(32) == 1
+  expect quarterly.weeks_to_next(33) == 13
+}
