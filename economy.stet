@@ -250,11 +250,12 @@ spec fn Economy.pays_contracts(self, before: Economy, week: Week) -> Bool {
     )
 }
 
-// Each household buys down the same list as ever, at this week's prices.
+// Each household buys down the same list as ever, at this week's prices and within its allowance.
 spec fn Economy.goes_shopping(self, before: Economy, week: Week) -> Bool {
   @households == before.households
     and reports_every_list(week.households, @households)
     and charges_current_prices(week.households, @households, @market, @contracts)
+    and @ledger.sets_allowances(week.number, @contracts, week.households)
     and every household in week.households {
       shops_by_priority(household)
         and keeps_back_its_debts(household)

@@ -1,5 +1,6 @@
 // A household's week, once the contracts have been paid.
 
+import ./rules/allowance { Flow, allowance, is_allowance }
 import ./rules/amounts { Cents, Percent, Price, TooLarge, max_cents, to_cents, whole }
 import ./rules/shopping {
   Line, drops_last_first, drops_no_more_than_needed, full_cost, go_shopping, spent_on,
@@ -18,15 +19,24 @@ pub data Finances {
   debt: Cents,
 } where bills_paid <= savings + income
 
-// The household's purchases follow its priorities, and it only saves what it couldn't use.
+// The household's purchases follow its priorities, and use as much of its allowance as they can.
 pub spec fn shops_by_priority(week: HouseholdWeek) -> Bool {
   drops_last_first(week.purchases)
-    and drops_no_more_than_needed(week.purchases, week.savings - week.debt)
+    and week.spent <= week.allowance
+    and drops_no_more_than_needed(week.purchases, week.allowance - week.spent)
 }
 
 // It goes shopping only with money that it doesn't owe.
 pub spec fn keeps_back_its_debts(week: HouseholdWeek) -> Bool {
   week.spent == 0 or week.savings >= week.debt
+}
+
+// Its allowance is the most that it could keep up. With only weekly contracts, that's all its cash
+// that it doesn't owe.
+pub spec fn makes_its_money_last(week: HouseholdWeek, flows: [Flow]) -> Bool {
+  spare = week.savings + week.spent - week.debt
+  is_allowance(week.allowance, spare, flows)
+    and if every flow in flows { flow.paydays.every_weeks == 1 } { week.allowance == max(spare, 0) }
 }
 
 pub spec fn has_power_of_its_income(week: HouseholdWeek) -> Bool {
@@ -35,7 +45,8 @@ pub spec fn has_power_of_its_income(week: HouseholdWeek) -> Bool {
     < week.cost_of_living
 }
 
-pub fn live_week(name: Str, finances: Finances, list: [Line]) -> HouseholdWeek fails TooLarge {
+pub fn live_week(name: Str, finances: Finances, list: [Line], flows: [Flow]) -> HouseholdWeek
+    fails TooLarge {
   proved require not list.is_empty()
 
   claim never panics
@@ -47,6 +58,7 @@ pub fn live_week(name: Str, finances: Finances, list: [Line]) -> HouseholdWeek f
     shops_by_priority(result) and keeps_back_its_debts(result) and has_power_of_its_income(result)
   }
 
+  claim if succeeds { makes_its_money_last(result, flows) }
   claim if succeeds {
     result.cost_of_living == finances.bills + list.sum(line => line.quantity * line.price)
   }
@@ -72,7 +84,8 @@ pub fn live_week(name: Str, finances: Finances, list: [Line]) -> HouseholdWeek f
 
   // A household can have both cash and debts, if another paid it after its own bills were due. It
   // keeps that money back for them.
-  trip = go_shopping(list, max(cash - debt, 0))
+  budget = allowance(cash - debt, flows)
+  trip = go_shopping(list, budget)
   cost_of_living = to_cents(bills + full_cost(list))
   HouseholdWeek {
     name,
@@ -81,6 +94,7 @@ pub fn live_week(name: Str, finances: Finances, list: [Line]) -> HouseholdWeek f
     counted_income,
     cost_of_living,
     bills_paid,
+    allowance: budget,
     spent: trip.spent,
     savings: cash - trip.spent,
     debt,

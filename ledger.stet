@@ -1,11 +1,14 @@
 // Keeps the savings, debts and money not yet due that carry over from week to week.
 
 import ./household {
-  Finances, has_power_of_its_income, keeps_back_its_debts, live_week, shops_by_priority,
+  Finances, has_power_of_its_income, keeps_back_its_debts, live_week, makes_its_money_last,
+  shops_by_priority,
 }
 import ./market { Market }
 import ./rules/accounts { Account }
+import ./rules/allowance { Flow }
 import ./rules/amounts { TooLarge, max_cents }
+import ./rules/calendar { Calendar }
 import ./rules/contracts { Contract, InForce, due_from, weekly_bills }
 import ./rules/parties { Party, Totals }
 import ./rules/payments {
@@ -67,6 +70,10 @@ pub fn Ledger.close_week(
     result.ledger.counts_income_from(self, number, contracts, result.contracts, result.households)
   }
 
+  claim if succeeds {
+    result.ledger.sets_allowances(number, contracts, result.households)
+  }
+
   claim if succeeds { reports_every_list(result.households, households) }
   claim if succeeds {
     charges_current_prices(result.households, households, market, contracts)
@@ -85,7 +92,9 @@ pub fn Ledger.close_week(
 
   accounts = accounts_after(number, contracts, @accounts, settlement.payments)
   counted = counted_incomes(contracts, accounts)
-  weeks = live_weeks(households, @savings, counted, weekly_bills(contracts), settlement, market)
+  flows = flows_by_household(number, contracts, accounts)
+  weeks =
+    live_weeks(households, @savings, counted, weekly_bills(contracts), settlement, flows, market)
   Closing {
     contracts: contract_weeks(contracts, settlement.payments, accounts),
     ledger: Ledger { savings: savings_after(weeks), accounts },
@@ -203,6 +212,18 @@ pub spec fn Ledger.counts_income_from(
     }
 }
 
+// Each household looks ahead over all its own contracts, and no others.
+pub spec fn Ledger.sets_allowances(
+  self,
+  number: Size,
+  contracts: [InForce],
+  households: [HouseholdWeek],
+) -> Bool {
+  @accounts.size == contracts.size and every week in households {
+    makes_its_money_last(week, flows_of(week.name, number, contracts, @accounts))
+  }
+}
+
 // Every unit that a household wanted is reported as either bought or given up, in its list's order.
 pub spec fn reports_every_list(weeks: [HouseholdWeek], households: [Household]) -> Bool {
   weeks.size == households.size and every at, week in weeks {
@@ -255,6 +276,25 @@ spec fn counted_for(party: Party, contracts: [InForce], accounts: [Account]) -> 
 
   range_list(0, contracts.size)
     .sum(at => if contracts[at].terms.payee == party { accounts[at].counted } else { 0 })
+}
+
+spec fn flows_of(name: Str, number: Size, contracts: [InForce], accounts: [Account]) -> [Flow] {
+  require accounts.size == contracts.size
+
+  contract = contracts.last() else return []
+  last = contracts.size - 1
+  party: Party = :household(name)
+  flows_of(name, number, contracts[..last], accounts[..last])
+    + (if contract.terms.payer == party {
+      [flow_of(contract, accounts[last], number, false)]
+    } else {
+      []
+    })
+    + (if contract.terms.payee == party {
+      [flow_of(contract, accounts[last], number, true)]
+    } else {
+      []
+    })
 }
 
 spec fn outlay_of(party: Party, contracts: [ContractWeek]) -> Int {
@@ -317,12 +357,55 @@ fn counted_incomes(contracts: [InForce], accounts: [Account]) -> Totals fails To
   counted
 }
 
+// Returns the contracts that each household pays or is paid on, by its name.
+fn flows_by_household(
+  number: Size,
+  contracts: [InForce],
+  accounts: [Account],
+) -> Map<Text, List<Flow>> {
+  require accounts.size == contracts.size
+
+  claim every name: Text {
+    (result.get(name) else []) == flows_of(name, number, contracts, accounts)
+  }
+
+  var flows = Map<Text, List<Flow>>()
+  for at, contract in contracts {
+    invariant every name: Text {
+      (flows.get(name) else []) == flows_of(name, number, contracts[..at], accounts[..at])
+    }
+
+    if contract.terms.payer is :household(name) {
+      flows.get_or_insert(name, []).push(flow_of(contract, accounts[at], number, is_income: false))
+    }
+
+    if contract.terms.payee is :household(name) {
+      flows.get_or_insert(name, []).push(flow_of(contract, accounts[at], number, is_income: true))
+    }
+  }
+
+  flows
+}
+
+// The account's arrears are left out, since a household doesn't count on what's overdue to it, and
+// has already taken its own debts off its cash.
+fn flow_of(contract: InForce, account: Account, number: Size, is_income: Bool) -> Flow {
+  paydays = contract.terms.paydays
+  Flow {
+    is_income,
+    amount: contract.amount(),
+    not_yet_due: account.not_yet_due,
+    paydays: Calendar { ..paydays, first_week: paydays.weeks_to_next(number) },
+  }
+}
+
 fn live_weeks(
   households: [Household],
   savings: Totals,
   counted: Totals,
   bills: Totals,
   settlement: Settlement,
+  flows: Map<Text, List<Flow>>,
   market: Market,
 ) -> List<HouseholdWeek> fails TooLarge {
   proved require settlement.is_covered_by(savings) and market.stocks(households)
@@ -338,7 +421,8 @@ fn live_weeks(
       debt: settlement.unpaid.of(party),
     }
 
-    live_week(household.name, finances, market.priced(household.shopping_list))
+    list = market.priced(household.shopping_list)
+    live_week(household.name, finances, list, flows.get(household.name) else [])
   })
 }
 

@@ -1,6 +1,6 @@
 // Compares the library with a plain model, on generated towns. The model is written from SPEC.md
-// and NOTES.md. It searches for each price, shops unit by unit, and calls none of the library's
-// rules.
+// and NOTES.md. It searches for each price and allowance, shops unit by unit, and calls none of the
+// library's rules.
 
 import sim
 import ./economy { BadWeek, Economy }
@@ -331,16 +331,63 @@ fn Model.count_income(edit self, party: Party, contracts: [ContractWeek]) -> Int
   counted(total)
 }
 
+// What the party's contracts will bring in, less what they'll take, in each week that it looks at.
+fn Model.look_ahead(self, party: Party) -> List<i128> {
+  var last_week = @week
+  for contract in @town.contracts {
+    is_own = contract.payer == party or contract.payee == party
+    if is_own and contract.paydays.every_weeks > 1 {
+      last_week = max(last_week, date_after(contract.paydays, @week))
+    }
+  }
+
+  var changes = List.filled(last_week - @week + 1, i128(0))
+  for at, contract in @town.contracts {
+    if contract.payer != party and contract.payee != party { continue }
+    var built_up = @built_up[at], payday = date_after(contract.paydays, @week)
+    for week in @week + 1..=last_week {
+      built_up += in_cents(@amounts[at])
+      if week != payday { continue }
+      changes[week - @week] += if contract.payee == party { built_up } else { -built_up }
+      (built_up, payday) = (0, payday + contract.paydays.every_weeks)
+    }
+  }
+
+  changes
+}
+
+fn never_runs_out(cash: Int, spending: Int, changes: [i128]) -> Bool {
+  var left = i128(cash)
+  for change in changes {
+    left += change - spending
+    if left < 0 { return false }
+  }
+
+  true
+}
+
+fn Model.allowance(self, party: Party, cash: Int) -> Int {
+  changes = @look_ahead(party)
+  var most = 0, stride = 1 << 47
+  while stride >= 1 {
+    if never_runs_out(cash, most + stride, changes) { most += stride }
+    stride /= 2
+  }
+
+  most
+}
+
 fn Model.shop(edit self, household: Household, contracts: [ContractWeek]) -> HouseholdWeek {
   party: Party = :household(household.name)
   Account { income, bills_paid, debt } = account(party, contracts)
   cash = counted(@cash[party])
   counted_income = @count_income(party, contracts)
+  allowance = @allowance(party, cash - debt)
 
   // Start with a full cart, and put back the least important unit until the rest is affordable.
   list = household.shopping_list
   var cart = list.map(need => Int(need.quantity)), total = @list_price(household)
-  while total > 0 and total > cash - debt {
+  while total > allowance {
     last = cart.find_last_where(count => count > 0) else panic("the cart isn't empty")
     cart[last] -= 1
     total -= @prices[list[last].good]
@@ -355,6 +402,7 @@ fn Model.shop(edit self, household: Household, contracts: [ContractWeek]) -> Hou
     counted_income,
     cost_of_living,
     bills_paid,
+    allowance,
     spent: total,
     savings: cash - total,
     debt,
@@ -550,6 +598,30 @@ test "paydays never move a price, the index or a weekly amount, or change what's
       extra[at] += contract.paid - same.paid
       expect contract.amount == same.amount and same.not_yet_due == 0
       expect extra[at] + contract.unpaid + contract.not_yet_due == openings[at] + same.unpaid
+    }
+  }
+}
+
+// The model shares the ticket's formula, so this asks only for what the allowance is there for.
+test "with no surprises, a household that shopped can pay its bills until its paydays" (_run: u8) {
+  var town = draw_town(each(:cents, :pesos))
+
+  // Another household may pay late, or too late in the week, which would be a surprise.
+  town.contracts.retain(
+    contract => contract.payer is not :household(_) or contract.payee is not :household(_)
+  )
+
+  var trial = Trial.open(town) else return
+  var shopped = town.households.map(_ => false)
+  for _ in 0..60 {
+    for at, week in trial.economy.step([]).households {
+      party: Party = :household(week.name)
+      looks_ahead = town.contracts.any(
+        contract => contract.paydays.every_weeks > 1 and [contract.payer, contract.payee].has(party)
+      )
+
+      if looks_ahead and shopped[at] { expect week.debt == 0 }
+      shopped[at] = week.spent > 0
     }
   }
 }

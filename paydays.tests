@@ -8,7 +8,7 @@ import ./rules/contracts { Contract }
 import ./rules/parties { Party }
 import ./sample { small_town }
 import ./scenario { Household, Need, Scenario }
-import ./week { Week }
+import ./week { HouseholdWeek, Week }
 
 const weekly = Calendar { first_week: 1, every_weeks: 1 }
 
@@ -64,6 +64,10 @@ fn not_yet_due_on(contract: Size, weeks: [Week]) -> List<Int> {
   weeks.map(week => Int(week.contracts[contract].not_yet_due))
 }
 
+fn allowances(weeks: [HouseholdWeek]) -> List<Int> { weeks.map(week => Int(week.allowance)) }
+
+fn loaves(weeks: [HouseholdWeek]) -> List<Int> { weeks.map(week => Int(week.purchases[0].bought)) }
+
 test "the rent is kept back" {
   weeks = run(town_with([wage(10_000, paydays(1, 4)), rent(4000, paydays(3, 4))]), 5)
   expect paid_on(0, weeks) == [40_000, 0, 0, 0, 40_000]
@@ -72,9 +76,23 @@ test "the rent is kept back" {
   expect not_yet_due_on(1, weeks) == [8000, 12_000, 0, 4000, 8000]
 
   ana = weeks.map(week => week.households[0])
-  expect ana.all(week => week.purchases[0].bought == 6 and week.debt == 0)
+  expect ana.all(
+    week => week.allowance == 6000 and week.purchases[0].bought == 6 and week.debt == 0
+  )
   expect ana.map(week => Int(week.savings)) == [34_000, 28_000, 6000, 0, 34_000]
   expect ana.all(week => week.counted_income == 10_000 and week.purchasing_power == 100)
+}
+
+test "a weekly wage saves up for the rent" {
+  var town = town_with([wage(10_000, weekly), rent(4000, paydays(4, 4))])
+  town.households[0].shopping_list.push(Need { good: "cake", quantity: 2 })
+  weeks = run(town, 5)
+  expect paid_on(1, weeks) == [0, 0, 0, 16_000, 0]
+
+  ana = weeks.map(week => week.households[0])
+  expect ana.all(week => week.allowance == 6000 and week.purchasing_power == 71.42)
+  expect ana.all(week => week.purchases[0].bought == 6 and week.purchases[1].given_up == 2)
+  expect ana.map(week => Int(week.savings)) == [4000, 8000, 12_000, 0, 4000]
 }
 
 test "a raise arrives late" {
@@ -87,6 +105,8 @@ test "a raise arrives late" {
   ana = weeks.map(week => week.households[0])
   expect ana.map(week => week.purchasing_power.units)
     == [10_000, 6666, 6666, 6666, 9166, 9166, 9166, 9166, 10_000]
+  expect allowances(ana) == [6000, 6000, 6000, 6000, 8250, 8500, 9000, 9000, 9000]
+  expect loaves(ana) == [6, 4, 4, 4, 5, 5, 6, 6, 6]
 }
 
 test "before the first payday" {
@@ -94,6 +114,7 @@ test "before the first payday" {
   town.households[0].savings = 7001
   ana = run(town, 3).map(week => week.households[0])
   expect ana.map(week => Int(week.income)) == [0, 0, 24_000]
+  expect allowances(ana) == [3500, 4001, 6000] and loaves(ana) == [3, 4, 6]
   expect ana.all(week => week.counted_income == 6000 and week.purchasing_power == 100)
 }
 
@@ -106,13 +127,15 @@ test "late rent doesn't wait for the next payday" {
   })
 
   weeks = run(town, 5)
-  expect paid_on(1, weeks)[..4] == [10_000, 6000, 0, 0]
+  expect paid_on(1, weeks) == [10_000, 6000, 0, 0, 16_000]
 
   ana = weeks.map(week => week.households[0])
-  expect ana.map(week => Int(week.debt))[..4] == [6000, 0, 0, 0]
+  expect ana.map(week => Int(week.debt)) == [6000, 0, 0, 0, 0]
+  expect allowances(ana) == [0, 4000, 4666, 5000, 5000] and loaves(ana) == [0, 4, 4, 5, 5]
 
   rosa = weeks.map(week => week.households[1])
-  expect rosa.map(week => Int(week.counted_income))[..4] == [2500, 4500, 4500, 4500]
+  expect rosa.map(week => Int(week.counted_income)) == [2500, 4500, 4500, 4500, 4000]
+  expect allowances(rosa) == [2500, 4666, 5000, 6000, 4500] and loaves(rosa) == [2, 4, 4, 4, 4]
 }
 
 test "no cent goes uncounted" {
@@ -161,4 +184,9 @@ test "a household's counted income has the limit, and nobody else has any to cou
   })
 
   expect run(town, 1)[0].households.all(week => week.counted_income == 0)
+}
+
+test "sums in the look-ahead never get a week refused" {
+  var town = town_with([wage(max_cents / 2, weekly), rent(max_cents / 4, paydays(52, 52))])
+  expect run(town, 1)[0].households[0].allowance == max_cents / 4
 }

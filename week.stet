@@ -51,6 +51,8 @@ pub data HouseholdWeek {
   cost_of_living: Cents,
   // What it paid on its contracts.
   bills_paid: Cents,
+  // The most that it would spend this week, so that its money lasts until its next paydays.
+  allowance: Cents,
   // What it paid in the shops.
   spent: Cents,
   // What it has at the end of the week.

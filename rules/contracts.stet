@@ -40,11 +40,14 @@ pub type InForce {
   // The highest level of the index that the amount has been adjusted for.
   pub readonly level: Level,
 } where level >= opening_level
+  claim @terms.has_valid_paydays()
   claim if @terms.indexation == 100 { @unrounded.parts == @terms.amount * @level.units }
   // What shows as nothing really is nothing, so no raise can bring it up to a cent.
   claim @unrounded.parts == 0 or @unrounded.parts >= parts_per_cent
 
 pub fn InForce.new(take terms: Contract) -> InForce {
+  proved require terms.has_valid_paydays()
+
   InForce { unrounded: Unrounded.new(terms.amount), terms, level: opening_level }
 }
 

@@ -1,0 +1,85 @@
+// Works out how much a household can spend each week, if its money is to last until its paydays.
+
+import ./amounts { Cents, max_cents }
+import ./calendar { Calendar }
+import ./contracts { max_weeks_between_paydays }
+
+// One of a household's contracts, as it stands once this week's bills have been paid.
+pub data Flow {
+  is_income: Bool,
+  // The weekly amount.
+  amount: Cents,
+  not_yet_due: Cents,
+  // These are counted from now, so week 0 is this week and `first_week` is the next payday.
+  paydays: Calendar,
+} where paydays.first_week <= paydays.every_weeks <= max_weeks_between_paydays
+
+// A household's cash less its debts.
+pub type Spare = Int where -max_cents <= it <= max_cents
+
+// Returns the most that the household could spend in every week that it looks ahead to.
+pub fn allowance(spare: Spare, flows: [Flow]) -> Cents {
+  claim is_allowance(result, spare, flows)
+  claim result <= max(spare, 0)
+  claim if every flow in flows { flow.paydays.every_weeks == 1 } { result == max(spare, 0) }
+
+  var most: Cents = max(spare, 0)
+  for ahead in 1..=horizon(flows) {
+    // Falling due later isn't an amount of this week's, so these sums may pass the limit.
+    unspent = flows.sum(flow => i128(flow.net_by(ahead))) + spare
+    most = Int(min(max(unspent, 0) / (ahead + 1), most))
+  }
+
+  most
+}
+
+// Returns the furthest of the next paydays that aren't weekly, or 0 if there are none.
+fn horizon(flows: [Flow]) -> Int {
+  var furthest = 0
+  for flow in flows {
+    if flow.paydays.every_weeks > 1 { furthest = max(furthest, flow.paydays.first_week) }
+  }
+
+  furthest
+}
+
+// Returns what will have fallen due by then, which is negative for a bill.
+fn Flow.net_by(self, ahead: Int) -> Int {
+  require 0 <= ahead <= max_weeks_between_paydays
+
+  last_payday = @paydays.latest_by(ahead) else return 0
+  due = @not_yet_due + last_payday * @amount
+  if @is_income { due } else { -due }
+}
+
+// The money lasts at this rate and wouldn't at a cent more. If it can't last at all, this is zero.
+pub spec fn is_allowance(allowance: Int, spare: Int, flows: [Flow]) -> Bool {
+  (allowance == 0 or lasts(allowance, spare, flows)) and not lasts(allowance + 1, spare, flows)
+}
+
+// Spending this much every week, the household ends none that it looks ahead to below zero.
+spec fn lasts(spending: Int, spare: Int, flows: [Flow]) -> Bool {
+  every ahead: Int {
+    if looks_ahead_to(ahead, flows) { spending * (ahead + 1) <= spare + net_due(ahead, flows) }
+  }
+}
+
+spec fn looks_ahead_to(ahead: Int, flows: [Flow]) -> Bool {
+  ahead == 0 or any flow in flows {
+    flow.paydays.every_weeks > 1 and 0 < ahead <= flow.paydays.first_week
+  }
+}
+
+spec fn net_due(ahead: Int, flows: [Flow]) -> Int {
+  flows.sum(flow => if flow.is_income { flow.due_by(ahead) } else { -flow.due_by(ahead) })
+}
+
+// Going a week at a time, a payday brings the total up to all that has built up by then.
+spec fn Flow.due_by(self, ahead: Int) -> Int {
+  decreases ahead
+
+  if ahead <= 0 { return 0 }
+  since_first = ahead - @paydays.first_week
+  is_payday = since_first >= 0 and since_first % @paydays.every_weeks == 0
+  if is_payday { @not_yet_due + ahead * @amount } else { @due_by(ahead - 1) }
+}

@@ -1,0 +1,35 @@
+fn wage(amount: Cents, not_yet_due: Cents, first_week: Size, every_weeks: Size) -> Flow {
+  Flow { is_income: true, amount, not_yet_due, paydays: Calendar { first_week, every_weeks } }
+}
+
+fn rent(amount: Cents, not_yet_due: Cents, first_week: Size, every_weeks: Size) -> Flow {
+  Flow { ..wage(amount, not_yet_due, first_week, every_weeks), is_income: false }
+}
+
+test "with only weekly contracts, a household looks at this week alone" {
+  expect allowance(500, []) == 500
+  expect allowance(500, [rent(9000, 0, 1, 1)]) == 500
+  expect allowance(-500, [wage(9000, 0, 1, 1)]) == 0
+}
+
+test "the payday itself is one of the weeks that the money has to last" {
+  expect allowance(400, [wage(100, 0, 4, 4)]) == 100
+  expect allowance(400, [wage(10, 0, 4, 4)]) == 88
+}
+
+test "the furthest payday sets how far it looks, and nearer ones may come twice" {
+  expect allowance(1000, [rent(100, 100, 1, 2), wage(1000, 0, 5, 5)]) == 120
+}
+
+test "if spending nothing would still leave it short, it spends nothing" {
+  expect allowance(399, [rent(100, 100, 3, 4)]) == 0
+  expect allowance(404, [rent(100, 100, 3, 4)]) == 1
+}
+
+test "sums in the look-ahead may be far past the limit" {
+  wages = List.filled(5000, wage(max_cents, max_cents, 1, 1))
+  rents = List.filled(5000, rent(max_cents, max_cents, 1, 1))
+  expect allowance(5300, wages + [rent(0, 0, 52, 52)]) == 5300
+  expect allowance(5300, wages + rents + [rent(0, 0, 52, 52)]) == 100
+  expect allowance(5300, rents + [rent(0, 0, 52, 52)]) == 0
+}
