@@ -67,3 +67,5 @@
   week, the index's basket, a household's cash before it shops, and what any one shop, or all outsiders
   together, pay or are paid. Savings and debts count too, so an economy can reach it with no shock.
   Weeks are then refused for as long as they would pass it. Sums in the look-ahead have no limit.
+- In the sample, a star marks a rise in a household's pay: what its weekly contracts paid it, plus the
+  weekly amounts of its others. So it falls in the week of a raise, and not on the payday after.

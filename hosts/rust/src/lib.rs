@@ -14,11 +14,18 @@ pub struct Sliders {
     pub shock: Percent,
     pub index_delay_weeks: usize,
     pub weeks_between_anas_raises: usize,
+    /// For both her wage and her rent, starting in week 1.
+    pub weeks_between_anas_paydays: usize,
 }
 
 impl Default for Sliders {
     fn default() -> Self {
-        Sliders { shock: percent(60), index_delay_weeks: 2, weeks_between_anas_raises: 13 }
+        Sliders {
+            shock: percent(60),
+            index_delay_weeks: 2,
+            weeks_between_anas_raises: 13,
+            weeks_between_anas_paydays: 1,
+        }
     }
 }
 
@@ -40,6 +47,10 @@ pub fn barrio(sliders: Sliders) -> Scenario {
     let home = |name: &str| Party::Household(name.into());
     let store = |name: &str| Party::Shop(name.into());
     let anas_raises = every(sliders.weeks_between_anas_raises);
+    let on_anas_paydays = |contract: Contract| Contract {
+        paydays: Calendar { first_week: 1, every_weeks: sliders.weeks_between_anas_paydays },
+        ..contract
+    };
     Scenario {
         households: vec![
             household("Ana", &[("bread", 8), ("milk", 12), ("yerba", 3), ("beef", 4), ("football", 2)]),
@@ -53,11 +64,11 @@ pub fn barrio(sliders: Sliders) -> Scenario {
             shop("club", 8, 800_000, &[("football", 10_000, 2_000), ("tango", 12_000, 2_000)]),
         ],
         contracts: vec![
-            contract("Ana's wage", store("grocer"), home("Ana"), 180_000, anas_raises, 100),
+            on_anas_paydays(contract("Ana's wage", store("grocer"), home("Ana"), 180_000, anas_raises, 100)),
             contract("Beto's wage", store("butcher"), home("Beto"), 212_000, every(4), 100),
             contract("Carla's wage", Party::Outside, home("Carla"), 188_000, every(13), 70),
             contract("Rosa's pension", Party::Outside, home("Rosa"), 71_000, every(13), 100),
-            contract("Ana's rent", home("Ana"), home("Rosa"), 60_000, every(17), 100),
+            on_anas_paydays(contract("Ana's rent", home("Ana"), home("Rosa"), 60_000, every(17), 100)),
             contract("Beto's rent", home("Beto"), Party::Outside, 60_000, every(17), 100),
             contract("Carla's rent", home("Carla"), Party::Outside, 60_000, every(26), 100),
             contract("grocer's rent", store("grocer"), Party::Outside, 400_000, every(17), 100),

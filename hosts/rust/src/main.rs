@@ -1,9 +1,10 @@
 //! Prints a year in the barrio. The arguments stand in for sliders.
-use barrio::{run_year, Sliders};
+use barrio::{barrio, run_year, Sliders};
 use std::{env, error::Error, process::ExitCode};
-use stet_economy::{HouseholdWeek, Week};
+use stet_economy::{Contract, HouseholdWeek, Party, Week};
 
-const USAGE: &str = "usage: barrio [SHOCK_PERCENT [INDEX_DELAY_WEEKS [WEEKS_BETWEEN_ANAS_RAISES]]]";
+const USAGE: &str = "usage: barrio [SHOCK_PERCENT [INDEX_DELAY_WEEKS [WEEKS_BETWEEN_ANAS_RAISES \
+    [WEEKS_BETWEEN_ANAS_PAYDAYS]]]]";
 
 fn main() -> ExitCode {
     let Some(sliders) = read_sliders(&env::args().skip(1).collect::<Vec<_>>()) else {
@@ -26,6 +27,7 @@ fn read_sliders(args: &[String]) -> Option<Sliders> {
             0 => sliders.shock = arg.parse().ok()?,
             1 => sliders.index_delay_weeks = arg.parse().ok()?,
             2 => sliders.weeks_between_anas_raises = arg.parse().ok()?,
+            3 => sliders.weeks_between_anas_paydays = arg.parse().ok()?,
             _ => return None,
         }
     }
@@ -37,22 +39,32 @@ fn print_year(sliders: Sliders) -> Result<(), Box<dyn Error>> {
     println!("Purchasing power, where 100 covers the week. A * marks a rise in income.\n");
     let names: String = weeks[0].households.iter().map(|h| format!("{:>8} ", h.name)).collect();
     println!("week  prices published{names} Ana gives up");
+    let contracts = barrio(sliders).contracts;
     let mut last = &weeks[0];
     for week in &weeks {
-        println!("{}", row(week, last).trim_end());
+        println!("{}", row(week, last, &contracts).trim_end());
         last = week;
     }
     Ok(())
 }
 
-fn row(week: &Week, last: &Week) -> String {
+fn row(week: &Week, last: &Week, contracts: &[Contract]) -> String {
     let (prices, published) = (week.actual_level.to_string(), week.published.level.to_string());
     let mut row = format!("{:>4}{prices:>8}{published:>10}", week.number);
-    for (now, before) in week.households.iter().zip(&last.households) {
-        let mark = if now.income > before.income { '*' } else { ' ' };
-        row += &format!("{:>8}{mark}", now.purchasing_power.to_string());
+    for household in &week.households {
+        let income = |week| weekly_income(&household.name, week, contracts);
+        let mark = if income(week) > income(last) { '*' } else { ' ' };
+        row += &format!("{:>8}{mark}", household.purchasing_power.to_string());
     }
     format!("{row} {}", given_up(&week.households[0]))
+}
+
+/// What the household's weekly contracts paid it, and the weekly amounts of the others. Cash and
+/// counted income both rise on paydays, so neither would show when a raise came.
+fn weekly_income(household: &str, week: &Week, contracts: &[Contract]) -> i64 {
+    let payee = Party::Household(household.into());
+    let own = week.contracts.iter().zip(contracts).filter(|(now, _)| now.payee == payee);
+    own.map(|(now, terms)| if terms.paydays.every_weeks == 1 { now.paid } else { now.amount }).sum()
 }
 
 fn given_up(household: &HouseholdWeek) -> String {
