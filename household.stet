@@ -1,6 +1,6 @@
 // A household's week, once the contracts have been paid.
 
-import ./rules/allowance { Flow, allowance, is_allowance }
+import ./rules/allowance { Flow, allowance, are_weekly, is_allowance }
 import ./rules/amounts { Cents, Percent, Price, TooLarge, max_cents, to_cents, whole }
 import ./rules/shopping {
   Line, drops_last_first, drops_no_more_than_needed, full_cost, go_shopping, spent_on,
@@ -36,7 +36,7 @@ pub spec fn keeps_back_its_debts(week: HouseholdWeek) -> Bool {
 pub spec fn makes_its_money_last(week: HouseholdWeek, flows: [Flow]) -> Bool {
   spare = week.savings + week.spent - week.debt
   is_allowance(week.allowance, spare, flows)
-    and if every flow in flows { flow.paydays.every_weeks == 1 } { week.allowance == max(spare, 0) }
+    and if are_weekly(flows) { week.allowance == max(spare, 0) }
 }
 
 pub spec fn has_power_of_its_income(week: HouseholdWeek) -> Bool {

@@ -21,7 +21,7 @@ pub type Spare = Int where -max_cents <= it <= max_cents
 pub fn allowance(spare: Spare, flows: [Flow]) -> Cents {
   claim is_allowance(result, spare, flows)
   claim result <= max(spare, 0)
-  claim if every flow in flows { flow.paydays.every_weeks == 1 } { result == max(spare, 0) }
+  claim if are_weekly(flows) { result == max(spare, 0) }
 
   var most: Cents = max(spare, 0)
   for ahead in 1..=horizon(flows) {
@@ -55,6 +55,10 @@ fn Flow.net_by(self, ahead: Int) -> Int {
 // The money lasts at this rate and wouldn't at a cent more. If it can't last at all, this is zero.
 pub spec fn is_allowance(allowance: Int, spare: Int, flows: [Flow]) -> Bool {
   (allowance == 0 or lasts(allowance, spare, flows)) and not lasts(allowance + 1, spare, flows)
+}
+
+pub spec fn are_weekly(flows: [Flow]) -> Bool {
+  every flow in flows { flow.paydays.every_weeks == 1 }
 }
 
 // Spending this much every week, the household ends none that it looks ahead to below zero.
