@@ -5,10 +5,9 @@ import ./household {
   shops_by_priority,
 }
 import ./market { Market }
-import ./rules/accounts { Account }
-import ./rules/allowance { Flow, are_weekly }
+import ./rules/accounts { Account, accounts_after, counted_for, counted_incomes }
+import ./rules/allowance { Flow, are_weekly, flows_by_household, flows_of }
 import ./rules/amounts { TooLarge, max_cents }
-import ./rules/calendar { Calendar }
 import ./rules/contracts { Contract, InForce, due_from, weekly_bills }
 import ./rules/parties { Party, Totals }
 import ./rules/payments {
@@ -271,32 +270,6 @@ spec fn income_of(party: Party, contracts: [ContractWeek]) -> Int {
   contracts.sum(contract => if contract.payee == party { contract.paid } else { 0 })
 }
 
-spec fn counted_for(party: Party, contracts: [InForce], accounts: [Account]) -> Int {
-  require accounts.size == contracts.size
-
-  range_list(0, contracts.size)
-    .sum(at => if contracts[at].terms.payee == party { accounts[at].counted } else { 0 })
-}
-
-spec fn flows_of(name: Str, number: Size, contracts: [InForce], accounts: [Account]) -> [Flow] {
-  require accounts.size == contracts.size
-
-  contract = contracts.last() else return []
-  last = contracts.size - 1
-  party: Party = :household(name)
-  flows_of(name, number, contracts[..last], accounts[..last])
-    + (if contract.terms.payer == party {
-      [flow_of(contract, accounts[last], number, false)]
-    } else {
-      []
-    })
-    + (if contract.terms.payee == party {
-      [flow_of(contract, accounts[last], number, true)]
-    } else {
-      []
-    })
-}
-
 spec fn outlay_of(party: Party, contracts: [ContractWeek]) -> Int {
   contracts.sum(contract => if contract.payer == party { contract.paid } else { 0 })
 }
@@ -326,81 +299,6 @@ fn bills_due(number: Size, contracts: [InForce], accounts: [Account]) -> List<Bi
   }
 
   bills
-}
-
-fn accounts_after(
-  number: Size,
-  contracts: [InForce],
-  accounts: [Account],
-  payments: [Payment],
-) -> List<Account> fails TooLarge {
-  require accounts.size == contracts.size and payments.size == contracts.size
-
-  var after = List<Account>()
-  for at, account in accounts {
-    after.push(account.after(contracts[at], number, payments[at]))
-  }
-
-  after
-}
-
-// Only households count their income, so no other party's total can get a week refused.
-fn counted_incomes(contracts: [InForce], accounts: [Account]) -> Totals fails TooLarge {
-  require accounts.size == contracts.size
-
-  var counted = Totals.new()
-  for at, contract in contracts {
-    payee = contract.terms.payee
-    if payee is :household(_) { counted.add(payee, accounts[at].counted) }
-  }
-
-  counted
-}
-
-// Returns the contracts that each household pays or is paid on, by its name. If they're all
-// weekly, nobody looks ahead, so it saves the work of listing them.
-fn flows_by_household(
-  number: Size,
-  contracts: [InForce],
-  accounts: [Account],
-) -> Map<Text, List<Flow>> {
-  require accounts.size == contracts.size
-
-  claim every name: Text {
-    own = flows_of(name, number, contracts, accounts)
-    (result.get(name) else []) == own or (not result.has(name) and are_weekly(own))
-  }
-
-  var flows = Map<Text, List<Flow>>()
-  if contracts.all(contract => contract.terms.paydays.every_weeks == 1) { return flows }
-
-  for at, contract in contracts {
-    invariant every name: Text {
-      (flows.get(name) else []) == flows_of(name, number, contracts[..at], accounts[..at])
-    }
-
-    if contract.terms.payer is :household(name) {
-      flows.get_or_insert(name, []).push(flow_of(contract, accounts[at], number, is_income: false))
-    }
-
-    if contract.terms.payee is :household(name) {
-      flows.get_or_insert(name, []).push(flow_of(contract, accounts[at], number, is_income: true))
-    }
-  }
-
-  flows
-}
-
-// The account's arrears are left out, since a household doesn't count on what's overdue to it, and
-// has already taken its own debts off its cash.
-fn flow_of(contract: InForce, account: Account, number: Size, is_income: Bool) -> Flow {
-  paydays = contract.terms.paydays
-  Flow {
-    is_income,
-    amount: contract.amount(),
-    not_yet_due: account.not_yet_due,
-    paydays: Calendar { ..paydays, first_week: paydays.weeks_to_next(number) },
-  }
 }
 
 fn live_weeks(

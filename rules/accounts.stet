@@ -3,6 +3,7 @@
 
 import ./amounts { Cents, TooLarge, max_cents, to_cents }
 import ./contracts { Contract, InForce }
+import ./parties { Party, Totals }
 import ./payments { Payment }
 
 // Where a contract's money stands at the end of a week.
@@ -55,6 +56,35 @@ pub fn Account.after(self, contract: InForce, week: Size, payment: Payment) -> A
   Account { not_yet_due, arrears, counted, uncounted: to_count - counted }
 }
 
+pub fn accounts_after(
+  number: Size,
+  contracts: [InForce],
+  accounts: [Account],
+  payments: [Payment],
+) -> List<Account> fails TooLarge {
+  require accounts.size == contracts.size and payments.size == contracts.size
+
+  var after = List<Account>()
+  for at, account in accounts {
+    after.push(account.after(contracts[at], number, payments[at]))
+  }
+
+  after
+}
+
+// Only households count their income, so no other party's total can get a week refused.
+pub fn counted_incomes(contracts: [InForce], accounts: [Account]) -> Totals fails TooLarge {
+  require accounts.size == contracts.size
+
+  var counted = Totals.new()
+  for at, contract in contracts {
+    payee = contract.terms.payee
+    if payee is :household(_) { counted.add(payee, accounts[at].counted) }
+  }
+
+  counted
+}
+
 // Before its first payday a contract counts its opening amount. From then on it counts an even
 // share of what it has paid, rounded down, and keeps the rest for the weeks before the next payday.
 pub spec fn Account.counts_from(
@@ -91,3 +121,10 @@ pub spec fn Account.exact_due(self, contract: InForce, week: Size) -> Int {
 
 // All that's still to be paid, whether it's due or not, or still to be counted.
 pub spec fn Account.outstanding(self) -> Int { @not_yet_due + @arrears + @uncounted }
+
+pub spec fn counted_for(party: Party, contracts: [InForce], accounts: [Account]) -> Int {
+  require accounts.size == contracts.size
+
+  range_list(0, contracts.size)
+    .sum(at => if contracts[at].terms.payee == party { accounts[at].counted } else { 0 })
+}

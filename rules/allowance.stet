@@ -1,8 +1,10 @@
 // Works out how much a household can spend each week, if its money is to last until its paydays.
 
+import ./accounts { Account }
 import ./amounts { Cents, max_cents }
 import ./calendar { Calendar }
-import ./contracts { max_weeks_between_paydays }
+import ./contracts { InForce, max_weeks_between_paydays }
+import ./parties { Party }
 
 // One of a household's contracts, as it stands once this week's bills have been paid.
 pub data Flow {
@@ -16,6 +18,52 @@ pub data Flow {
 
 // A household's cash less its debts.
 pub type Spare = Int where -max_cents <= it <= max_cents
+
+// Returns the contracts that each household pays or is paid on, by its name. If they're all
+// weekly, nobody looks ahead, so it saves the work of listing them.
+pub fn flows_by_household(
+  number: Size,
+  contracts: [InForce],
+  accounts: [Account],
+) -> Map<Text, List<Flow>> {
+  require accounts.size == contracts.size
+
+  claim every name: Text {
+    own = flows_of(name, number, contracts, accounts)
+    (result.get(name) else []) == own or (not result.has(name) and are_weekly(own))
+  }
+
+  var flows = Map<Text, List<Flow>>()
+  if contracts.all(contract => contract.terms.paydays.every_weeks == 1) { return flows }
+
+  for at, contract in contracts {
+    invariant every name: Text {
+      (flows.get(name) else []) == flows_of(name, number, contracts[..at], accounts[..at])
+    }
+
+    if contract.terms.payer is :household(name) {
+      flows.get_or_insert(name, []).push(flow_of(contract, accounts[at], number, is_income: false))
+    }
+
+    if contract.terms.payee is :household(name) {
+      flows.get_or_insert(name, []).push(flow_of(contract, accounts[at], number, is_income: true))
+    }
+  }
+
+  flows
+}
+
+// The account's arrears are left out, since a household doesn't count on what's overdue to it, and
+// has already taken its own debts off its cash.
+fn flow_of(contract: InForce, account: Account, number: Size, is_income: Bool) -> Flow {
+  paydays = contract.terms.paydays
+  Flow {
+    is_income,
+    amount: contract.amount(),
+    not_yet_due: account.not_yet_due,
+    paydays: Calendar { ..paydays, first_week: paydays.weeks_to_next(number) },
+  }
+}
 
 // Returns the most that the household could spend in every week that it looks ahead to.
 pub fn allowance(spare: Spare, flows: [Flow]) -> Cents {
@@ -86,4 +134,24 @@ spec fn Flow.due_by(self, ahead: Int) -> Int {
   since_first = ahead - @paydays.first_week
   is_payday = since_first >= 0 and since_first % @paydays.every_weeks == 0
   if is_payday { @not_yet_due + ahead * @amount } else { @due_by(ahead - 1) }
+}
+
+// The household's own contracts, in the scenario's order.
+pub spec fn flows_of(name: Str, number: Size, contracts: [InForce], accounts: [Account]) -> [Flow] {
+  require accounts.size == contracts.size
+
+  contract = contracts.last() else return []
+  last = contracts.size - 1
+  party: Party = :household(name)
+  flows_of(name, number, contracts[..last], accounts[..last])
+    + (if contract.terms.payer == party {
+      [flow_of(contract, accounts[last], number, false)]
+    } else {
+      []
+    })
+    + (if contract.terms.payee == party {
+      [flow_of(contract, accounts[last], number, true)]
+    } else {
+      []
+    })
 }
