@@ -68,6 +68,10 @@ export fn Economy.new(scenario: Scenario) -> Economy fails BadScenario {
 fn open(scenario: Scenario) -> Economy fails BadScenario | TooLarge {
   proved require scenario.fits_together()
 
+  claim if succeeds {
+    result.opens_as(scenario) and result.is_at_rest() and result.has_settled()
+  }
+
   claim succeeds or fails BadScenario.priced_below_cost(_, _) or fails TooLarge(_)
   claim if fails BadScenario(problem) { scenario.has_problem(problem) }
 

@@ -5,8 +5,10 @@ import ./household {
   shops_by_priority,
 }
 import ./market { Market }
-import ./rules/accounts { Account, accounts_after, counted_for, counted_incomes }
-import ./rules/allowance { Flow, are_weekly, flows_by_household, flows_of }
+import ./rules/accounts { Account, accounts_after, counted_for, counted_incomes, total_outstanding }
+import ./rules/allowance {
+  Flow, are_weekly, flows_by_household, flows_of, weekly_flows_are_ignored,
+}
 import ./rules/amounts { TooLarge, max_cents }
 import ./rules/contracts { Contract, InForce, due_from, weekly_bills }
 import ./rules/parties { Party, Totals }
@@ -94,6 +96,16 @@ pub fn Ledger.close_week(
   flows = flows_by_household(number, contracts, accounts)
   weeks =
     live_weeks(households, @savings, counted, weekly_bills(contracts), settlement, flows, market)
+  prove every week in weeks {
+    makes_its_money_last(week, flows_of(week.name, number, contracts, accounts))
+  } by {
+    own = flows_of(week.name, number, contracts, accounts)
+    if not flows.has(week.name) {
+      weekly_flows_are_ignored(own)
+      weekly_flows_are_ignored([])
+    }
+  }
+
   Closing {
     contracts: contract_weeks(contracts, settlement.payments, accounts),
     ledger: Ledger { savings: savings_after(weeks), accounts },
@@ -108,8 +120,7 @@ pub spec fn Ledger.has_room_for(
   households: [Household],
   market: Market,
 ) -> Bool {
-  due = contracts.sum(contract => contract.amount())
-    + @accounts.sum(account => account.outstanding())
+  due = total_outstanding(contracts, @accounts)
   due <= max_cents and every household in households {
     due + @savings.of(:household(household.name)) <= max_cents
       and due + market.price_of(household.shopping_list) <= max_cents
@@ -277,8 +288,7 @@ spec fn outlay_of(party: Party, contracts: [ContractWeek]) -> Int {
 fn bills_due(number: Size, contracts: [InForce], accounts: [Account]) -> List<Bill> fails TooLarge {
   require accounts.size == contracts.size
 
-  spec total =
-    contracts.sum(contract => contract.amount()) + accounts.sum(account => account.outstanding())
+  spec total = total_outstanding(contracts, accounts)
 
   claim if succeeds { total_due(result) <= total } else { total > max_cents }
   claim if succeeds {
@@ -291,8 +301,7 @@ fn bills_due(number: Size, contracts: [InForce], accounts: [Account]) -> List<Bi
 
   var bills = List<Bill>()
   for at, contract in contracts {
-    invariant total_due(bills)
-      <= contracts[..at].sum(done => done.amount()) + accounts[..at].sum(done => done.outstanding())
+    invariant total_due(bills) <= total_outstanding(contracts[..at], accounts[..at])
 
     due = accounts[at].due(contract, number)
     bills.push(Bill { payer: contract.terms.payer, payee: contract.terms.payee, due })
@@ -333,9 +342,7 @@ fn savings_after(weeks: [HouseholdWeek]) -> Totals fails TooLarge {
     every earlier in 0..later { weeks[earlier].name != weeks[later].name }
   }
 
-  claim if succeeds {
-    every week in weeks { result.of(:household(week.name)) == week.savings }
-  }
+  claim succeeds and every week in weeks { result.of(:household(week.name)) == week.savings }
 
   var savings = Totals.new()
   for at, week in weeks {

@@ -42,7 +42,11 @@ pub fn Account.due(self, contract: InForce, week: Size) -> Cents fails TooLarge 
 // Returns the account at the end of `week`, given what became of the amount that was due.
 pub fn Account.after(self, contract: InForce, week: Size, payment: Payment) -> Account
     fails TooLarge {
-  claim if succeeds { result.counts_from(self, contract.terms, week, payment.paid) }
+  claim if succeeds { result.follows(self, contract, week, payment) }
+  claim if payment.paid <= @exact_due(contract, week) {
+    most = contract.amount() + @outstanding()
+    if succeeds { result.counted <= most } else { most > max_cents }
+  }
 
   paydays = contract.terms.paydays
   not_yet_due = if paydays.includes(week) { 0 } else { to_cents(@not_yet_due + contract.amount()) }
@@ -63,9 +67,23 @@ pub fn accounts_after(
   payments: [Payment],
 ) -> List<Account> fails TooLarge {
   require accounts.size == contracts.size and payments.size == contracts.size
+  proved require every at, payment in payments {
+    payment.paid <= accounts[at].exact_due(contracts[at], number)
+  }
+
+  spec total = total_outstanding(contracts, accounts)
+
+  claim if succeeds { result.sum(account => account.counted) <= total } else { total > max_cents }
+  claim if succeeds {
+    result.size == accounts.size and every at, account in result {
+      account.follows(accounts[at], contracts[at], number, payments[at])
+    }
+  }
 
   var after = List<Account>()
   for at, account in accounts {
+    invariant after.sum(done => done.counted) <= total_outstanding(contracts[..at], accounts[..at])
+
     after.push(account.after(contracts[at], number, payments[at]))
   }
 
@@ -76,13 +94,46 @@ pub fn accounts_after(
 pub fn counted_incomes(contracts: [InForce], accounts: [Account]) -> Totals fails TooLarge {
   require accounts.size == contracts.size
 
+  claim if fails { accounts.sum(account => account.counted) > max_cents }
+  claim if succeeds {
+    every party: Party {
+      party is not :household(_) or result.of(party) == counted_for(party, contracts, accounts)
+    }
+  }
+
   var counted = Totals.new()
   for at, contract in contracts {
+    invariant every party: Party {
+      counted.of(party) <= accounts[..at].sum(done => done.counted)
+    }
+
+    invariant every party: Party {
+      party is not :household(_)
+        or counted.of(party) == counted_for(party, contracts[..at], accounts[..at])
+    }
+
     payee = contract.terms.payee
     if payee is :household(_) { counted.add(payee, accounts[at].counted) }
   }
 
   counted
+}
+
+pub spec fn Account.follows(
+  self,
+  before: Account,
+  contract: InForce,
+  week: Size,
+  payment: Payment,
+) -> Bool {
+  @arrears == payment.unpaid
+    and @not_yet_due
+      == (if contract.terms.paydays.includes(week) {
+        0
+      } else {
+        before.not_yet_due + contract.amount()
+      })
+    and @counts_from(before, contract.terms, week, payment.paid)
 }
 
 // Before its first payday a contract counts its opening amount. From then on it counts an even
@@ -121,6 +172,11 @@ pub spec fn Account.exact_due(self, contract: InForce, week: Size) -> Int {
 
 // All that's still to be paid, whether it's due or not, or still to be counted.
 pub spec fn Account.outstanding(self) -> Int { @not_yet_due + @arrears + @uncounted }
+
+// That's of all the contracts, once this week's amounts have built up too.
+pub spec fn total_outstanding(contracts: [InForce], accounts: [Account]) -> Int {
+  contracts.sum(contract => contract.amount()) + accounts.sum(account => account.outstanding())
+}
 
 pub spec fn counted_for(party: Party, contracts: [InForce], accounts: [Account]) -> Int {
   require accounts.size == contracts.size

@@ -71,18 +71,37 @@ pub fn allowance(spare: Spare, flows: [Flow]) -> Cents {
   claim result <= max(spare, 0)
   claim if are_weekly(flows) { result == max(spare, 0) }
 
+  last = horizon(flows)
   var most: Cents = max(spare, 0)
-  for ahead in 1..=horizon(flows) {
-    // Falling due later isn't an amount of this week's, so these sums may pass the limit.
+
+  // This is the week that sets the allowance so far.
+  spec var tightest = 0
+  prove net_due(0, flows) == 0
+  for ahead in 1..last + 1 {
+    invariant 0 <= tightest < ahead and most <= max(spare, 0)
+    invariant (most + 1) * (tightest + 1) > spare + net_due(tightest, flows)
+    invariant most == 0
+      or every done in 0..ahead { most * (done + 1) <= spare + net_due(done, flows) }
+
+    // Nothing is paid yet, so these sums may pass the limit.
     unspent = flows.sum(flow => i128(flow.net_by(ahead))) + spare
-    most = Int(min(max(unspent, 0) / (ahead + 1), most))
+    prove unspent == spare + net_due(ahead, flows)
+    share = max(unspent, 0) / (ahead + 1)
+    if share < most {
+      most = Int(share)
+      spec tightest = ahead
+    }
   }
 
+  prove looks_ahead_to(tightest, flows)
   most
 }
 
 // Returns the furthest of the next paydays that aren't weekly, or 0 if there are none.
 fn horizon(flows: [Flow]) -> Int {
+  claim 0 <= result <= max_weeks_between_paydays
+  claim every ahead: Int { looks_ahead_to(ahead, flows) == (0 <= ahead <= result) }
+
   var furthest = 0
   for flow in flows {
     if flow.paydays.every_weeks > 1 { furthest = max(furthest, flow.paydays.first_week) }
@@ -95,6 +114,9 @@ fn horizon(flows: [Flow]) -> Int {
 fn Flow.net_by(self, ahead: Int) -> Int {
   require 0 <= ahead <= max_weeks_between_paydays
 
+  claim result == if @is_income { @due_by(ahead) } else { -@due_by(ahead) }
+
+  proof due_since_last_payday(self, ahead)
   last_payday = @paydays.latest_by(ahead) else return 0
   due = @not_yet_due + last_payday * @amount
   if @is_income { due } else { -due }
@@ -154,4 +176,29 @@ pub spec fn flows_of(name: Str, number: Size, contracts: [InForce], accounts: [A
     } else {
       []
     })
+}
+
+proof fn due_since_last_payday(flow: Flow, ahead: Int) {
+  decreases ahead
+
+  spec first = flow.paydays.first_week
+  spec last_payday = ahead - (ahead - first) % flow.paydays.every_weeks
+
+  claim flow.due_by(ahead)
+    == if ahead < first { 0 } else { flow.not_yet_due + last_payday * flow.amount }
+
+  if ahead > 0 { due_since_last_payday(flow, ahead - 1) }
+}
+
+pub proof fn weekly_flows_are_ignored(flows: [Flow]) {
+  require are_weekly(flows)
+
+  claim every amount: Cents {
+    every spare: Int {
+      is_allowance(amount, spare, flows) == (amount == max(spare, 0))
+    }
+  }
+
+  prove net_due(0, flows) == 0
+  prove looks_ahead_to(0, flows)
 }

@@ -41,6 +41,7 @@ pub type InForce {
   pub readonly level: Level,
 } where level >= opening_level
   claim @terms.has_valid_paydays()
+  claim @unrounded.parts >= @terms.amount * parts_per_cent
   claim if @terms.indexation == 100 { @unrounded.parts == @terms.amount * @level.units }
   // What shows as nothing really is nothing, so no raise can bring it up to a cent.
   claim @unrounded.parts == 0 or @unrounded.parts >= parts_per_cent
