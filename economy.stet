@@ -3,11 +3,15 @@
 // A panic would cost the caller its economy, so every index and sum has to be proved safe.
 must only panic explicitly
 
-part proofs/free_goods, proofs/settled
+part proofs/free_goods, proofs/paydays, proofs/settled
 
 import ./household { has_power_of_its_income, keeps_back_its_debts, shops_by_priority }
-import ./ledger { Ledger, charges_current_prices, reports_every_contract, reports_every_list }
+import ./ledger {
+  Ledger, charges_current_prices, income_of, reports_every_contract, reports_every_list,
+}
 import ./market { Market, Shock, UnknownGood, raises_no_cost }
+import ./rules/accounts { counted_for }
+import ./rules/allowance { are_weekly, flows_of }
 import ./rules/amounts { TooLarge, max_cents }
 import ./rules/contracts { InForce, due_from, weekly_bills }
 import ./rules/parties { Party, Totals }
@@ -16,7 +20,7 @@ import ./rules/unrounded { parts_per_cent }
 import ./scenario {
   BadScenario, Household, Scenario, goods_sold_by, has_distinct_names, has_no_repeats,
 }
-import ./week { GoodWeek, Week }
+import ./week { ContractWeek, GoodWeek, HouseholdWeek, Week }
 
 // A running economy. To compare two futures, make one for each.
 pub type Economy {
@@ -27,6 +31,7 @@ pub type Economy {
   ledger: Ledger,
 }
   claim @ledger.accounts.size == @contracts.size
+  claim @ledger.is_ready_for(@index.this_week(), @contracts)
   claim has_distinct_names(@households)
   claim not @households.is_empty() and @market.stocks(@households)
   claim @market.is_at_level(@index.current_level(), @households)
@@ -102,6 +107,13 @@ export fn Economy.step(edit self, shocks: [Shock]) -> Week fails BadWeek {
   claim if succeeds { @pays_contracts(old self, result) }
   claim if succeeds { @goes_shopping(old self, result) }
 
+  // Weekly paydays leave the rules as they'd be with no paydays at all.
+  claim if succeeds and @contracts.all(contract => contract.terms.paydays.every_weeks == 1) {
+    (old @ledger).works_week_by_week(result.contracts, result.households)
+  } by {
+    weekly_paydays_change_nothing(old @ledger, @ledger, @contracts, result)
+  }
+
   // No shop comes out of its review with a margin that's still thin.
   claim if succeeds { @market.restores_margins(result.number, old @contracts) } by {
     reviews_miss_nothing(old @market, @market, shocks, result.number, old @contracts)
@@ -176,6 +188,10 @@ fn Economy.run_week(edit self, shocks: [Shock]) -> Week fails UnknownGood | TooL
   proof bills_stay_free(market, @contracts, contracts, number, published)
   goods = goods_this_week(market, weekly_bills(contracts))
   closing = @ledger.close_week(number, contracts, @households, market)
+
+  proof accounts_stay_ready(
+    @ledger, closing.ledger, number, contracts, closing.contracts, closing.households,
+  )
 
   // Nothing can fail from here on, so a week takes effect either in full or not at all.
   @market = market

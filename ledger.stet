@@ -137,6 +137,27 @@ pub spec fn Ledger.opens_with(self, households: [Household], contracts: [Contrac
     }
 }
 
+pub spec fn Ledger.is_ready_for(self, number: Size, contracts: [InForce]) -> Bool {
+  @accounts.size == contracts.size
+    and every at, account in @accounts { account.is_ready_for(contracts[at].terms, number) }
+}
+
+// Each week's amount is due that week, and a household counts and can spend all that it has.
+pub spec fn Ledger.works_week_by_week(
+  self,
+  contracts: [ContractWeek],
+  households: [HouseholdWeek],
+) -> Bool {
+  contracts.size == @accounts.size
+    and (every at, week in contracts {
+      week.not_yet_due == 0 and week.paid + week.unpaid == week.amount + @accounts[at].arrears
+    })
+    and every week in households {
+      week.counted_income == week.income
+        and week.allowance == max(week.savings + week.spent - week.debt, 0)
+    }
+}
+
 // Each payment goes from its contract's own payer to its own payee.
 pub spec fn reports_every_contract(weeks: [ContractWeek], contracts: [InForce]) -> Bool {
   weeks.size == contracts.size and every at, week in weeks {
@@ -277,7 +298,7 @@ spec fn debt_of(party: Party, contracts: [ContractWeek]) -> Int {
   contracts.sum(contract => if contract.payer == party { contract.unpaid } else { 0 })
 }
 
-spec fn income_of(party: Party, contracts: [ContractWeek]) -> Int {
+pub spec fn income_of(party: Party, contracts: [ContractWeek]) -> Int {
   contracts.sum(contract => if contract.payee == party { contract.paid } else { 0 })
 }
 

@@ -153,6 +153,15 @@ pub spec fn Account.counts_from(
   }
 }
 
+// A payday begins with nothing left to count, and nothing is owed or paid before the first. A
+// weekly contract never has anything that's not yet due.
+pub spec fn Account.is_ready_for(self, terms: Contract, week: Size) -> Bool {
+  paydays = terms.paydays
+  (week > paydays.first_week or (@arrears == 0 and @uncounted == 0))
+    and (not paydays.includes(week) or @uncounted == 0)
+    and (paydays.every_weeks > 1 or @not_yet_due == 0)
+}
+
 pub spec fn Account.opens_for(self, terms: Contract) -> Bool {
   @not_yet_due == built_up_at_opening(terms) and @arrears == 0 and @uncounted == 0
 }

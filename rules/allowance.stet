@@ -56,6 +56,15 @@ pub fn flows_by_household(
 // The account's arrears are left out, since a household doesn't count on what's overdue to it, and
 // has already taken its own debts off its cash.
 fn flow_of(contract: InForce, account: Account, number: Size, is_income: Bool) -> Flow {
+  claim result.is_income == is_income
+  claim result.amount == contract.amount() and result.not_yet_due == account.not_yet_due
+
+  // Its paydays are just the contract's later ones.
+  claim result.paydays.every_weeks == contract.terms.paydays.every_weeks
+  claim every ahead: Size {
+    ahead == 0 or result.paydays.includes(ahead) == contract.terms.paydays.includes(number + ahead)
+  }
+
   paydays = contract.terms.paydays
   Flow {
     is_income,
@@ -161,6 +170,8 @@ spec fn Flow.due_by(self, ahead: Int) -> Int {
 // The household's own contracts, in the scenario's order.
 pub spec fn flows_of(name: Str, number: Size, contracts: [InForce], accounts: [Account]) -> [Flow] {
   require accounts.size == contracts.size
+
+  claim if contracts.all(contract => contract.terms.paydays.every_weeks == 1) { are_weekly(result) }
 
   contract = contracts.last() else return []
   last = contracts.size - 1
