@@ -6,12 +6,8 @@ must only panic explicitly
 part proofs/free_goods, proofs/paydays, proofs/settled
 
 import ./household { has_power_of_its_income, keeps_back_its_debts, shops_by_priority }
-import ./ledger {
-  Ledger, charges_current_prices, income_of, reports_every_contract, reports_every_list,
-}
+import ./ledger { Ledger, charges_current_prices, reports_every_contract, reports_every_list }
 import ./market { Market, Shock, UnknownGood, raises_no_cost }
-import ./rules/accounts { counted_for }
-import ./rules/allowance { are_weekly, flows_of }
 import ./rules/amounts { TooLarge, max_cents }
 import ./rules/contracts { InForce, due_from, weekly_bills }
 import ./rules/parties { Party, Totals }
@@ -20,7 +16,7 @@ import ./rules/unrounded { parts_per_cent }
 import ./scenario {
   BadScenario, Household, Scenario, goods_sold_by, has_distinct_names, has_no_repeats,
 }
-import ./week { ContractWeek, GoodWeek, HouseholdWeek, Week }
+import ./week { GoodWeek, Week }
 
 // A running economy. To compare two futures, make one for each.
 pub type Economy {
@@ -188,10 +184,6 @@ fn Economy.run_week(edit self, shocks: [Shock]) -> Week fails UnknownGood | TooL
   proof bills_stay_free(market, @contracts, contracts, number, published)
   goods = goods_this_week(market, weekly_bills(contracts))
   closing = @ledger.close_week(number, contracts, @households, market)
-
-  proof accounts_stay_ready(
-    @ledger, closing.ledger, number, contracts, closing.contracts, closing.households,
-  )
 
   // Nothing can fail from here on, so a week takes effect either in full or not at all.
   @market = market

@@ -298,7 +298,7 @@ spec fn debt_of(party: Party, contracts: [ContractWeek]) -> Int {
   contracts.sum(contract => if contract.payer == party { contract.unpaid } else { 0 })
 }
 
-pub spec fn income_of(party: Party, contracts: [ContractWeek]) -> Int {
+spec fn income_of(party: Party, contracts: [ContractWeek]) -> Int {
   contracts.sum(contract => if contract.payee == party { contract.paid } else { 0 })
 }
 

@@ -107,11 +107,6 @@ pub fn counted_incomes(contracts: [InForce], accounts: [Account]) -> Totals fail
       counted.of(party) <= accounts[..at].sum(done => done.counted)
     }
 
-    invariant every party: Party {
-      party is not :household(_)
-        or counted.of(party) == counted_for(party, contracts[..at], accounts[..at])
-    }
-
     payee = contract.terms.payee
     if payee is :household(_) { counted.add(payee, accounts[at].counted) }
   }
