@@ -21,10 +21,13 @@ of its rows. Ana's raise in week 13 is gone by week 17, and in week 21 she's cut
       21  140.13    136.74   94.17   100.45    95.00    92.79  1 football
 
 Add `-- 100 6 26` for a shock of 100%, an index that's 6 weeks late, and 26 weeks between Ana's raises.
+A fourth number is the weeks between paydays for her wage and rent, so `-- 60 2 13 4` pays them every
+four weeks. A `*` still marks the week of a raise, though the money comes on the next payday.
 
 ## Use it
 Add `stet_economy = { path = "dist/rust" }` to your dependencies, with the path to the crate that you
-built. Its `cargo doc` describes every field. Money is in whole cents, and all amounts are weekly.
+built. Its `cargo doc` describes every field. Money is in whole cents, and a contract's amount is
+weekly, whatever its paydays.
 
 ```rust
 use stet_economy::*;
@@ -50,6 +53,8 @@ fn main() -> Result<(), Box<dyn std::error::Error>> {
             payer: Party::Shop("bakery".into()),
             payee: Party::Household("Ana".into()),
             amount: 10_000,
+            // It's paid in weeks 1, 5, 9 and so on, four weeks' worth each time.
+            paydays: Calendar { first_week: 1, every_weeks: 4 },
             adjustments: every(4),
             indexation: "100".parse()?, // Each raise makes up for all published inflation.
         }],
@@ -73,20 +78,34 @@ Each `step` runs one week, in this order:
    margin. A good's cost is its supplies and a share of the shop's wages and rent.
 3. **The index** publishes the survey whose delay is over. Its basket is all the shopping lists.
 4. **Contracts** whose date it is rise by their share of the inflation that was published since
-   their last adjustment. Then every contract is paid.
-5. **Households** buy down their lists until the money runs out, and save the change.
+   their last adjustment. Each one's weekly amount then builds up. On a payday all of that falls
+   due, and what goes unpaid is due again every week.
+5. **Households** buy down their lists within their allowance, and save the rest.
 
-A household's purchasing power is its income as a percentage of its bills and its whole list, so 100
-just covers the week. No amount or total may pass a trillion pesos, and a week in which one would
-is refused as `TooLarge`. NOTES.md has the finer rules.
+Paydays are 1 to 52 weeks apart, and the first week can't be greater than the spacing. The first
+payday is a full one, and until then households live on their savings and other income.
+
+Households pay their bills in the scenario's order, and a bill doesn't wait for money that's listed
+below it. So **list what one household pays another first,** above the bills that depend on it.
+
+A household's **allowance** is the most that it could spend every week without running out, up to and
+including the furthest of the next paydays of its non-weekly contracts. So it keeps the rent back,
+and stretches a monthly wage to the month's end.
+
+Its **purchasing power** is its counted income as a percentage of its weekly bills and its whole list,
+so 100 just covers the week. **Counted income** spreads each payment over the weeks before that
+contract's next payday, while `income` is the cash received. No amount or total may pass a trillion
+pesos, apart from the sums in a look-ahead, and a week in which one would is refused as `TooLarge`.
+NOTES.md has the finer rules.
 
 ## What's proved
 An economy opens with just the households, goods, contracts and index that its scenario gives, and
-with nothing owed. Then these hold for every economy, in every week that `step` returns.
+with nothing owed. Each contract has its opening amount built up for (spacing minus first week) weeks.
+Then these hold for every economy, in every week that `step` returns.
 
 **Prices**
 - A good's supplies change only by the shocks that hit it, each to a ten-thousandth of a cent. Its
-  cost is its supplies, to the nearest cent, and its share of the contracts that its shop pays.
+  cost is its supplies, to the nearest cent, and its share of the weekly amounts that its shop pays.
 - A price changes only on its shop's dates, and only if its margin is thin. It then rises to the
   lowest price that restores the opening margin. No price falls, and no margin is still thin at the
   end of a review, though that week's raises may thin it again.
@@ -110,31 +129,50 @@ with nothing owed. Then these hold for every economy, in every week that `step` 
   the bills above it.
 - A household that pays anything on a bill has kept back all that it owes on those above it.
 
+**Paydays**
+- Every cent that a contract has built up is paid, owed or not yet due. All that has built up falls
+  due on a payday, and in any other week only the old debts are due.
+- Before its first payday, a contract counts its opening amount. After that it counts what it has paid
+  but not yet counted, divided by the weeks left before its next payday and rounded down. Every cent
+  that it paid has been counted by then. A household's counted income is that of the contracts that
+  pay it.
+- If all paydays are weekly, each week's amount is due that week, counted income is income, and the
+  allowance is cash less debts, or zero if the debts are greater.
+
 **Households**
 - A household's savings change by exactly what it was paid and what it paid, and never go below zero.
 - Its list stays as the scenario gave it, and every unit on it is reported as bought or given up,
   at that week's price.
-- It buys nothing that ranks below something it gave up, and doesn't shop with money that it owes.
-  What it has left, after its debts, wouldn't buy one more of the first thing that it gave up.
-- Its purchasing power is what it was paid that week, as a percentage of that week's bills and of
+- Spending its allowance every week would end no week of its look-ahead below zero, and spending a
+  cent more would. It's zero if even spending nothing leaves the household short. That's on the
+  look-ahead's assumptions, which NOTES.md lists.
+- It never spends more than its allowance, buys nothing that ranks below something it gave up, and
+  doesn't shop with money that it owes. What's left of its allowance wouldn't buy one more of the
+  first thing that it gave up.
+- Its purchasing power is its counted income, as a percentage of its bills' weekly amounts and of
   its whole list at that week's prices.
 
 **Refusals**
 - A week that's refused changes nothing. A shock to a good that nobody sells is always refused, and
   `UnknownGood` always names such a good.
 - A scenario is refused if it has no households, an empty list, a repeated or unknown name of a
-  household, shop or good, or a contract whose payer is its payee. Any other scenario can only be
-  refused as `PricedBelowCost` or `TooLarge`.
+  household, shop or good, or a contract whose payer is its payee or whose paydays aren't allowed. Any
+  other scenario can only be refused as `PricedBelowCost` or `TooLarge`.
 - Unless it's `TooLarge`, the reason that a scenario is refused for is true of the household, shop,
   good or contract that it's about.
 - Until the first shock, a week with no shocks is accepted if the index's basket is within the limit,
-  and so is all that's due on the contracts, added to any one household's savings or to its list.
+  and so is all that the contracts have built up, are owed or have yet to count, added to any one
+  household's savings or to its list.
 - Neither `Economy::new` nor `step` can panic or overflow, short of running out of memory.
 
 ## What's only tested
 - That a week or a scenario is refused as `TooLarge` only when it passes the limit. That's proved
   of each cost, price and raise by itself, but not of a whole scenario, or of a whole week from the
   first shock on.
+- That two towns that differ only in their paydays have the same prices, index and weekly amounts.
+  The proved rules for those make no mention of paydays, but comparing two runs is only tested.
+- That a household that went shopping can pay the next week's bills. That's tested where it has a
+  non-weekly contract, there's no shock and no household pays another.
 - Which of a contract's two parties `UnknownParty` names.
 - That rounding doesn't build up over many shocks, or over raises that aren't 100% of inflation.
 - That a shocked economy ever settles, and that doubling supplies at most doubles prices. Both are
@@ -145,7 +183,7 @@ with nothing owed. Then these hold for every economy, in every week that `step` 
 The other tests are weeks worked out by hand, and generated towns compared week by week with a plain
 model. Those towns have amounts of a few cents, of real pesos and near the limit. Their runs include
 ten years of inflation, hyperinflations that reach the limit, and refused weeks along the way. Each
-has three households, two shops and four goods.
+has three households, two shops and four goods, and about half of its contracts are weekly.
 
 ## What's checked at run time
 Each number that Rust passes in is checked against its range, on every call.
