@@ -143,9 +143,9 @@ Then these hold for every economy, in every week that `step` returns.
 - A household's savings change by exactly what it was paid and what it paid, and never go below zero.
 - Its list stays as the scenario gave it, and every unit on it is reported as bought or given up,
   at that week's price.
-- Spending its allowance every week would end no week of its look-ahead below zero, and spending a
-  cent more would. It's zero if even spending nothing leaves the household short. That's on the
-  look-ahead's assumptions, which NOTES.md lists.
+- Its allowance is the most that it could spend in every week of its look-ahead without ending one
+  below zero, or zero if even spending nothing leaves it short. That's on the look-ahead's
+  assumptions, which NOTES.md lists.
 - It never spends more than its allowance, buys nothing that ranks below something it gave up, and
   doesn't shop with money that it owes. What's left of its allowance wouldn't buy one more of the
   first thing that it gave up.
