@@ -64,8 +64,9 @@
   from 0% to 10,000%. Supplies that cost nothing, as they do after -100%, stay free whatever follows.
 - A trillion pesos is the limit, and no zeros are ever struck off. It covers every amount that a week
   reports, and some that it doesn't: what a contract opens with built up, all that's due on one in a
-  week, the index's basket, a household's cash before it shops, and what any one shop, or all outsiders
-  together, pay or are paid. Savings and debts count too, so an economy can reach it with no shock.
-  Weeks are then refused for as long as they would pass it. Sums in the look-ahead have no limit.
+  week, the index's basket, a household's cash before it shops, the total of any payer's weekly amounts,
+  and what any one shop, or all outsiders together, pay or are paid. Savings and debts count too, so an
+  economy can reach it with no shock. Weeks are then refused for as long as they would pass it. Sums in
+  the look-ahead have no limit.
 - In the sample, a star marks a rise in a household's pay: what its weekly contracts paid it, plus the
   weekly amounts of its others. So it falls in the week of a raise, and not on the payday after.

@@ -428,6 +428,7 @@ fn Model.step(edit self, opening: Model, shocks: [Shock]) -> Week fails BadWeek 
 
   // Shops' and outsiders' totals aren't reported, but they have the same limit.
   for contract in contracts {
+    _ = @bills(contract.payer)
     _ = account(contract.payer, contracts)
     _ = account(contract.payee, contracts)
   }

@@ -190,3 +190,11 @@ test "sums in the look-ahead never get a week refused" {
   var town = town_with([wage(max_cents / 2, weekly), rent(max_cents / 4, paydays(52, 52))])
   expect run(town, 1)[0].households[0].allowance == max_cents / 4
 }
+
+test "the total of a payer's weekly amounts has the limit, even in a week when they aren't all due" {
+  var town =
+    town_with([with_a_raise_in(1, wage(max_cents / 2, weekly)), wage(max_cents / 2, paydays(2, 2))])
+  town.contracts[1].payee = :shop("bakery")
+  expect run(town, 1)[0].contracts[1].paid == 0
+  expect run(town, 1, :all_goods(1)) fails BadWeek.too_large
+}
