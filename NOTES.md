@@ -1,9 +1,10 @@
 # Notes
 
 ## Open questions about the spec
-- **Should a household keep money back from a lower bill, for a higher one that isn't due yet?** Here
-  it doesn't, since what isn't due is not debt. So if it can't afford both, a weekly loan is paid
-  ahead of a monthly rent that's listed above it, until the rent falls due. Only shopping looks ahead.
+- **Should a trigger clause raise a contract between its adjustment dates?** Here it doesn't, since
+  SPEC.md says that a contract changes only on its own dates. A trigger that's reached in week 3 waits
+  for a date in week 13, so a clause can delay a raise but never bring one forward. A real *cláusula
+  gatillo* often fires at once. To show that, give the contract weekly adjustments.
 
 ## What must always hold
 1. A wage or a rent never moves on an index figure that hasn't been published yet.
@@ -20,6 +21,10 @@
    owed or not yet due, and falls due only on a payday.
 10. Paydays never move a price, the index or a weekly amount. With weekly paydays, each week's amount
     is due that week, counted income is income, and the allowance is cash less debts, or else zero.
+11. A contract is never raised for a rise in prices that's smaller than its trigger.
+12. A trigger can hold inflation back from a contract, but never drops any. The next raise takes in
+    all of it.
+13. A trigger of 0% is no clause, and changes no answer.
 
 ## Other rules
 - Prices never fall. A fall in costs widens the margin, so the index and contracts only go up too.
@@ -40,6 +45,12 @@
   power down to one.
 - The index's basket is fixed at the opening. With a delay of 0, a contract can use that week's survey.
 - A contract's raises compound, and there's no back pay for the weeks before an adjustment.
+- A trigger is tested on the contract's own dates, against the newest published figure. The rise is
+  an exact percentage of the figure that its last raise used, or of the opening one, whatever its
+  indexation. Just reaching the trigger is enough.
+- A raise that's too small to show in whole cents is still a raise, so the next rise is measured from it.
+- A rise that stays below a trigger is held back for good, so a shock's echoes can die out with a
+  contract still behind prices.
 - Each week's amount builds up, in whole cents and after any adjustment. On a payday all of it falls
   due, that week's included. What isn't due yet is not debt.
 - A contract opens with its opening amount built up for (spacing minus first week) weeks, so that the
@@ -47,6 +58,8 @@
 - Shops and outsiders pay first. Households then pay their bills in the scenario's order, before any
   shopping. A bill doesn't wait for money from another household that's listed below it. What it
   lacks is kept back for the next week, and only the rest goes to the bills below.
+- A household keeps nothing back from a lower bill for a higher one that isn't due yet. So a weekly
+  loan can be paid ahead of a monthly rent that's listed above it.
 - What a household can't pay is owed without interest, and is due again every week, payday or not. It
   doesn't spend money that it owes. Its landlord's income is what was really paid.
 - After paying its bills, a household looks ahead to the furthest of the next paydays of its
@@ -60,8 +73,9 @@
   left before its next payday, this one included, and rounded down to a cent. Before its first payday
   it counts its opening amount, which isn't taken off later.
 - A line of a shopping list is given up a unit at a time, and isn't made up for in a later week.
-- Several shocks in one week apply in order. A shock can be as low as -100%, and indexation can be
-  from 0% to 10,000%. Supplies that cost nothing, as they do after -100%, stay free whatever follows.
+- Several shocks in one week apply in order. A shock can be as low as -100%, and indexation and
+  triggers can be from 0% to 10,000%. Supplies that cost nothing, as they do after -100%, stay free
+  whatever follows.
 - A trillion pesos is the limit, and no zeros are ever struck off. It covers every amount that a week
   reports, and some that it doesn't: what a contract opens with built up, all that's due on one in a
   week, the index's basket, a household's cash before it shops, the total of any payer's weekly amounts,
