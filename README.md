@@ -57,6 +57,7 @@ fn main() -> Result<(), Box<dyn std::error::Error>> {
             paydays: Calendar { first_week: 1, every_weeks: 4 },
             adjustments: every(4),
             indexation: "100".parse()?, // Each raise makes up for all published inflation.
+            trigger: "0".parse()?,      // It has no trigger clause.
         }],
         index: IndexSchedule { surveys: every(1), delay_weeks: 2 },
     })?;

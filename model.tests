@@ -83,6 +83,7 @@ fn draw_town(scale: Scale = :cents) -> Scenario {
       paydays: draw_paydays(),
       adjustments: draw_calendar(),
       indexation: draw_percent(125),
+      trigger: 0,
     }
   })
 

@@ -25,6 +25,7 @@ fn wage(amount: Cents, paydays: Calendar) -> Contract {
     paydays,
     adjustments: weekly,
     indexation: 0,
+    trigger: 0,
   }
 }
 

@@ -33,6 +33,7 @@ pub fn small_town() -> Scenario {
     paydays: Calendar { first_week: 1, every_weeks: 1 },
     adjustments: Calendar { first_week: 5, every_weeks: 5 },
     indexation: 100,
+    trigger: 0,
   }
 
   rent = Contract {
@@ -43,6 +44,7 @@ pub fn small_town() -> Scenario {
     paydays: Calendar { first_week: 1, every_weeks: 1 },
     adjustments: Calendar { first_week: 3, every_weeks: 4 },
     indexation: 100,
+    trigger: 0,
   }
 
   index = IndexSchedule { surveys: Calendar { first_week: 1, every_weeks: 1 }, delay_weeks: 2 }

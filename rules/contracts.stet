@@ -10,6 +10,9 @@ import ./unrounded { Unrounded, max_parts, parts_per_cent }
 // upper limit keeps the arithmetic within 128 bits.
 pub type Indexation = Percent where 0 <= it <= 10_000
 
+// How far prices have to rise before a contract is raised. 0 is no clause.
+pub type Trigger = Percent where 0 <= it <= 10_000
+
 // A wage, a rent, a pension or any other amount that builds up every week.
 pub data Contract {
   name: Text,
@@ -23,6 +26,9 @@ pub data Contract {
   // The only weeks in which the amount can change.
   adjustments: Calendar,
   indexation: Indexation,
+  // An adjustment is skipped unless the published index has risen by at least this percentage since
+  // the last raise. The next raise takes in the whole rise. 0 is no clause.
+  trigger: Trigger,
 }
 
 pub const max_weeks_between_paydays = 52
@@ -65,13 +71,16 @@ pub fn InForce.amount(self) -> Cents {
 // Returns the contract as it stands in `week`, given the newest published figure.
 pub fn InForce.adjusted(self, week: Int, figure: Figure) -> InForce fails TooLarge {
   claim if succeeds { @becomes(result, week, figure) }
-  claim if not @terms.adjustments.includes(week) or figure.level <= @level { succeeds }
+  claim if not @terms.adjustments.includes(week) or not @has_reached_trigger(figure.level) {
+    succeeds
+  }
+
   claim if fails { @raised_for(figure.level) > max_parts }
 
   // Nobody's wage is ever cut.
   claim if succeeds { result.amount() >= @amount() }
 
-  if not @terms.adjustments.includes(week) or figure.level <= @level { return self }
+  if not @terms.adjustments.includes(week) or not @is_triggered_by(figure.level) { return self }
 
   // It takes two steps to stay within 128 bits.
   rise = i128(figure.level.units - @level.units)
@@ -81,16 +90,27 @@ pub fn InForce.adjusted(self, week: Int, figure: Figure) -> InForce fails TooLar
   InForce { terms: @terms, unrounded, level: figure.level }
 }
 
-// The contract is raised if this is one of its dates and the figure is higher than the last that it
-// used. Otherwise it's left alone.
+fn InForce.is_triggered_by(self, level: Level) -> Bool {
+  rise = i128(level.units - @level.units)
+  rise > 0 and rise * whole >= i128(@terms.trigger.units) * @level.units
+}
+
+// The contract is raised if this is one of its dates and the figure has reached its trigger.
+// Otherwise it's left alone, and still measures from the last figure that it used.
 pub spec fn InForce.becomes(self, next: InForce, week: Int, figure: Figure) -> Bool {
-  if @terms.adjustments.includes(week) and figure.level > @level {
+  if @terms.adjustments.includes(week) and @has_reached_trigger(figure.level) {
     next.terms == @terms
       and next.level == figure.level
       and next.unrounded.parts == @raised_for(figure.level)
   } else {
     next == self
   }
+}
+
+// The level is higher than the last that the contract used, and is at least 100% of that plus the
+// trigger.
+pub spec fn InForce.has_reached_trigger(self, level: Level) -> Bool {
+  level > @level and level.units * whole >= @level.units * (whole + @terms.trigger.units)
 }
 
 // The raise is the contract's share of inflation since its last figure, in parts of a cent.

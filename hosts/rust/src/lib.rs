@@ -121,5 +121,6 @@ fn contract(
     indexation: i64,
 ) -> Contract {
     let (amount, indexation) = (cents(weekly_pesos), percent(indexation));
-    Contract { name: name.into(), payer, payee, amount, paydays: every(1), adjustments, indexation }
+    let (paydays, trigger) = (every(1), percent(0));
+    Contract { name: name.into(), payer, payee, amount, paydays, adjustments, indexation, trigger }
 }

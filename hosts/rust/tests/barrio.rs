@@ -1,7 +1,7 @@
 use barrio::{barrio, percent, run_year, Sliders, SHOCK_WEEK};
 use std::process::Command;
 use stet_economy::stet::{Error, ErrorKind};
-use stet_economy::{BadScenario, BadWeek, Economy, Party, Shock, Week};
+use stet_economy::{BadScenario, BadWeek, Economy, Party, Percent, Shock, Week};
 
 fn year(sliders: Sliders) -> Vec<Week> {
     run_year(sliders).unwrap()
@@ -55,6 +55,26 @@ fn a_bad_scenario_says_what_is_wrong() {
     let Err(Error::Failed(problem)) = Economy::new(&scenario) else { panic!("it was accepted") };
     assert!(matches!(problem, BadScenario::UnknownParty { .. }));
     assert_eq!(problem.to_string(), "Ana's wage names the unknown household Anna");
+}
+
+#[test]
+fn a_trigger_is_from_0_to_10_000_percent_as_an_indexation_is() {
+    let cases = [("0", true), ("10000", true), ("10000.01", false), ("-0.01", false)];
+    for (text, is_allowed) in cases {
+        let value: Percent = text.parse().unwrap();
+        let mut scenarios = [barrio(Sliders::default()), barrio(Sliders::default())];
+        scenarios[0].contracts[0].trigger = value;
+        scenarios[1].contracts[0].indexation = value;
+        for scenario in &scenarios {
+            match Economy::new(scenario) {
+                Ok(_) => assert!(is_allowed, "{text} was accepted"),
+                Err(Error::Call(error)) if !is_allowed => {
+                    assert_eq!(error.kind, ErrorKind::InvalidArgument)
+                }
+                Err(error) => panic!("{text} was refused: {error}"),
+            }
+        }
+    }
 }
 
 #[test]
