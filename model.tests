@@ -38,6 +38,15 @@ fn draw_paydays() -> Calendar {
   Calendar { first_week: draw(1, every_weeks), every_weeks }
 }
 
+// Half of all contracts have no clause, and most of the rest have one that a short run can reach.
+fn draw_trigger() -> Percent {
+  match draw(0, 7) {
+    0..=3 => 0
+    7 => draw_percent(10_000)
+    else => Percent.units(draw(1, 3000))
+  }
+}
+
 // What a town's amounts are multiplied by. Small ones make rounding matter.
 table Scale  | times: Int {
   cents      | 1
@@ -83,7 +92,7 @@ fn draw_town(scale: Scale = :cents) -> Scenario {
       paydays: draw_paydays(),
       adjustments: draw_calendar(),
       indexation: draw_percent(125),
-      trigger: 0,
+      trigger: draw_trigger(),
     }
   })
 
@@ -245,6 +254,7 @@ fn Model.adjust(edit self) {
   for at, contract in copy @town.contracts {
     if not is_date(contract.adjustments, @week) { continue }
     used = @levels_used[at]
+    if i128(@published.level) * 10_000 / used - 10_000 < contract.trigger.units { continue }
     caught_up = nearest(i128(@amounts[at]) * @published.level, used)
     raise = nearest((caught_up - @amounts[at]) * contract.indexation.units, 10_000)
     @amounts[at] = counted_parts(raise + @amounts[at])
@@ -557,9 +567,13 @@ test "years of small shocks and raises leave every amount within a cent of the e
     level = F64(week.published.level.units)
     for at, contract in town.contracts {
       if not is_date(contract.adjustments, week.number) { continue }
+      is_held_back = level * 10_000.0 < levels_used[at] * F64(10_000 + contract.trigger.units)
       share = F64(contract.indexation.units) / 10_000.0
-      amounts[at] *= 1.0 + share * (level / levels_used[at] - 1.0)
-      levels_used[at] = level
+      if not is_held_back {
+        amounts[at] *= 1.0 + share * (level / levels_used[at] - 1.0)
+        levels_used[at] = level
+      }
+
       expect (F64(week.contracts[at].amount) - amounts[at]).abs() < 1.0
     }
   }
@@ -600,6 +614,26 @@ test "paydays never move a price, the index or a weekly amount, or change what's
       extra[at] += contract.paid - same.paid
       expect contract.amount == same.amount and same.not_yet_due == 0
       expect extra[at] + contract.unpaid + contract.not_yet_due == openings[at] + same.unpaid
+    }
+  }
+}
+
+// This looks only at the reports. No shop pays a contract, so triggers can't move prices.
+test "a trigger delays a fully indexed raise, and then loses none of it" (_run: u8) {
+  var town = draw_town(each(:cents, :pesos))
+  town.contracts.retain(contract => contract.payer is not :shop(_))
+  for edit contract in town.contracts { contract.indexation = 100 }
+  var no_clauses = copy town
+  for edit contract in no_clauses.contracts { contract.trigger = 0 }
+
+  var economy = Economy.new(town), plain = Economy.new(no_clauses)
+  var amounts = town.contracts.map(contract => contract.amount)
+  for _ in 0..52 {
+    shocks = draw_shocks()
+    (week, plain_week) = (economy.step(shocks), plain.step(shocks))
+    for at, contract in week.contracts {
+      expect contract.amount == amounts[at] or contract.amount == plain_week.contracts[at].amount
+      amounts[at] = contract.amount
     }
   }
 }
