@@ -321,11 +321,12 @@ spec fn Economy.is_at_rest(self) -> Bool {
     }
 }
 
-// Nothing is left to pass on. No margin is thin, and every contract that's tied to the index has
-// been adjusted for the highest level that prices have reached, published or not.
+// Nothing more will be passed on. No margin is thin, and no level that prices have reached,
+// published or not, would raise a contract that's tied to the index.
 spec fn Economy.has_settled(self) -> Bool {
   @market.has_no_thin_margin(@contracts) and every contract in @contracts {
-    contract.terms.indexation == 0 or every level in @index.history() { level <= contract.level }
+    contract.terms.indexation == 0
+      or every level in @index.history() { not contract.has_reached_trigger(level) }
   }
 }
 

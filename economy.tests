@@ -90,6 +90,19 @@ test "a shocked economy settles, and then neither a shock of 0% nor cheaper supp
   }
 }
 
+test "an economy can settle while a trigger still holds some inflation back" {
+  var town = small_town()
+  town.contracts[0].trigger = 25
+  var economy = Economy.new(town)
+  _ = economy.step([:all_goods(48)])
+  claim not economy.has_settled()
+  for _ in 0..30 { _ = economy.step([]) }
+  claim economy.has_settled()
+
+  settled = economy.step([])
+  expect settled.published.level == 141.28 and settled.contracts[0].amount == 13_000
+}
+
 test "rent that can't be paid is owed, and is paid before any shopping once the wage rises" {
   var town = small_town()
   town.contracts[1].amount = 10_500

@@ -80,6 +80,21 @@ pub fn InForce.adjusted(self, week: Int, figure: Figure) -> InForce fails TooLar
   // Nobody's wage is ever cut.
   claim if succeeds { result.amount() >= @amount() }
 
+  // Nobody pays a raise for less than the agreed rise in prices.
+  claim if succeeds and result.amount() != @amount() {
+    (figure.level.units - @level.units) * whole / @level.units >= @terms.trigger.units
+  }
+
+  // On its dates, a contract either catches up with the figure or is less than its trigger behind.
+  claim if succeeds and @terms.adjustments.includes(week) and figure.level > result.level {
+    (figure.level.units - result.level.units) * whole / result.level.units < @terms.trigger.units
+  }
+
+  // With no clause, any rise at all is passed on.
+  claim if succeeds and @terms.trigger == 0 and @terms.adjustments.includes(week) {
+    result.level == max(figure.level, @level)
+  }
+
   if not @terms.adjustments.includes(week) or not @is_triggered_by(figure.level) { return self }
 
   // It takes two steps to stay within 128 bits.
