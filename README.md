@@ -79,9 +79,18 @@ Each `step` runs one week, in this order:
    margin. A good's cost is its supplies and a share of the shop's wages and rent.
 3. **The index** publishes the survey whose delay is over. Its basket is all the shopping lists.
 4. **Contracts** whose date it is rise by their share of the inflation that was published since
-   their last adjustment. Each one's weekly amount then builds up. On a payday all of that falls
-   due, and what goes unpaid is due again every week.
+   their last raise, if it has reached their trigger. Each one's weekly amount then builds up. On a
+   payday all of that falls due, and what goes unpaid is due again every week.
 5. **Households** buy down their lists within their allowance, and save the rest.
+
+A contract's **trigger** (*cláusula gatillo*) is the percentage by which the published index has to
+rise, since its last raise or else the opening, before it's raised. After a raise at 120.00, a trigger
+of 10% needs 132.00, whatever the indexation. The raise is then the contract's usual share of the whole
+rise, with no back pay. A trigger is from 0% to 10,000%, and 0% means no clause.
+
+A trigger is only tested on the contract's own dates, so it can delay a raise but never bring one
+forward. **For a clause that fires as soon as the rise is published, give the contract weekly
+`adjustments`.**
 
 Paydays are 1 to 52 weeks apart, and the first week can't be greater than the spacing. The first
 payday is a full one, and until then households live on their savings and other income.
@@ -112,8 +121,9 @@ Then these hold for every economy, in every week that `step` returns.
   end of a review, though that week's raises may thin it again.
 - From the opening until the first shock, no price, wage, rent or index figure moves.
 - An economy has *settled* when no margin is thin, and every indexed contract has been adjusted for
-  the highest level that prices have reached. It opens that way. Whenever it has settled, no price,
-  wage or rent moves until there's a shock of more than 0%. Cheaper supplies move none of them.
+  the highest level that prices have reached, or is less than its trigger behind it. It opens that
+  way. Whenever it has settled, no price, wage or rent moves until there's a shock of more than 0%.
+  Cheaper supplies move none of them.
 - The week reports every good, in the scenario's order, with its price and its cost.
 
 **The index and contracts**
@@ -122,6 +132,10 @@ Then these hold for every economy, in every week that `step` returns.
   if there's none yet.
 - A contract changes only on its own dates, and only by its share of the rise in that figure.
   Fractions of a cent are carried from one raise to the next.
+- A contract is never raised for a rise that's smaller than its trigger, and is always adjusted on a
+  date when the rise has reached it. With a trigger of 0%, any rise is enough.
+- A trigger drops no inflation. A contract that's held back still measures from the last figure that
+  it used, so its next raise is its share of the whole rise.
 - A contract with 100% indexation is its opening amount times the last figure that it used, to the
   nearest cent, however many raises it has had.
 - Payments are whole cents, and go from each contract's own payer to its own payee. What's due is
@@ -184,7 +198,8 @@ Then these hold for every economy, in every week that `step` returns.
 The other tests are weeks worked out by hand, and generated towns compared week by week with a plain
 model. Those towns have amounts of a few cents, of real pesos and near the limit. Their runs include
 ten years of inflation, hyperinflations that reach the limit, and refused weeks along the way. Each
-has three households, two shops and four goods, and about half of its contracts are weekly.
+has three households, two shops and four goods, and about half of its contracts are weekly. About half
+have a trigger.
 
 ## What's checked at run time
 Each number that Rust passes in is checked against its range, on every call.
