@@ -115,15 +115,15 @@ Then these hold for every economy, in every week that `step` returns.
 
 **Prices**
 - A good's supplies change only by the shocks that hit it, each to a ten-thousandth of a cent. Its
-  cost is its supplies, to the nearest cent, and its share of the weekly amounts that its shop pays.
+  cost is its supplies, to the nearest cent, plus its share of its shop's weekly wages and rent,
+  rounded up.
 - A price changes only on its shop's dates, and only if its margin is thin. It then rises to the
   lowest price that restores the opening margin. No price falls, and no margin is still thin at the
   end of a review, though that week's raises may thin it again.
 - From the opening until the first shock, no price, wage, rent or index figure moves.
-- An economy has *settled* when no margin is thin, and every indexed contract has been adjusted for
-  the highest level that prices have reached, or is less than its trigger behind it. It opens that
-  way. Whenever it has settled, no price, wage or rent moves until there's a shock of more than 0%.
-  Cheaper supplies move none of them.
+- Once an economy has *settled*, no price, wage or rent moves until supplies get dearer. Settled
+  means that no margin is thin, and that no rise in prices, published or not, is still to raise a
+  contract. An economy opens that way.
 - The week reports every good, in the scenario's order, with its price and its cost.
 
 **The index and contracts**
@@ -132,12 +132,12 @@ Then these hold for every economy, in every week that `step` returns.
   if there's none yet.
 - A contract changes only on its own dates, and only by its share of the rise in that figure.
   Fractions of a cent are carried from one raise to the next.
-- A contract is never raised for a rise that's smaller than its trigger, and is always adjusted on a
-  date when the rise has reached it. With a trigger of 0%, any rise is enough.
-- A trigger drops no inflation. A contract that's held back still measures from the last figure that
-  it used, so its next raise is its share of the whole rise.
-- A contract with 100% indexation is its opening amount times the last figure that it used, to the
-  nearest cent, however many raises it has had.
+- On each of its own dates, a contract is raised if the published rise has reached its trigger, and
+  never for less. With a trigger of 0%, any rise is enough.
+- When a trigger has held a contract back, its next raise is its share of the whole rise since its
+  last. That raise never comes if the rise stays below the trigger.
+- A contract with 100% indexation keeps in step with the last figure that it used, to the nearest
+  cent, however many raises it has had. At 132.00, it's 132% of its opening amount.
 - Payments are whole cents, and go from each contract's own payer to its own payee. What's due is
   either paid or still owed. Shops and outsiders pay first and in full. Households then pay in the
   scenario's order. A bill is only left unpaid if, by its turn, the money has run out or is owed on
@@ -147,20 +147,20 @@ Then these hold for every economy, in every week that `step` returns.
 **Paydays**
 - Every cent that a contract has built up is paid, owed or not yet due. All that has built up falls
   due on a payday, and in any other week only the old debts are due.
-- Before its first payday, a contract counts its opening amount. After that it counts what it has paid
-  but not yet counted, divided by the weeks left before its next payday and rounded down. Every cent
-  that it paid has been counted by then. A household's counted income is that of the contracts that
-  pay it.
+- A household's counted income adds up the contracts that pay it. Each week, a contract counts what it
+  has paid but not yet counted, divided by the weeks left before its next payday and rounded down. So
+  every cent is counted before that payday.
+- Before its first payday, a contract counts its opening amount, though it has paid nothing yet.
 - If all paydays are weekly, each week's amount is due that week, counted income is income, and the
   allowance is cash less debts, or zero if the debts are greater.
 
 **Households**
-- A household's savings change by exactly what it was paid and what it paid, and never go below zero.
+- A household's savings change by exactly what it received, paid and spent, and never go below zero.
 - Its list stays as the scenario gave it, and every unit on it is reported as bought or given up,
   at that week's price.
-- Its allowance is the most that it could spend in every week of its look-ahead without ending one
-  below zero, or zero if even spending nothing leaves it short. That's on the look-ahead's
-  assumptions, which NOTES.md lists.
+- Its allowance is the most that it could spend every week without running out, through the paydays
+  that it looks ahead to. It's zero if even spending nothing leaves it short. That assumes no raises
+  and no late payments, so a household can still come up short of its rent.
 - It never spends more than its allowance, buys nothing that ranks below something it gave up, and
   doesn't shop with money that it owes. What's left of its allowance wouldn't buy one more of the
   first thing that it gave up.
@@ -175,10 +175,15 @@ Then these hold for every economy, in every week that `step` returns.
   other scenario can only be refused as `PricedBelowCost` or `TooLarge`.
 - Unless it's `TooLarge`, the reason that a scenario is refused for is true of the household, shop,
   good or contract that it's about.
-- Until the first shock, a week with no shocks is accepted if the index's basket is within the limit,
-  and so is all that the contracts have built up, are owed or have yet to count, added to any one
-  household's savings or to its list.
+- Until the first shock, no week is refused while the money is within the limit. It's enough that these
+  sums fit: the index's basket, each household's savings plus all the money in contracts, and its list
+  plus that money. The money in contracts is what's built up, this week included, owed or not yet counted.
 - Neither `Economy::new` nor `step` can panic or overflow, short of running out of memory.
+
+The rounding rules above cover one price or one contract at a time. **When prices and wages chase each
+other, rounding can add inflation of its own,** most of all for a cheap good whose cost is nearly all
+wages. With bread at 10.00, one shock of 10% can raise prices by 11.8% or more. That's a known bug, which
+REVIEWS.md describes.
 
 ## What's only tested
 - That a week or a scenario is refused as `TooLarge` only when it passes the limit. That's proved
@@ -189,9 +194,12 @@ Then these hold for every economy, in every week that `step` returns.
 - That a household that went shopping can pay the next week's bills. That's tested where it has a
   non-weekly contract, there's no shock and no household pays another.
 - Which of a contract's two parties `UnknownParty` names.
-- That rounding doesn't build up over many shocks, or over raises that aren't 100% of inflation.
-- That a shocked economy ever settles, and that doubling supplies at most doubles prices. Both are
-  tested with indexation up to 100%. Where wages are most of the costs, 105% can spiral for ever.
+- That rounding doesn't build up over many shocks, or over raises that aren't 100% of inflation. That's
+  tested only where no shop pays a contract, so raises don't feed back into prices.
+- That a shocked economy ever settles. That's tested on a few hand-made towns. Where wages are most of
+  the costs, an indexation of 105% can spiral until weeks are refused.
+- That doubling supplies at most doubles prices, with indexation up to 100%. Other sizes of shock can
+  overshoot, through the rounding described above.
 - The generated Rust crate and the sample caller, by the tests in hosts/rust/tests. The proofs stop
   at the Stet functions that the crate calls.
 
