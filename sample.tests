@@ -1,4 +1,4 @@
-// A town that's small enough to work out by hand, for other tests to use.
+// Towns that are small enough to work out by hand, for other tests to use.
 
 import ./rules/calendar { Calendar }
 import ./rules/contracts { Contract }
@@ -49,4 +49,20 @@ pub fn small_town() -> Scenario {
 
   index = IndexSchedule { surveys: Calendar { first_week: 1, every_weeks: 1 }, delay_weeks: 2 }
   Scenario { households: [ana], shops: [bakery], contracts: [wage, rent], index }
+}
+
+// Ana wants six loaves at 10.00, and has a fully indexed wage of 100.00 from outside. Prices follow
+// supplies at once, the index has no delay, and the wage can be adjusted in any week.
+pub fn bread_town() -> Scenario {
+  weekly = Calendar { first_week: 1, every_weeks: 1 }
+  var town = small_town()
+  town.households[0].shopping_list = [Need { good: "bread", quantity: 6 }]
+  edit bakery = town.shops[0]
+  bakery.goods.truncate(1)
+  bakery.reviews = weekly
+  bakery.thin_below = 100
+  bakery.usual_sales = 100_000
+  town.index.delay_weeks = 0
+  town.contracts = [Contract { ..town.contracts[0], payer: :outside, adjustments: weekly }]
+  town
 }

@@ -2,26 +2,15 @@
 
 import ./economy { Economy }
 import ./rules/calendar { Calendar }
-import ./rules/contracts { Contract, Trigger }
+import ./rules/contracts { Trigger }
 import ./rules/pricing { Change }
-import ./sample { small_town }
-import ./scenario { Need, Scenario }
+import ./sample { bread_town }
+import ./scenario { Scenario }
 import ./week { Week }
 
-const weekly = Calendar { first_week: 1, every_weeks: 1 }
-
-// Ana wants six loaves at 10.00, and has a fully indexed wage of 100.00 from outside. Prices follow
-// supplies at once, the index has no delay, and the wage can be adjusted in any week.
 fn town_with(trigger: Trigger) -> Scenario {
-  var town = small_town()
-  town.households[0].shopping_list = [Need { good: "bread", quantity: 6 }]
-  edit bakery = town.shops[0]
-  bakery.goods.truncate(1)
-  bakery.reviews = weekly
-  bakery.thin_below = 100
-  bakery.usual_sales = 100_000
-  town.index.delay_weeks = 0
-  town.contracts = [Contract { ..town.contracts[0], payer: :outside, adjustments: weekly, trigger }]
+  var town = bread_town()
+  town.contracts[0].trigger = trigger
   town
 }
 
