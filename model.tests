@@ -588,6 +588,59 @@ test "if no raise is above inflation, doubling supplies never more than doubles 
   for _ in 0..156 { expect trial.economy.step([]).actual_level <= 200 }
 }
 
+// Wages and rent are nearly all of the costs, and the shops pass on every rise, so whatever
+// rounding adds to a price comes back to it. No raise is above inflation.
+fn draw_echoing_town(scale: Scale) -> Scenario {
+  var town = draw_town(scale)
+  wage_size = sim.one_of([1, 10, 1000]) * scale.times
+  for edit contract in town.contracts {
+    if contract.payer is :shop(_) { contract.amount = draw(1, 3 * wage_size) }
+    contract.indexation = if draw(0, 3) < 3 { 100 } else { draw_percent(100) }
+    if draw(0, 3) < 3 { contract.trigger = 0 }
+  }
+
+  for edit shop in town.shops {
+    bills = town.contracts.filter(bill => bill.payer == :shop(shop.name)).sum(bill => bill.amount)
+    shop.usual_sales = max(bills + bills / 10 + draw(0, 1), 1)
+    if draw(0, 3) < 3 { shop.thin_below = 100 }
+    for edit good in shop.goods {
+      good.supply_cost = draw(0, good.price * (shop.usual_sales - bills) / shop.usual_sales)
+    }
+  }
+
+  town
+}
+
+test "one rise in all supplies never takes the index more than a cent's worth past it" (_run: u8) {
+  set_time_limit(120s)
+  town = draw_echoing_town(each(:cents, :pesos))
+  prices = town.shops.flat_map(shop => shop.goods.map(good => Int(good.price)))
+  cents_worth = 10_000.ceil_div(prices.min() else panic("a town has goods"))
+  rise = draw(1, 20_000)
+  var economy = Economy.new(town)
+  for number in 1..=156 {
+    week = economy.step([:all_goods(Percent.units(if number == 1 { rise } else { 0 }))])
+    expect week.actual_level.units <= 10_000 + rise + cents_worth
+  }
+}
+
+test "a shop that pays no contracts passes on just the shock, to the next cent" (_run: u8) {
+  var town = draw_town(each(:cents, :pesos))
+  town.contracts.retain(contract => contract.payer is not :shop(_))
+  for edit shop in town.shops { shop.thin_below = 100 }
+  rise = draw(1, 20_000)
+  var economy = Economy.new(town)
+  _ = economy.step([:all_goods(Percent.units(rise))])
+
+  // Every shop has had a review by then.
+  for _ in 0..6 { _ = economy.step([]) }
+  week = economy.step([])
+  for at, good in town.shops.flat_map(shop => shop.goods) {
+    raised = (good.price * (10_000 + rise)).ceil_div(10_000)
+    expect week.goods[at].price == if good.supply_cost == 0 { good.price } else { raised }
+  }
+}
+
 test "savings and debts near the limit agree with the model, and so do their refusals" (_run: u8) {
   var trial = Trial.open(draw_town(:near_limit)) else return
   for _ in 0..52 { _ = trial.step(draw_shocks()) }
