@@ -25,6 +25,9 @@
 12. A trigger can hold inflation back from a contract, but never drops any. The next raise takes in
     all of it.
 13. A trigger of 0% is no clause, and changes no answer.
+14. With no indexation above 100%, a single rise in all supplies never takes the index more than a
+    cent's worth past it. That's one cent as a percentage of the cheapest good's opening price, rounded
+    up to a hundredth of a point.
 
 ## Other rules
 - Prices never fall. A fall in costs widens the margin, so the index and contracts only go up too.
@@ -41,8 +44,12 @@
 - A shop reviews its prices before that week's adjustments, so a raise first counts at its next review.
 - Shops never run out of goods or money, and their usual sales don't change when households cut back.
 - Shocks and raises compound in ten-thousandths of a cent, and what's charged is the nearest cent.
-- Costs and prices round up to a cent, the index to the nearest hundredth of a point, and purchasing
-  power down to one.
+- Margins, the opening one too, are judged on unrounded supplies, wages and rent. The cost that a week
+  reports is in whole cents: the supplies to the nearest, plus the share of the bills rounded up.
+- A restored price rounds up if the cent below would leave it behind its supplies, as percentages of
+  their opening amounts, and otherwise down. So a shop whose margin is under a cent can be left losing
+  a fraction of a cent on a unit.
+- The index rounds to the nearest hundredth of a point, and purchasing power down to one.
 - The index's basket is fixed at the opening. With a delay of 0, a contract can use that week's survey.
 - A contract's raises compound, and there's no back pay for the weeks before an adjustment.
 - A trigger is tested on the contract's own dates, against the newest published figure. The rise is

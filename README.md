@@ -180,11 +180,6 @@ Then these hold for every economy, in every week that `step` returns.
   plus that money. The money in contracts is what's built up, this week included, owed or not yet counted.
 - Neither `Economy::new` nor `step` can panic or overflow, short of running out of memory.
 
-The rounding rules above cover one price or one contract at a time. **When prices and wages chase each
-other, rounding can add inflation of its own,** most of all for a cheap good whose cost is nearly all
-wages. With bread at 10.00, one shock of 10% can raise prices by 11.8% or more. That's a known bug, which
-REVIEWS.md describes.
-
 ## What's only tested
 - That a week or a scenario is refused as `TooLarge` only when it passes the limit. That's proved
   of each cost, price and raise by itself, but not of a whole scenario, or of a whole week from the
@@ -198,8 +193,8 @@ REVIEWS.md describes.
   tested only where no shop pays a contract, so raises don't feed back into prices.
 - That a shocked economy ever settles. That's tested on a few hand-made towns. Where wages are most of
   the costs, an indexation of 105% can spiral until weeks are refused.
-- That doubling supplies at most doubles prices, with indexation up to 100%. Other sizes of shock can
-  overshoot, through the rounding described above.
+- That one rise in all supplies never takes the index more than a cent's worth past it, with indexation
+  up to 100%.
 - The generated Rust crate and the sample caller, by the tests in hosts/rust/tests. The proofs stop
   at the Stet functions that the crate calls.
 

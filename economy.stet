@@ -9,7 +9,7 @@ import ./household { has_power_of_its_income, keeps_back_its_debts, shops_by_pri
 import ./ledger { Ledger, charges_current_prices, reports_every_contract, reports_every_list }
 import ./market { Market, Shock, UnknownGood, raises_no_cost }
 import ./rules/amounts { TooLarge, max_cents }
-import ./rules/contracts { InForce, due_from, weekly_bills }
+import ./rules/contracts { InForce, ShopBills, due_from, unrounded_bills, weekly_bills }
 import ./rules/parties { Party, Totals }
 import ./rules/price_index { Figure, Level, PriceIndex, opening_level }
 import ./rules/unrounded { parts_per_cent }
@@ -110,7 +110,7 @@ export fn Economy.step(edit self, shocks: [Shock]) -> Week fails BadWeek {
     weekly_paydays_change_nothing(old @ledger, @ledger, @contracts, result)
   }
 
-  // No shop comes out of its review with a margin that's still thin.
+  // No shop comes out of its review with a price that it still needs to raise.
   claim if succeeds { @market.restores_margins(result.number, old @contracts) } by {
     reviews_miss_nothing(old @market, @market, shocks, result.number, old @contracts)
   }
@@ -158,7 +158,7 @@ fn Economy.run_week(edit self, shocks: [Shock]) -> Week fails UnknownGood | TooL
     market.shock(shock)
   }
 
-  bills = weekly_bills(@contracts)
+  bills = ShopBills.new(@contracts)
   market.review(number, bills)
   prove market.reprices_thin_margins(@market, number, @contracts)
   prove if is_quiet { market.is_at_rest(bills) }
@@ -201,7 +201,7 @@ fn Economy.run_week(edit self, shocks: [Shock]) -> Week fails UnknownGood | TooL
 }
 
 fn goods_this_week(market: Market, bills: Totals) -> List<GoodWeek> fails TooLarge {
-  claim if market.is_at_rest(bills) { succeeds }
+  claim if market.opens_with(bills) { succeeds }
   claim if succeeds {
     every good in result { market.goods.get(good.name)?.price == good.price }
   }
@@ -317,14 +317,14 @@ spec fn Economy.is_at_rest(self) -> Bool {
         and contract.unrounded.parts == contract.terms.amount * parts_per_cent
     )
     and every _, listing in @market.goods {
-      listing.is_at_rest(due_from(:shop(listing.shop), @contracts))
+      listing.is_at_rest(unrounded_bills(listing.shop, @contracts))
     }
 }
 
-// Nothing more will be passed on. No margin is thin, and no level that prices have reached,
+// Nothing more will be passed on. No price needs raising, and no level that prices have reached,
 // published or not, would raise a contract that's tied to the index.
 spec fn Economy.has_settled(self) -> Bool {
-  @market.has_no_thin_margin(@contracts) and every contract in @contracts {
+  @market.needs_no_raise(@contracts) and every contract in @contracts {
     contract.terms.indexation == 0
       or every level in @index.history() { not contract.has_reached_trigger(level) }
   }

@@ -23,17 +23,18 @@ test "with no shock, every week is like the first" {
   }
 }
 
-// Bread's supplies go from 5.00 to 7.40, so its cost goes from 8.00 to 10.40, which is 30% more.
+// Bread's supplies go from 5.00 to 7.40, so its cost goes from just under 8.00 to just under 10.40.
+// That's a shade over 30% more.
 test "a shock reaches prices, the index, the wage and the rent in turn, and then echoes" {
   weeks = weeks_after(:all_goods(48), 8)
   expect weeks.map(week => Int(week.goods[0].price))
-    == [1000, 1300, 1300, 1300, 1300, 1413, 1413, 1413]
+    == [1000, 1301, 1301, 1301, 1301, 1413, 1413, 1413]
   expect weeks.map(week => week.published.level.units)
-    == [10_000, 10_000, 10_000, 13_000, 13_000, 13_000, 13_000, 14_128]
+    == [10_000, 10_000, 10_000, 13_008, 13_008, 13_008, 13_008, 14_130]
   expect weeks.map(week => Int(week.contracts[0].amount))
-    == [10_000, 10_000, 10_000, 10_000, 13_000, 13_000, 13_000, 13_000]
+    == [10_000, 10_000, 10_000, 10_000, 13_008, 13_008, 13_008, 13_008]
   expect weeks.map(week => Int(week.contracts[1].amount))
-    == [4000, 4000, 4000, 4000, 4000, 4000, 5200, 5200]
+    == [4000, 4000, 4000, 4000, 4000, 4000, 5203, 5203]
 }
 
 test "a raise vanishes before the next one arrives" {
@@ -100,7 +101,7 @@ test "an economy can settle while a trigger still holds some inflation back" {
   claim economy.has_settled()
 
   settled = economy.step([])
-  expect settled.published.level == 141.28 and settled.contracts[0].amount == 13_000
+  expect settled.published.level == 141.30 and settled.contracts[0].amount == 13_008
 }
 
 test "rent that can't be paid is owed, and is paid before any shopping once the wage rises" {

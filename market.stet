@@ -1,7 +1,7 @@
 // All the goods on sale, in every shop.
 
 import ./rules/amounts { Price, TooLarge, max_cents, to_cents, whole }
-import ./rules/contracts { InForce, due_from }
+import ./rules/contracts { InForce, ShopBills, unrounded_bills }
 import ./rules/parties { Totals }
 import ./rules/price_index { Level, level_of, opening_level }
 import ./rules/pricing { Change, Listing, changed_by, unit_cost }
@@ -27,7 +27,7 @@ pub data Market { goods: Map<Text, Listing> }
 pub fn Market.open(shops: [Shop], bills: Totals) -> Market fails BadScenario | TooLarge {
   proved require has_no_repeats(goods_sold_by(shops))
 
-  claim if succeeds { result.is_at_rest(bills) }
+  claim if succeeds { result.opens_with(bills) }
   claim if succeeds { result.sells_just(shops) }
   claim if fails BadScenario(problem) {
     problem is :priced_below_cost(name, cost) and any shop in shops {
@@ -44,6 +44,7 @@ pub fn Market.open(shops: [Shop], bills: Totals) -> Market fails BadScenario | T
     invariant goods.keys() == goods_sold_by(shops[..at])
     invariant every done in shops[..at] { lists(goods, done, done.goods) }
 
+    opening_bills = bills.of(:shop(shop.name))
     for line, good in shop.goods {
       invariant goods.keys() == goods_sold_by(shops[..at]) + names_of(shop.goods[..line])
       invariant every done in shops[..at] { lists(goods, done, done.goods) }
@@ -56,7 +57,7 @@ pub fn Market.open(shops: [Shop], bills: Totals) -> Market fails BadScenario | T
       prove goods_sold_by(shops)[goods.size] == good.name
       prove every earlier, name in goods.keys() { goods_sold_by(shops)[earlier] == name }
       prove not goods.has(good.name)
-      cost = unit_cost(good.supply_cost, good.price, bills.of(:shop(shop.name)), shop.usual_sales)
+      cost = unit_cost(good.supply_cost, good.price, opening_bills, shop.usual_sales)
       if cost > good.price { fail BadScenario.priced_below_cost(good.name, cost) }
       goods[good.name] = Listing {
         shop: shop.name,
@@ -64,7 +65,8 @@ pub fn Market.open(shops: [Shop], bills: Totals) -> Market fails BadScenario | T
         thin_below: shop.thin_below,
         usual_sales: shop.usual_sales,
         opening_price: good.price,
-        opening_cost: cost,
+        opening_supplies: good.supply_cost,
+        opening_bills,
         supply_cost: Unrounded.new(good.supply_cost),
         price: good.price,
       }
@@ -97,21 +99,20 @@ pub fn Market.shock(edit self, shock: Shock) fails UnknownGood | TooLarge {
 }
 
 // Has each shop whose date it is reprice the goods whose margins have worn thin.
-pub fn Market.review(edit self, week: Int, bills: Totals) fails TooLarge {
+pub fn Market.review(edit self, week: Int, bills: ShopBills) fails TooLarge {
   claim if succeeds { @reprices_on_schedule(old self, week) }
   claim if (old self).is_at_rest(bills) { succeeds and @is_at_rest(bills) }
   claim if succeeds { @goods.keys() == (old @goods).keys() }
   claim if succeeds {
     every name, listing in @goods {
-      (old @goods).get(name) is some(was)
-        and listing.is_review_of(was, week, bills.of(:shop(was.shop)))
+      (old @goods).get(name) is some(was) and listing.is_review_of(was, week, bills.of(was.shop))
     }
   }
 
   for _, edit listing in @goods {
     spec was = listing
-    listing.price = listing.reviewed_price(week, listing.cost(bills.of(:shop(listing.shop))))
-    prove listing.is_review_of(was, week, bills.of(:shop(was.shop)))
+    listing.price = listing.reviewed_price(week, bills.of(listing.shop))
+    prove listing.is_review_of(was, week, bills.of(was.shop))
   }
 }
 
@@ -221,8 +222,15 @@ pub spec fn Market.opening_price_of(self, list: [Need]) -> Int {
   list.sum(need => need.quantity * (@goods.get(need.good)?.opening_price else 0))
 }
 
-pub spec fn Market.is_at_rest(self, bills: Totals) -> Bool {
-  every _, listing in @goods { listing.is_at_rest(bills.of(:shop(listing.shop))) }
+// Every good has the price and the supplies that it opened with, and these were its shop's bills.
+pub spec fn Market.opens_with(self, bills: Totals) -> Bool {
+  every _, listing in @goods {
+    listing.is_at_rest(bills.of(:shop(listing.shop)) * parts_per_cent)
+  }
+}
+
+pub spec fn Market.is_at_rest(self, bills: ShopBills) -> Bool {
+  every _, listing in @goods { listing.is_at_rest(bills.of(listing.shop)) }
 }
 
 // A price can only rise, and only on one of its shop's dates.
@@ -242,26 +250,29 @@ pub spec fn Market.reprices_thin_margins(
   contracts: [InForce],
 ) -> Bool {
   every name, listing in @goods {
-    cost = listing.exact_cost(due_from(:shop(listing.shop), contracts))
     before.goods.get(name) is some(was)
       and listing.has_terms_of(was)
-      and was.is_reviewed_to(listing.price, week, cost)
+      and Listing { ..listing, price: was.price }.is_reviewed_to(
+        listing.price,
+        week,
+        unrounded_bills(listing.shop, contracts),
+      )
   }
 }
 
-// Each shop whose date it is has no thin margin left.
+// Each shop whose date it is has no price left to raise.
 pub spec fn Market.restores_margins(self, week: Int, contracts: [InForce]) -> Bool {
   every _, listing in @goods {
-    cost = listing.exact_cost(due_from(:shop(listing.shop), contracts))
-    not (listing.reviews.includes(week) and listing.has_thin_margin(cost, listing.price))
+    bills = unrounded_bills(listing.shop, contracts)
+    not (listing.reviews.includes(week) and listing.needs_raise(bills, listing.price))
   }
 }
 
 // A good that cost its shop nothing at the opening still does, so it never needs repricing.
 pub spec fn Market.keeps_free_goods_free(self, contracts: [InForce]) -> Bool {
   every _, listing in @goods {
-    listing.opening_cost > 0
-      or (listing.supply_cost.parts == 0 and due_from(:shop(listing.shop), contracts) == 0)
+    listing.opening_cost() > 0
+      or (listing.supply_cost.parts == 0 and unrounded_bills(listing.shop, contracts) == 0)
   }
 }
 
@@ -319,10 +330,10 @@ pub spec fn raises_no_cost(shocks: [Shock]) -> Bool {
   }
 }
 
-pub spec fn Market.has_no_thin_margin(self, contracts: [InForce]) -> Bool {
+pub spec fn Market.needs_no_raise(self, contracts: [InForce]) -> Bool {
   every _, listing in @goods {
-    cost = listing.exact_cost(due_from(:shop(listing.shop), contracts))
-    not listing.has_thin_margin(cost, listing.price)
+    bills = unrounded_bills(listing.shop, contracts)
+    not listing.needs_raise(bills, listing.price)
   }
 }
 

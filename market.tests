@@ -1,9 +1,16 @@
+import ./rules/amounts { Cents }
+import ./rules/contracts { Contract }
 import ./sample { small_town }
 
 fn bakery_pays(wage: Size) -> Totals {
   var bills = Totals.new()
   bills.add(:shop("bakery"), wage)
   bills
+}
+
+fn review_with_wage(edit market: Market, amount: Cents) {
+  wage = InForce.new(Contract { ..small_town().contracts[0], amount })
+  market.review(2, ShopBills.new([wage]))
 }
 
 fn opening_market() -> Market { Market.open(small_town().shops, bakery_pays(10_000)) }
@@ -21,22 +28,22 @@ test "a good may open at its cost, but not below it" {
 test "a shock to one good moves its price alone, and the index by its weight" {
   var market = opening_market()
   market.shock(:one_good("cake", 48))
-  market.review(2, bakery_pays(10_000))
-  expect market.prices() == [1000, 2600]
-  expect market.level(small_town().households) == 110
+  review_with_wage(edit market, 10_000)
+  expect market.prices() == [1000, 2601]
+  expect market.level(small_town().households) == 110.02
 }
 
 test "a shock to all goods moves every price" {
   var market = opening_market()
   market.shock(:all_goods(48))
-  market.review(2, bakery_pays(10_000))
-  expect market.prices() == [1300, 2600]
+  review_with_wage(edit market, 10_000)
+  expect market.prices() == [1301, 2601]
 }
 
 test "a higher wage is passed on to every good in the shop" {
   var market = opening_market()
-  market.review(2, bakery_pays(12_000))
-  expect market.prices() == [1075, 2150]
+  review_with_wage(edit market, 12_000)
+  expect market.prices() == [1074, 2149]
 }
 
 test "a shock to a good that nobody sells is refused" {

@@ -1,7 +1,8 @@
 // Compares the library with a plain model, on generated towns. The model is written from SPEC.md
-// and NOTES.md. It searches for each price and allowance, shops unit by unit, and calls none of the
-// library's rules.
+// and NOTES.md. It prices in integers of any size, searches for each allowance, shops unit by unit,
+// and calls none of the library's rules.
 
+import big { Integer }
 import sim
 import ./economy { BadWeek, Economy }
 import ./market { Shock }
@@ -216,29 +217,55 @@ fn Model.shock(edit self, shock: Shock) {
   }
 }
 
+fn product(factors: [i128]) -> Integer {
+  var total = Integer.from_int(1)
+  for factor in factors { total = total.mul(Integer.from_i128(factor)) }
+  total
+}
+
+fn quotient(amount: Integer, divisor: Integer, rounding: Round) -> i128 {
+  amount.div_rounded(divisor, rounding)?.to_i128() else panic("it's well within 128 bits")
+}
+
+// A unit's cost with nothing rounded, in ten-thousandths of a cent and times the usual sales.
+fn Model.unrounded_cost(self, shop: Shop, good: Good) -> i128 {
+  var cost = i128(@supply_costs[good.name]) * shop.usual_sales
+  for at, contract in @town.contracts {
+    if contract.payer == :shop(shop.name) { cost += i128(@amounts[at]) * good.price }
+  }
+
+  cost
+}
+
 fn Model.reprice(edit self, opening: Model) {
   for shop in opening.town.shops {
+    if not is_date(shop.reviews, @week) { continue }
+    cent = i128(shop.usual_sales) * 10_000
     for good in shop.goods {
-      cost = i128(@cost(shop, good))
-      if not is_date(shop.reviews, @week) { continue }
-      opening_margin = i128(good.price - opening.cost(shop, good))
+      price = @prices[good.name]
+      (cost, opening_cost) = (@unrounded_cost(shop, good), opening.unrounded_cost(shop, good))
 
-      // A margin is (price - cost) / price, and these comparisons of two margins are multiplied
-      // out.
-      var price = i128(@prices[good.name])
-      if (price - cost) * good.price * 10_000 >= opening_margin * price * shop.thin_below.units {
-        continue
+      // A margin is (price - cost) / price, and this comparison of two margins is multiplied out.
+      margin = product([price * cent - cost, good.price * 10_000])
+      least = product([good.price * cent - opening_cost, price * shop.thin_below.units])
+      if margin.compare(least) >= 0 { continue }
+
+      // Of the two cents around the exact price, take the nearer to the one that the supplies alone
+      // would give.
+      exact = product([cost, good.price])
+      down = quotient(exact, product([opening_cost]), :floor)
+      up = quotient(exact, product([opening_cost]), :ceiling)
+      by_supplies = if good.supply_cost == 0 {
+        0
+      } else {
+        quotient(
+          product([@supply_costs[good.name], good.price]),
+          product([good.supply_cost * 10_000]),
+          :ceiling,
+        )
       }
 
-      // Go up in ever smaller strides, to the last price that falls short of the opening margin.
-      var stride = i128(1) << 47
-      while stride >= 1 {
-        higher = price + stride
-        if (higher - cost) * good.price < opening_margin * higher { price = higher }
-        stride /= 2
-      }
-
-      @prices[good.name] = counted(price + 1)
+      @prices[good.name] = counted(by_supplies.clamp(down, up))
     }
   }
 }

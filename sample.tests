@@ -6,7 +6,7 @@ import ./rules/price_index { IndexSchedule }
 import ./scenario { Good, Household, Need, Scenario, Shop }
 
 // Ana's wage of 100.00 exactly covers her rent of 40.00, four loaves at 10.00 and a cake at 20.00.
-// The wage is 30% of the bakery's sales, and supplies are 50%, which leaves a margin of 20%.
+// The wage is about 30% of the bakery's sales, and supplies are 50%, which leaves a margin of 20%.
 pub fn small_town() -> Scenario {
   ana = Household {
     name: "Ana",

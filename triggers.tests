@@ -29,10 +29,10 @@ fn bread(weeks: [Week]) -> List<Int> { weeks.map(week => Int(week.goods[0].price
 
 test "a staircase" {
   weeks = run(town_with(10), [4, 4, 4, 4, 4, 4])
-  expect index(weeks) == [10_400, 10_820, 11_240, 11_700, 12_160, 12_660]
-  expect wages(weeks) == [10_000, 10_000, 11_240, 11_240, 11_240, 12_660]
+  expect index(weeks) == [10_400, 10_820, 11_250, 11_700, 12_170, 12_660]
+  expect wages(weeks) == [10_000, 10_000, 11_250, 11_250, 11_250, 12_660]
   expect wages(run(town_with(0), [4, 4, 4, 4, 4, 4]))
-    == [10_400, 10_820, 11_240, 11_700, 12_160, 12_660]
+    == [10_400, 10_820, 11_250, 11_700, 12_170, 12_660]
 }
 
 test "just reaching the trigger is enough" {

@@ -37,12 +37,12 @@ proof fn prices_stay(
   week: Int,
   contracts: [InForce],
 ) {
-  require before.has_no_thin_margin(contracts) and raises_no_cost(shocks)
+  require before.needs_no_raise(contracts) and raises_no_cost(shocks)
   require after.goods.keys() == before.goods.keys()
   require after.takes_shocks(before, shocks)
     and after.reprices_thin_margins(before, week, contracts)
 
-  claim after.has_prices_of(before) and after.has_no_thin_margin(contracts)
+  claim after.has_prices_of(before) and after.needs_no_raise(contracts)
   claim every name: Text {
     after.goods.get(name)?.opening_price == before.goods.get(name)?.opening_price
   }

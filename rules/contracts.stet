@@ -4,7 +4,7 @@ import ./amounts { Cents, Percent, TooLarge, divide_to_nearest, max_cents, whole
 import ./calendar { Calendar }
 import ./parties { Party, Totals }
 import ./price_index { Figure, Level, opening_level }
-import ./unrounded { Unrounded, max_parts, parts_per_cent }
+import ./unrounded { TotalParts, Unrounded, max_parts, parts_per_cent }
 
 // How much of inflation a contract makes up for. 100 is all of it, and 0 is a fixed amount. The
 // upper limit keeps the arithmetic within 128 bits.
@@ -157,4 +157,33 @@ pub fn weekly_bills(contracts: [InForce]) -> Totals fails TooLarge {
 
 pub spec fn due_from(party: Party, contracts: [InForce]) -> Int {
   contracts.sum(contract => if contract.terms.payer == party { contract.amount() } else { 0 })
+}
+
+// What each shop's weekly amounts come to, before any of them is rounded to a cent.
+pub type ShopBills { totals: Map<Text, TotalParts> }
+
+pub fn ShopBills.new(contracts: [InForce]) -> ShopBills fails TooLarge {
+  claim if fails { contracts.sum(contract => contract.amount()) > max_cents }
+  claim if succeeds {
+    every shop: Text { result.of(shop) == unrounded_bills(shop, contracts) }
+  }
+
+  var totals = Map<Text, TotalParts>()
+  for contract in contracts {
+    :shop(name) = contract.terms.payer else continue
+    total = (totals.get(name) else 0) + contract.unrounded.parts
+    totals[name] = TotalParts.of(total) else fail TooLarge {}
+  }
+
+  ShopBills { totals }
+}
+
+pub fn ShopBills.of(self, shop: Str) -> TotalParts { @totals.get(shop) else 0 }
+
+pub spec fn unrounded_bills(shop: Str, contracts: [InForce]) -> Int {
+  contracts.sum(contract => if contract.terms.payer == :shop(shop) {
+    contract.unrounded.parts
+  } else {
+    0
+  })
 }

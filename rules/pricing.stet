@@ -2,7 +2,7 @@
 
 import ./amounts { Cents, Percent, Price, TooLarge, divide_to_nearest, max_cents, to_cents, whole }
 import ./calendar { Calendar }
-import ./unrounded { Unrounded, max_parts }
+import ./unrounded { TotalParts, Unrounded, max_parts, parts_per_cent }
 
 // A part of something, from none of it to all.
 pub type Share = Percent where 0 <= it <= 100
@@ -17,10 +17,12 @@ pub data Listing {
   thin_below: Share,
   usual_sales: Price,
   opening_price: Price,
-  opening_cost: Cents,
+  opening_supplies: Cents,
+  // The weekly amounts that the whole shop paid at the opening.
+  opening_bills: Cents,
   supply_cost: Unrounded,
   price: Price,
-} where opening_cost <= opening_price
+} where i128(opening_bills) * opening_price <= i128(opening_price - opening_supplies) * usual_sales
 
 // Returns what one unit costs the shop: its supplies, and a share of the week's wages and rent.
 // A good that made up a tenth of the usual sales carries a tenth of those bills, rounded up.
@@ -38,10 +40,11 @@ pub fn unit_cost(
   to_cents(divide_up(i128(bills) * opening_price, usual_sales) + supply_cost)
 }
 
+// Returns the cost that a week reports. Prices are set from the unrounded one.
 pub fn Listing.cost(self, bills: Cents) -> Cents fails TooLarge {
   claim fails == (@exact_cost(bills) > max_cents)
   claim if succeeds { result == @exact_cost(bills) }
-  claim if succeeds and @is_at_rest(bills) { result == @opening_cost }
+  claim if @is_at_rest(bills * parts_per_cent) { succeeds }
 
   unit_cost(@supply_cost.cents(), @opening_price, bills, @usual_sales)
 }
@@ -57,39 +60,68 @@ pub fn Listing.shock(edit self, change: Change) fails TooLarge {
   @supply_cost = Unrounded.from_parts(divide_to_nearest(scaled, whole))
 }
 
-// A margin is the part of the price that's left after the cost. It's thin once it's less than
-// `thin_below` of what it was at the opening. The fractions are compared exactly, by multiplying
-// out.
-pub fn Listing.is_thin(self, cost: Cents) -> Bool {
-  claim result == @has_thin_margin(cost, @price)
-
-  margin = i128(@price - cost) * @opening_price
-  opening_margin = i128(@opening_price - @opening_cost) * @price
-  margin * whole < opening_margin * @thin_below.units
-}
-
 // Returns this week's price. On a review date, a thin margin is put back to its opening size.
-pub fn Listing.reviewed_price(self, week: Int, cost: Cents) -> Price fails TooLarge {
-  claim if succeeds { @is_reviewed_to(result, week, cost) }
-  claim if not @reviews.includes(week) or not @has_thin_margin(cost, @price) { succeeds }
-  claim if fails { cost * @opening_price > max_cents * @opening_cost }
-  claim if @price == @opening_price and cost == @opening_cost { succeeds and result == @price }
-
-  // A review never cuts a price, and never leaves a shop selling at a loss.
-  claim if succeeds { result >= @price }
-  claim if succeeds and @reviews.includes(week) and @opening_cost > 0 { result >= cost }
-
-  // The same cost is never passed on twice, since a review leaves no margin thin.
-  claim if succeeds and @reviews.includes(week) and @opening_cost > 0 {
-    not @has_thin_margin(cost, result)
+pub fn Listing.reviewed_price(self, week: Int, bills: TotalParts) -> Price fails TooLarge {
+  claim if succeeds { @is_reviewed_to(result, week, bills) }
+  claim if not @reviews.includes(week) or not @needs_raise(bills, @price) {
+    succeeds and result == @price
   }
 
-  // What cost nothing at the opening always will, since shocks and contracts only multiply costs.
-  if @opening_cost == 0 { return @price }
-  if not @reviews.includes(week) or not @is_thin(cost) { return @price }
+  claim if fails {
+    @unrounded_cost(bills) * @opening_price > max_cents * @opening_cost()
+  }
 
-  // Working from the opening price keeps rounding from building up into inflation of its own.
-  to_cents(divide_up(i128(cost) * @opening_price, @opening_cost))
+  claim if @is_at_rest(bills) { succeeds and result == @price }
+
+  // A review never cuts a price, and never leaves a shop losing a whole cent on a unit.
+  claim if succeeds { result >= @price }
+  claim if succeeds and @reviews.includes(week) and @opening_cost() > 0 {
+    (result + 1) * @usual_sales * parts_per_cent > @unrounded_cost(bills)
+  }
+
+  // The same cost is never passed on twice.
+  claim if succeeds and @reviews.includes(week) and @opening_cost() > 0 {
+    not @needs_raise(bills, result)
+  }
+
+  if not @reviews.includes(week) { return @price }
+
+  // What cost nothing at the opening always will, since shocks and contracts only multiply costs.
+  opening_cost = @scaled_cost(@opening_supplies, @opening_bills) * parts_per_cent
+  if opening_cost == 0 { return @price }
+  cost = @scaled_cost(@supply_cost.parts, bills)
+  if @is_thin(cost, opening_cost) { @restored_price(cost, opening_cost) } else { @price }
+}
+
+// Returns a unit's cost times `usual_sales`, so that its share of the bills needs no rounding.
+fn Listing.scaled_cost(self, supplies: TotalParts, bills: TotalParts) -> i128 {
+  i128(supplies) * @usual_sales + i128(bills) * @opening_price
+}
+
+// A margin is the part of the price that's left after the cost. It's thin once it's less than
+// `thin_below` of what it was at the opening.
+fn Listing.is_thin(self, cost: i128, opening_cost: i128) -> Bool {
+  // This is the highest cost that the opening price could bear, times `whole`. Any other price
+  // bears one in proportion.
+  price = i128(@opening_price) * @usual_sales * parts_per_cent
+  bearable = price * whole - (price - opening_cost) * @thin_below.units
+  lowest_price = (cost * whole).mul_div(@opening_price, bearable, :ceiling) else return true
+  @price < lowest_price
+}
+
+// Returns the opening price, raised in step with the cost. It's rounded up only while it's behind
+// its supplies. Past that, the extra cent would come back in wages and be passed on again, as an
+// inflation with no cause. Always rounding down would stop an echo short of its shock.
+fn Listing.restored_price(self, cost: i128, opening_cost: i128) -> Price fails TooLarge {
+  down = to_cents(cost.mul_div(@opening_price, opening_cost, :floor) else fail TooLarge {})
+  if not @lags_supplies(down) { return down }
+  to_cents(cost.mul_div(@opening_price, opening_cost, :ceiling) else fail TooLarge {})
+}
+
+fn Listing.lags_supplies(self, price: Cents) -> Bool {
+  claim result == @is_behind_supplies(price)
+
+  i128(price) * @opening_supplies * parts_per_cent < i128(@opening_price) * @supply_cost.parts
 }
 
 // The amount after a shock, to the nearest part of a cent. A half rounds up.
@@ -102,19 +134,53 @@ pub spec fn Listing.exact_cost(self, bills: Int) -> Int {
   @supply_cost.cents() + (bills * @opening_price + @usual_sales - 1) / @usual_sales
 }
 
-// The margin, (price - cost) / price, is less than `thin_below` of the opening one.
-pub spec fn Listing.has_thin_margin(self, cost: Int, price: Int) -> Bool {
-  (price - cost) * @opening_price * whole
-    < (@opening_price - @opening_cost) * price * @thin_below.units
+// A unit's cost with nothing rounded, in parts of a cent and times `usual_sales`. Here and below,
+// the bills are in parts of a cent too.
+pub spec fn Listing.unrounded_cost(self, bills: Int) -> Int {
+  @supply_cost.parts * @usual_sales + bills * @opening_price
 }
 
-// On its shop's date, a good with a thin margin gets the lowest price that restores its opening
-// margin. Otherwise it keeps its price.
-pub spec fn Listing.is_reviewed_to(self, price: Int, week: Int, cost: Int) -> Bool {
+pub spec fn Listing.opening_cost(self) -> Int {
+  (@opening_supplies * @usual_sales + @opening_bills * @opening_price) * parts_per_cent
+}
+
+// The margin, (price - cost) / price, is less than `thin_below` of the opening one.
+pub spec fn Listing.has_thin_margin(self, bills: Int, price: Int) -> Bool {
+  scale = @usual_sales * parts_per_cent
+  (price * scale - @unrounded_cost(bills)) * @opening_price * whole
+    < (@opening_price * scale - @opening_cost()) * price * @thin_below.units
+}
+
+// The price has risen by a smaller percentage than the supplies have.
+pub spec fn Listing.is_behind_supplies(self, price: Int) -> Bool {
+  price * @opening_supplies * parts_per_cent < @opening_price * @supply_cost.parts
+}
+
+// How far the price is above the one that would give the opening margin. A cent is `opening_cost`.
+pub spec fn Listing.excess(self, bills: Int, price: Int) -> Int {
+  price * @opening_cost() - @unrounded_cost(bills) * @opening_price
+}
+
+// The margin is thin, and that isn't just from rounding down.
+pub spec fn Listing.needs_raise(self, bills: Int, price: Int) -> Bool {
+  @has_thin_margin(bills, price) and (@excess(bills, price + 1) <= 0 or @is_behind_supplies(price))
+}
+
+// The price is within a cent of restoring the opening margin. It's rounded up if the cent below is
+// behind the supplies, and otherwise down.
+pub spec fn Listing.is_restored_by(self, bills: Int, price: Int) -> Bool {
+  excess = @excess(bills, price)
+  -@opening_cost() < excess < @opening_cost()
+    and (excess <= 0 or @is_behind_supplies(price - 1))
+    and (excess >= 0 or not @is_behind_supplies(price))
+}
+
+// On its shop's date, a good with a thin margin has it restored. Otherwise it keeps its price.
+pub spec fn Listing.is_reviewed_to(self, price: Int, week: Int, bills: Int) -> Bool {
   opaque
 
-  if @reviews.includes(week) and @has_thin_margin(cost, @price) and @opening_cost > 0 {
-    0 <= price * @opening_cost - cost * @opening_price < @opening_cost
+  if @reviews.includes(week) and @has_thin_margin(bills, @price) and @opening_cost() > 0 {
+    @is_restored_by(bills, price)
   } else {
     price == @price
   }
@@ -124,8 +190,7 @@ pub spec fn Listing.is_reviewed_to(self, price: Int, week: Int, cost: Int) -> Bo
 pub spec fn Listing.is_review_of(self, before: Listing, week: Int, bills: Int) -> Bool {
   opaque
 
-  self == Listing { ..before, price: @price }
-    and before.is_reviewed_to(@price, week, before.exact_cost(bills))
+  self == Listing { ..before, price: @price } and before.is_reviewed_to(@price, week, bills)
 }
 
 // Only the price and the cost of supplies may differ.
@@ -136,9 +201,8 @@ pub spec fn Listing.has_terms_of(self, other: Listing) -> Bool {
 // With these bills, the good has the price and the cost that it opened with.
 pub spec fn Listing.is_at_rest(self, bills: Int) -> Bool {
   @price == @opening_price
-    and 0
-      <= (@opening_cost - @supply_cost.cents()) * @usual_sales - bills * @opening_price
-      < @usual_sales
+    and @supply_cost.parts == @opening_supplies * parts_per_cent
+    and bills == @opening_bills * parts_per_cent
 }
 
 fn divide_up(amount: i128, divisor: Price) -> i128 {

@@ -7,7 +7,8 @@ const bread = Listing {
   thin_below: 75,
   usual_sales: 100_000,
   opening_price: 1000,
-  opening_cost: 800,
+  opening_supplies: 500,
+  opening_bills: 30_000,
   supply_cost: Unrounded.new(500),
   price: 1000,
 }
@@ -17,20 +18,50 @@ test "a unit carries its share of the shop's bills, rounded up" {
   expect bread.cost(30_001) == 801
 }
 
-test "a margin that's just at the limit isn't thin" { expect bread.reviewed_price(2, 850) == 1000 }
-
-test "a thin margin is put back, to the next whole cent" {
-  expect bread.reviewed_price(2, 851) == 1064
+// The shop's bills are in cents, and it has a review in week 2.
+fn reviewed(listing: Listing, supplies: Cents, bills: Cents = 30_000, week: Int = 2) -> Price {
+  shocked = Listing { ..listing, supply_cost: Unrounded.new(supplies) }
+  shocked.reviewed_price(week, bills * parts_per_cent)
 }
 
-test "even a loss waits for the review date" { expect bread.reviewed_price(3, 2000) == 1000 }
+test "a margin that's just at the limit isn't thin" { expect reviewed(bread, 550) == 1000 }
 
-test "a fall in costs leaves the price alone" { expect bread.reviewed_price(2, 1) == 1000 }
+test "a price that's behind its supplies is put back, to the next whole cent" {
+  expect reviewed(bread, 551) == 1064
+}
+
+test "a price that wages take past its supplies is rounded down" {
+  expect reviewed(bread, 500, bills: 35_100) == 1063
+}
+
+test "a fraction of a cent in the cost can make a margin thin" {
+  expect reviewed(bread, 550, bills: 30_001) == 1063
+}
+
+test "even a loss waits for the review date" { expect reviewed(bread, 1700, week: 3) == 1000 }
+
+test "a fall in costs leaves the price alone" { expect reviewed(bread, 1, bills: 0) == 1000 }
 
 test "a good that opened at cost is repriced when it would make a loss" {
-  at_cost = Listing { ..bread, opening_cost: 1000 }
-  expect at_cost.reviewed_price(2, 1000) == 1000
-  expect at_cost.reviewed_price(2, 1001) == 1001
+  at_cost = Listing { ..bread, opening_supplies: 700 }
+  expect reviewed(at_cost, 700) == 1000
+  expect reviewed(at_cost, 701) == 1001
+}
+
+test "margins are compared exactly, even with the largest amounts" {
+  half = max_cents / 2
+  dear = Listing {
+    ..bread,
+    thin_below: 100,
+    usual_sales: max_cents,
+    opening_price: half,
+    opening_supplies: 1,
+    opening_bills: half,
+    price: half,
+  }
+
+  expect reviewed(dear, 1, bills: half) == half
+  expect reviewed(dear, 2, bills: half) == half + 2
 }
 
 test "a shock changes the cost of supplies, to the nearest cent" {
@@ -42,5 +73,5 @@ test "a shock changes the cost of supplies, to the nearest cent" {
 }
 
 test "a price that's too large to count is refused" {
-  expect bread.reviewed_price(2, max_cents) fails TooLarge {}
+  expect reviewed(bread, max_cents) fails TooLarge {}
 }

@@ -11,6 +11,10 @@ pub const max_parts = max_cents * parts_per_cent + parts_per_cent / 2 - 1
 
 pub type Parts = Int where 0 <= it <= max_parts
 
+// A total of unrounded amounts. It can pass `max_parts` while the total of their cents is within
+// the limit, since each may have been rounded down, but never by as much as half of it.
+pub type TotalParts = Int where 0 <= it <= 2 * max_parts
+
 pub data Unrounded { parts: Parts }
 
 pub fn Unrounded.new(amount: Cents) -> Unrounded {
