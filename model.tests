@@ -741,3 +741,66 @@ test "with no surprises, a household that shopped can pay its bills until its pa
     }
   }
 }
+
+// Ana has a few contracts with outsiders, whose paydays repeat within 52 weeks. Her bills
+// take most of her income, and she'd spend all the rest.
+fn draw_tight_budget() -> Scenario {
+  var town = draw_town()
+  town.households.truncate(1)
+  town.households[0].shopping_list[0].quantity = 10_000
+  town.contracts.clear()
+
+  ana: Party = :household("Ana")
+  cycle = draw(2, 52)
+  spacings = List.filled_by(cycle, at => at + 1).filter(spacing => cycle % spacing == 0)
+  for _ in 0..draw(1, 3) {
+    wage = draw(1, 200)
+    for (payer, payee, amount) in [
+      (Party.outside, ana, wage),
+      (ana, Party.outside, wage - draw(0, wage / 2)),
+    ] {
+      every_weeks = sim.one_of(spacings)
+      town.contracts.push(Contract {
+        name: "contract {town.contracts.size}",
+        payer,
+        payee,
+        amount,
+        paydays: Calendar { first_week: draw(1, every_weeks), every_weeks },
+        adjustments: draw_calendar(),
+        indexation: 100,
+        trigger: 0,
+      })
+    }
+  }
+
+  town.households[0].savings = draw(0, 200 * cycle)
+  town
+}
+
+// This looks only at the reports, and knows nothing of how far a household looks ahead.
+test "with no shock, a household that could always pay its bills never shops its way out of one" (
+  _run: u8,
+) {
+  set_time_limit(120s)
+  town = draw_tight_budget()
+  weekly = town.contracts.filter(contract => contract.paydays.every_weeks == 1)
+  if weekly.sum(contract => if contract.payer is :outside {
+    contract.amount
+  } else {
+    -contract.amount
+  }) < 0 {
+    return
+  }
+
+  var economy = Economy.new(town), all_spent = 0, has_missed_a_bill = false
+  for _ in 0..156 {
+    ana = economy.step([]).households[0]
+    all_spent += ana.spent
+
+    // Even buying nothing would have left her short.
+    if ana.debt > all_spent { return }
+    if ana.debt > 0 { has_missed_a_bill = true }
+  }
+
+  expect not has_missed_a_bill
+}
