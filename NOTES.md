@@ -28,6 +28,9 @@
 14. With no indexation above 100%, a single rise in all supplies never takes the index more than a
     cent's worth past it. That's one cent as a percentage of the cheapest good's opening price, rounded
     up to a hundredth of a point.
+15. With no shock, a household that could always pay its bills by buying nothing never misses one
+    because it went shopping. That's promised where its weekly incomes cover its weekly bills, no
+    household pays it, and its cycle is at most 52 weeks.
 
 ## Other rules
 - Prices never fall. A fall in costs widens the margin, so the index and contracts only go up too.
@@ -71,8 +74,10 @@
   doesn't spend money that it owes. Its landlord's income is what was really paid.
 - After paying its bills, a household looks ahead to the furthest of the next paydays of its
   non-weekly contracts, whichever side of them it's on. If it has none, it looks at this week alone.
-- Its allowance is the most, in whole cents, that it could spend in this week and in every week up to
-  and including that day, without ending one below zero. If even spending nothing leaves it short, the
+  If they don't all have the same spacing, it looks at this week and a whole cycle more: the least
+  number of weeks that all the spacings divide, or 52 if that's less.
+- Its allowance is the most, in whole cents, that it could spend in this week and in every week that
+  it looks ahead to, without ending one below zero. If even spending nothing leaves it short, the
   allowance is zero. It's worked out afresh each week.
 - The look-ahead starts from cash less debts. It assumes that weekly amounts stay as they are, and that
   whatever falls due later is paid in full that week. It doesn't count on money that's overdue.

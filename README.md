@@ -100,7 +100,9 @@ below it. So **list what one household pays another first,** above the bills tha
 
 A household's **allowance** is the most that it could spend every week without running out, up to and
 including the furthest of the next paydays of its non-weekly contracts. So it keeps the rent back,
-and stretches a monthly wage to the month's end.
+and stretches a monthly wage to the month's end. If those contracts don't all have the same spacing, it
+looks a whole **cycle** past this week: the least number of weeks that all the spacings divide, or 52 if
+that's less. With a wage every 4 weeks and rent every 3, that's 12.
 
 Its **purchasing power** is its counted income as a percentage of its weekly bills and its whole list,
 so 100 just covers the week. **Counted income** spreads each payment over the weeks before that

@@ -369,16 +369,23 @@ fn Model.count_income(edit self, party: Party, contracts: [ContractWeek]) -> Int
   counted(total)
 }
 
-// What the party's contracts will bring in, less what they'll take, in each week that it looks at.
-fn Model.look_ahead(self, party: Party) -> List<i128> {
-  var last_week = @week
-  for contract in @town.contracts {
-    is_own = contract.payer == party or contract.payee == party
-    if is_own and contract.paydays.every_weeks > 1 {
-      last_week = max(last_week, date_after(contract.paydays, @week))
-    }
+// The last week that the party looks ahead to.
+fn last_week_seen(party: Party, contracts: [Contract], week: Int) -> Int {
+  var last_week = week, spacings = Set<Int>(), cycle = 1
+  for contract in contracts {
+    spacing = contract.paydays.every_weeks
+    if spacing == 1 or (contract.payer != party and contract.payee != party) { continue }
+    last_week = max(last_week, date_after(contract.paydays, week))
+    _ = spacings.add(spacing)
+    cycle *= spacing / cycle.gcd(spacing)
   }
 
+  if spacings.size > 1 { week + min(cycle, 52) } else { last_week }
+}
+
+// What the party's contracts will bring in, less what they'll take, in each week that it looks at.
+fn Model.look_ahead(self, party: Party) -> List<i128> {
+  last_week = last_week_seen(party, @town.contracts, @week)
   var changes = List.filled(last_week - @week + 1, i128(0))
   for at, contract in @town.contracts {
     if contract.payer != party and contract.payee != party { continue }

@@ -16,6 +16,8 @@ pub data Flow {
   paydays: Calendar,
 } where paydays.first_week <= paydays.every_weeks <= max_weeks_between_paydays
 
+const max_weeks_ahead = 52
+
 // A household's cash less its debts.
 pub type Spare = Int where -max_cents <= it <= max_cents
 
@@ -106,22 +108,36 @@ pub fn allowance(spare: Spare, flows: [Flow]) -> Cents {
   most
 }
 
-// Returns the furthest of the next paydays that aren't weekly, or 0 if there are none.
+// Returns how many weeks after this one the household looks at. If its non-weekly contracts share a
+// spacing, their next paydays make a whole round. If not, they drift in and out of step, and its
+// tightest week can be anywhere in their cycle.
 fn horizon(flows: [Flow]) -> Int {
-  claim 0 <= result <= max_weeks_between_paydays
+  claim 0 <= result <= max_weeks_ahead
   claim every ahead: Int { looks_ahead_to(ahead, flows) == (0 <= ahead <= result) }
 
-  var furthest = 0
+  var furthest = 0, spacing = 1
   for flow in flows {
-    if flow.paydays.every_weeks > 1 { furthest = max(furthest, flow.paydays.first_week) }
+    Calendar { first_week, every_weeks } = flow.paydays
+    if every_weeks == 1 { continue }
+    if spacing > 1 and every_weeks != spacing { return cycle(flows) }
+    (furthest, spacing) = (max(furthest, first_week), every_weeks)
   }
 
   furthest
 }
 
+// Returns the least number of weeks that all the spacings divide, or a year if that's less.
+fn cycle(flows: [Flow]) -> Int {
+  for weeks in 1..max_weeks_ahead {
+    if flows.all(flow => weeks % flow.paydays.every_weeks == 0) { return weeks }
+  }
+
+  max_weeks_ahead
+}
+
 // Returns what will have fallen due by then, which is negative for a bill.
 fn Flow.net_by(self, ahead: Int) -> Int {
-  require 0 <= ahead <= max_weeks_between_paydays
+  require 0 <= ahead <= max_weeks_ahead
 
   claim result == if @is_income { @due_by(ahead) } else { -@due_by(ahead) }
 
@@ -147,10 +163,27 @@ spec fn lasts(spending: Int, spare: Int, flows: [Flow]) -> Bool {
   }
 }
 
+// With mixed spacings, it looks up to the end of their cycle or of a year. Otherwise it looks up to
+// the furthest of its next paydays that aren't weekly.
 spec fn looks_ahead_to(ahead: Int, flows: [Flow]) -> Bool {
-  ahead == 0 or any flow in flows {
-    flow.paydays.every_weeks > 1 and 0 < ahead <= flow.paydays.first_week
+  ahead == 0
+    or if has_mixed_spacings(flows) {
+      0 < ahead <= 52 and every sooner in 1..ahead { not repeat_after(sooner, flows) }
+    } else {
+      any flow in flows {
+        flow.paydays.every_weeks > 1 and 0 < ahead <= flow.paydays.first_week
+      }
+    }
+}
+
+spec fn has_mixed_spacings(flows: [Flow]) -> Bool {
+  any one in flows {
+    any other in flows { 1 < one.paydays.every_weeks < other.paydays.every_weeks }
   }
+}
+
+spec fn repeat_after(weeks: Int, flows: [Flow]) -> Bool {
+  every flow in flows { weeks % flow.paydays.every_weeks == 0 }
 }
 
 spec fn net_due(ahead: Int, flows: [Flow]) -> Int {

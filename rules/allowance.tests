@@ -17,8 +17,19 @@ test "the payday itself is one of the weeks that the money has to last" {
   expect allowance(400, [wage(10, 0, 4, 4)]) == 88
 }
 
-test "the furthest payday sets how far it looks, and nearer ones may come twice" {
+test "with one spacing, the furthest payday sets how far it looks" {
+  expect allowance(1000, [rent(100, 0, 1, 5), wage(0, 0, 2, 5)]) == 300
+}
+
+test "with mixed spacings it looks through their cycle, in which each may come several times" {
   expect allowance(1000, [rent(100, 100, 1, 2), wage(1000, 0, 5, 5)]) == 120
+  expect allowance(1300, [wage(0, 0, 1, 4), rent(0, 0, 1, 6), wage(0, 0, 1, 1)]) == 100
+}
+
+test "it never looks more than 52 weeks past this one" {
+  expect allowance(5300, [wage(0, 0, 1, 3), rent(0, 0, 1, 17)]) == 101
+  expect allowance(5300, [wage(0, 0, 1, 4), rent(0, 0, 1, 13)]) == 100
+  expect allowance(5300, [wage(0, 0, 1, 51), rent(0, 0, 1, 52)]) == 100
 }
 
 test "if spending nothing would still leave it short, it spends nothing" {
