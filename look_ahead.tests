@@ -43,3 +43,44 @@ test "the rent is met, though its paydays and the wage's have different spacings
   expect loaves(weeks) == List.filled(7, 2) + List.filled(53, 3)
   expect weeks.all(week => week.households[0].debt == 0)
 }
+
+test "a raise that's certain is counted on" {
+  var town = town_with_rent(6000)
+  town.households[0].savings = 100_000
+  wage = town.contracts[0]
+  town.contracts.push(Contract { ..wage, amount: 100, indexation: 0, paydays: dates(52, 52) })
+  town.contracts[0].adjustments = dates(4, 4)
+  weeks = run(town, 3, shock: 100)
+  expect allowances(weeks) == [9372, 9400, 9428] and loaves(weeks) == [4, 4, 4]
+  expect weeks.all(week => week.contracts[0].paid == 10_000)
+}
+
+// The rent is adjusted on its first payday, long before the wage is.
+fn town_with_a_rent_rise() -> Scenario {
+  var town = town_with_rent(4000)
+  town.contracts[0].paydays = dates(1, 4)
+  town.contracts[0].adjustments = dates(13, 1)
+  town.contracts[1].paydays = dates(4, 4)
+  town.contracts[1].adjustments = dates(4, 4)
+  town
+}
+
+test "a rent rise that's certain is saved for" {
+  weeks = run(town_with_a_rent_rise(), 4, shock: 200)
+  expect allowances(weeks[..3]) == [4000, 4333, 5000] and loaves(weeks[..3]) == [1, 1, 1]
+  expect weeks[3].contracts[1].paid == 24_000 and weeks[3].contracts[1].unpaid == 0
+}
+
+test "a rise that isn't published yet isn't planned for" {
+  var town = town_with_a_rent_rise()
+  town.index.delay_weeks = 4
+  expect allowances(run(town, 3, shock: 200)) == [6000, 6000, 6000]
+}
+
+test "a rise is planned for only if it has reached the trigger" {
+  var town = town_with_a_rent_rise()
+  town.contracts[1].trigger = 200.01
+  expect allowances(run(town, 3, shock: 200)) == [6000, 6000, 6000]
+  town.contracts[1].trigger = 200
+  expect allowances(run(town, 3, shock: 200)) == [4000, 4333, 5000]
+}
