@@ -811,3 +811,49 @@ test "with no shock, a household that could always pay its bills never shops its
 
   expect not has_missed_a_bill
 }
+
+// What really fell due to the party in each week after `now`, less what fell due from it.
+fn net_dues(party: Party, weeks: [Week], now: Int, last_week: Int) -> List<i128> {
+  var dues: List<i128> = [0]
+  for number in now + 1..=last_week {
+    var net = 0
+    for at, contract in weeks[number - 1].contracts {
+      due = contract.paid + contract.unpaid - weeks[number - 2].contracts[at].unpaid
+      if contract.payee == party { net += due }
+      if contract.payer == party { net -= due }
+    }
+
+    dues.push(net)
+  }
+
+  dues
+}
+
+// There's only one survey. Until it's out, the future that a household can know of is that of a
+// town with no shock. From then on it's the real one. The dues come from the reports, and not the
+// model.
+test "a household plans for just what will fall due if nothing more is published" (_run: u8) {
+  set_time_limit(120s)
+  var town = draw_town(each(:cents, :pesos))
+  town.index.surveys = Calendar { first_week: draw(1, 8), every_weeks: 1000 }
+  for edit contract in town.contracts { contract.adjustments.every_weeks = draw(1, 20) }
+  var trial = Trial.open(town) else return
+  var calm = Economy.new(town), weeks = List<Week>(), calm_weeks = List<Week>()
+  rise = Percent.units(draw(1, 20_000))
+  for number in 1..=20 + 52 {
+    weeks.push(trial.economy.step([:all_goods(if number == 1 { rise } else { 0 })]))
+    calm_weeks.push(calm.step([]))
+  }
+
+  for week in weeks[..20] {
+    future = if week.published.measured_week == 0 { calm_weeks[..] } else { weeks[..] }
+    for household in week.households {
+      party: Party = :household(household.name)
+      dues =
+        net_dues(party, future, week.number, last_week_seen(party, town.contracts, week.number))
+      spare = household.savings + household.spent - household.debt
+      expect household.allowance == 0 or never_runs_out(spare, household.allowance, dues)
+      expect not never_runs_out(spare, household.allowance + 1, dues)
+    }
+  }
+}
