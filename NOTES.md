@@ -31,6 +31,7 @@
 15. With no shock, a household that could always pay its bills by buying nothing never misses one
     because it went shopping. That's promised where its weekly incomes cover its weekly bills, no
     household pays it, and its cycle is at most 52 weeks.
+16. A household plans only on figures that are already published.
 
 ## Other rules
 - Prices never fall. A fall in costs widens the margin, so the index and contracts only go up too.
@@ -79,8 +80,11 @@
 - Its allowance is the most, in whole cents, that it could spend in this week and in every week that
   it looks ahead to, without ending one below zero. If even spending nothing leaves it short, the
   allowance is zero. It's worked out afresh each week.
-- The look-ahead starts from cash less debts. It assumes that weekly amounts stay as they are, and that
-  whatever falls due later is paid in full that week. It doesn't count on money that's overdue.
+- The look-ahead starts from cash less debts. It assumes that whatever falls due later is paid in full
+  that week. It doesn't count on money that's overdue.
+- It counts each contract's next adjustment, from its own date, as this week's published figure would
+  make it, by the usual indexation, trigger and rounding. That goes for incomes and bills, weekly ones
+  too. It moves no real amount early, and never gets a week refused.
 - Each week, a contract counts as income what it has paid but not yet counted, divided by the weeks
   left before its next payday, this one included, and rounded down to a cent. Before its first payday
   it counts its opening amount, which isn't taken off later.

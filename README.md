@@ -102,7 +102,15 @@ A household's **allowance** is the most that it could spend every week without r
 including the furthest of the next paydays of its non-weekly contracts. So it keeps the rent back,
 and stretches a monthly wage to the month's end. If those contracts don't all have the same spacing, it
 looks a whole **cycle** past this week: the least number of weeks that all the spacings divide, or 52 if
-that's less. With a wage every 4 weeks and rent every 3, that's 12.
+that's less. With a wage every 4 weeks and rent every 3, that's 12. It counts each contract's next
+adjustment, from its own date, as this week's published figure would make it.
+
+The look-ahead has limits:
+- A cycle of over 52 weeks can still bring a missed bill.
+- A long look-ahead spreads savings thinly, and one small yearly contract is enough to make it long. A
+  household that can't cover its bills over that time buys nothing, even with cash in hand.
+- It can't foresee a figure that isn't published yet, or another household's paying late.
+- A household whose contracts are all weekly looks at this week alone.
 
 Its **purchasing power** is its counted income as a percentage of its weekly bills and its whole list,
 so 100 just covers the week. **Counted income** spreads each payment over the weeks before that

@@ -183,7 +183,7 @@ fn Economy.run_week(edit self, shocks: [Shock]) -> Week fails UnknownGood | TooL
   proof supplies_stay_free(@market, market, shocks, number, @contracts)
   proof bills_stay_free(market, @contracts, contracts, number, published)
   goods = goods_this_week(market, weekly_bills(contracts))
-  closing = @ledger.close_week(number, contracts, @households, market)
+  closing = @ledger.close_week(number, published, contracts, @households, market)
 
   // Nothing can fail from here on, so a week takes effect either in full or not at all.
   @market = market
@@ -267,7 +267,7 @@ spec fn Economy.goes_shopping(self, before: Economy, week: Week) -> Bool {
   @households == before.households
     and reports_every_list(week.households, @households)
     and charges_current_prices(week.households, @households, @market, @contracts)
-    and @ledger.sets_allowances(week.number, @contracts, week.households)
+    and @ledger.sets_allowances(week.number, week.published, @contracts, week.households)
     and every household in week.households {
       shops_by_priority(household)
         and keeps_back_its_debts(household)

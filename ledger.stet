@@ -16,6 +16,7 @@ import ./rules/payments {
   Bill, Payment, Settlement, paid_by, paid_to, pays_in_turn, puts_first_bills_first, settle,
   total_due, unpaid_by,
 }
+import ./rules/price_index { Figure }
 import ./rules/shopping { spent_on }
 import ./scenario { Household, has_distinct_names }
 import ./week { ContractWeek, HouseholdWeek }
@@ -51,6 +52,7 @@ pub fn Ledger.open(households: [Household], contracts: [Contract]) -> Ledger fai
 pub fn Ledger.close_week(
   self,
   number: Size,
+  published: Figure,
   contracts: [InForce],
   households: [Household],
   market: Market,
@@ -72,7 +74,7 @@ pub fn Ledger.close_week(
   }
 
   claim if succeeds {
-    result.ledger.sets_allowances(number, contracts, result.households)
+    result.ledger.sets_allowances(number, published, contracts, result.households)
   }
 
   claim if succeeds { reports_every_list(result.households, households) }
@@ -93,13 +95,13 @@ pub fn Ledger.close_week(
 
   accounts = accounts_after(number, contracts, @accounts, settlement.payments)
   counted = counted_incomes(contracts, accounts)
-  flows = flows_by_household(number, contracts, accounts)
+  flows = flows_by_household(number, published, contracts, accounts)
   weeks =
     live_weeks(households, @savings, counted, weekly_bills(contracts), settlement, flows, market)
   prove every week in weeks {
-    makes_its_money_last(week, flows_of(week.name, number, contracts, accounts))
+    makes_its_money_last(week, flows_of(week.name, number, published, contracts, accounts))
   } by {
-    own = flows_of(week.name, number, contracts, accounts)
+    own = flows_of(week.name, number, published, contracts, accounts)
     if not flows.has(week.name) {
       weekly_flows_are_ignored(own)
       weekly_flows_are_ignored([])
@@ -243,15 +245,16 @@ pub spec fn Ledger.counts_income_from(
     }
 }
 
-// Each household looks ahead over all its own contracts, and no others.
+// Each household looks ahead over all its own contracts, and no others, by the published figure.
 pub spec fn Ledger.sets_allowances(
   self,
   number: Size,
+  published: Figure,
   contracts: [InForce],
   households: [HouseholdWeek],
 ) -> Bool {
   @accounts.size == contracts.size and every week in households {
-    makes_its_money_last(week, flows_of(week.name, number, contracts, @accounts))
+    makes_its_money_last(week, flows_of(week.name, number, published, contracts, @accounts))
   }
 }
 

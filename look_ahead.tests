@@ -1,8 +1,8 @@
 // What a household plans for, worked out by hand. Amounts are in cents, and lists of figures run
 // from week 1.
 
-import ./economy { Economy }
-import ./rules/amounts { Cents }
+import ./economy { BadWeek, Economy }
+import ./rules/amounts { Cents, max_cents }
 import ./rules/calendar { Calendar, Weeks }
 import ./rules/contracts { Contract }
 import ./rules/pricing { Change }
@@ -83,4 +83,14 @@ test "a rise is planned for only if it has reached the trigger" {
   expect allowances(run(town, 3, shock: 200)) == [6000, 6000, 6000]
   town.contracts[1].trigger = 200
   expect allowances(run(town, 3, shock: 200)) == [4000, 4333, 5000]
+}
+
+test "a raise that will pass the limit gets no week refused before its own" {
+  var town = town_with_a_rent_rise()
+  edit contract = town.contracts[each(0, 1)]
+  contract.amount = max_cents / 10
+  contract.adjustments = dates(4, 4)
+  contract.indexation = 10_000
+  expect run(town, 3, shock: 1_000_000).size == 3
+  expect run(town, 4, shock: 1_000_000) fails BadWeek.too_large
 }

@@ -277,14 +277,18 @@ fn Model.publish(edit self, level: Int) {
   }
 }
 
+// What an adjustment by the published figure makes of a contract, or none if its trigger holds it.
+fn Model.raised(self, at: Int) -> i128? {
+  (contract, used) = (@town.contracts[at], @levels_used[at])
+  if i128(@published.level) * 10_000 / used - 10_000 < contract.trigger.units { return none }
+  caught_up = nearest(i128(@amounts[at]) * @published.level, used)
+  nearest((caught_up - @amounts[at]) * contract.indexation.units, 10_000) + @amounts[at]
+}
+
 fn Model.adjust(edit self) {
   for at, contract in copy @town.contracts {
     if not is_date(contract.adjustments, @week) { continue }
-    used = @levels_used[at]
-    if i128(@published.level) * 10_000 / used - 10_000 < contract.trigger.units { continue }
-    caught_up = nearest(i128(@amounts[at]) * @published.level, used)
-    raise = nearest((caught_up - @amounts[at]) * contract.indexation.units, 10_000)
-    @amounts[at] = counted_parts(raise + @amounts[at])
+    @amounts[at] = counted_parts(@raised(at) else continue)
     @levels_used[at] = @published.level
   }
 }
@@ -389,9 +393,12 @@ fn Model.look_ahead(self, party: Party) -> List<i128> {
   var changes = List.filled(last_week - @week + 1, i128(0))
   for at, contract in @town.contracts {
     if contract.payer != party and contract.payee != party { continue }
-    var built_up = @built_up[at], payday = date_after(contract.paydays, @week)
+    var built_up = i128(@built_up[at]), payday = date_after(contract.paydays, @week)
+    var amount = i128(@amounts[at])
+    adjustment = date_after(contract.adjustments, @week)
     for week in @week + 1..=last_week {
-      built_up += in_cents(@amounts[at])
+      if week == adjustment { amount = @raised(at) else amount }
+      built_up += nearest(amount, 10_000)
       if week != payday { continue }
       changes[week - @week] += if contract.payee == party { built_up } else { -built_up }
       (built_up, payday) = (0, payday + contract.paydays.every_weeks)

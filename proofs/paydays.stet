@@ -16,7 +16,7 @@ proof fn weekly_paydays_change_nothing(
   require before.waits_for_paydays(week.number, contracts, week.contracts)
   require after.balances_from(before, week.contracts, week.households)
   require after.counts_income_from(before, week.number, contracts, week.contracts, week.households)
-  require after.sets_allowances(week.number, contracts, week.households)
+  require after.sets_allowances(week.number, week.published, contracts, week.households)
 
   claim before.works_week_by_week(week.contracts, week.households)
 

@@ -2,9 +2,10 @@
 
 import ./accounts { Account }
 import ./amounts { Cents, max_cents }
-import ./calendar { Calendar }
-import ./contracts { InForce, max_weeks_between_paydays }
+import ./calendar { Calendar, Weeks }
+import ./contracts { InForce, PlannedCents, max_weeks_between_paydays }
 import ./parties { Party }
+import ./price_index { Figure }
 
 // One of a household's contracts, as it stands once this week's bills have been paid.
 pub data Flow {
@@ -14,9 +15,15 @@ pub data Flow {
   not_yet_due: Cents,
   // These are counted from now, so week 0 is this week and `first_week` is the next payday.
   paydays: Calendar,
+  next_adjustment: Weeks,
+  // The weekly amount from that week on, as the figure that's published now would make it.
+  next_amount: PlannedCents,
 } where paydays.first_week <= paydays.every_weeks <= max_weeks_between_paydays
 
 const max_weeks_ahead = 52
+
+// With this much, a household could spend a trillion pesos in every week that it looks at.
+const plenty = 1 << 62
 
 // A household's cash less its debts.
 pub type Spare = Int where -max_cents <= it <= max_cents
@@ -25,13 +32,14 @@ pub type Spare = Int where -max_cents <= it <= max_cents
 // weekly, nobody looks ahead, so it saves the work of listing them.
 pub fn flows_by_household(
   number: Size,
+  published: Figure,
   contracts: [InForce],
   accounts: [Account],
 ) -> Map<Text, List<Flow>> {
   require accounts.size == contracts.size
 
   claim every name: Text {
-    own = flows_of(name, number, contracts, accounts)
+    own = flows_of(name, number, published, contracts, accounts)
     (result.get(name) else []) == own or (not result.has(name) and are_weekly(own))
   }
 
@@ -40,15 +48,18 @@ pub fn flows_by_household(
 
   for at, contract in contracts {
     invariant every name: Text {
-      (flows.get(name) else []) == flows_of(name, number, contracts[..at], accounts[..at])
+      (flows.get(name) else [])
+        == flows_of(name, number, published, contracts[..at], accounts[..at])
     }
 
     if contract.terms.payer is :household(name) {
-      flows.get_or_insert(name, []).push(flow_of(contract, accounts[at], number, is_income: false))
+      flows.get_or_insert(name, [])
+        .push(flow_of(contract, accounts[at], number, published, is_income: false))
     }
 
     if contract.terms.payee is :household(name) {
-      flows.get_or_insert(name, []).push(flow_of(contract, accounts[at], number, is_income: true))
+      flows.get_or_insert(name, [])
+        .push(flow_of(contract, accounts[at], number, published, is_income: true))
     }
   }
 
@@ -57,9 +68,17 @@ pub fn flows_by_household(
 
 // The account's arrears are left out, since a household doesn't count on what's overdue to it, and
 // has already taken its own debts off its cash.
-fn flow_of(contract: InForce, account: Account, number: Size, is_income: Bool) -> Flow {
+fn flow_of(
+  contract: InForce,
+  account: Account,
+  number: Size,
+  published: Figure,
+  is_income: Bool,
+) -> Flow {
   claim result.is_income == is_income
   claim result.amount == contract.amount() and result.not_yet_due == account.not_yet_due
+  claim result.next_adjustment == contract.terms.adjustments.weeks_to_next(number)
+  claim result.next_amount == contract.next_amount(published)
 
   // Its paydays are just the contract's later ones.
   claim result.paydays.every_weeks == contract.terms.paydays.every_weeks
@@ -73,6 +92,8 @@ fn flow_of(contract: InForce, account: Account, number: Size, is_income: Bool) -
     amount: contract.amount(),
     not_yet_due: account.not_yet_due,
     paydays: Calendar { ..paydays, first_week: paydays.weeks_to_next(number) },
+    next_adjustment: contract.terms.adjustments.weeks_to_next(number),
+    next_amount: contract.next_amount(published),
   }
 }
 
@@ -94,12 +115,9 @@ pub fn allowance(spare: Spare, flows: [Flow]) -> Cents {
     invariant most == 0
       or every done in 0..ahead { most * (done + 1) <= spare + net_due(done, flows) }
 
-    // Nothing is paid yet, so these sums may pass the limit.
-    unspent = flows.sum(flow => i128(flow.net_by(ahead))) + spare
-    prove unspent == spare + net_due(ahead, flows)
-    share = max(unspent, 0) / (ahead + 1)
+    share = unspent_by(ahead, spare, flows) / (ahead + 1)
     if share < most {
-      most = Int(share)
+      most = share
       spec tightest = ahead
     }
   }
@@ -135,15 +153,35 @@ fn cycle(flows: [Flow]) -> Int {
   max_weeks_ahead
 }
 
+// Returns what the household would have by then if it bought nothing, as far as its allowance can
+// tell: zero if it would be short, and at most `plenty`.
+fn unspent_by(ahead: Int, spare: Spare, flows: [Flow]) -> Int {
+  require 0 <= ahead <= max_weeks_ahead
+
+  claim result == min(max(spare + net_due(ahead, flows), 0), plenty)
+
+  // Nothing is paid yet, so this sum has no limit, and enough raises could take it past 128 bits.
+  // It's kept exactly, as a number of plenties and what's left over.
+  var plenties = i128(spare).floor_div(plenty), left_over = i128(spare).floor_mod(plenty)
+  for flow in flows {
+    total = left_over + flow.net_by(ahead)
+    plenties += total.floor_div(plenty)
+    left_over = total.floor_mod(plenty)
+  }
+
+  if plenties < 0 { 0 } else if plenties > 0 { plenty } else { Int(left_over) }
+}
+
 // Returns what will have fallen due by then, which is negative for a bill.
-fn Flow.net_by(self, ahead: Int) -> Int {
+fn Flow.net_by(self, ahead: Int) -> i128 {
   require 0 <= ahead <= max_weeks_ahead
 
   claim result == if @is_income { @due_by(ahead) } else { -@due_by(ahead) }
 
   proof due_since_last_payday(self, ahead)
   last_payday = @paydays.latest_by(ahead) else return 0
-  due = @not_yet_due + last_payday * @amount
+  weeks_before = min(last_payday, @next_adjustment - 1)
+  due = @next_amount * (last_payday - weeks_before) + (@not_yet_due + weeks_before * @amount)
   if @is_income { due } else { -due }
 }
 
@@ -197,11 +235,25 @@ spec fn Flow.due_by(self, ahead: Int) -> Int {
   if ahead <= 0 { return 0 }
   since_first = ahead - @paydays.first_week
   is_payday = since_first >= 0 and since_first % @paydays.every_weeks == 0
-  if is_payday { @not_yet_due + ahead * @amount } else { @due_by(ahead - 1) }
+  if is_payday { @built_up_by(ahead) } else { @due_by(ahead - 1) }
+}
+
+// Each week adds its own amount, which is the new one from the next adjustment on.
+spec fn Flow.built_up_by(self, ahead: Int) -> Int {
+  decreases ahead
+
+  if ahead <= 0 { return @not_yet_due }
+  @built_up_by(ahead - 1) + if ahead < @next_adjustment { @amount } else { @next_amount }
 }
 
 // The household's own contracts, in the scenario's order.
-pub spec fn flows_of(name: Str, number: Size, contracts: [InForce], accounts: [Account]) -> [Flow] {
+pub spec fn flows_of(
+  name: Str,
+  number: Size,
+  published: Figure,
+  contracts: [InForce],
+  accounts: [Account],
+) -> [Flow] {
   require accounts.size == contracts.size
 
   claim if contracts.all(contract => contract.terms.paydays.every_weeks == 1) { are_weekly(result) }
@@ -209,14 +261,14 @@ pub spec fn flows_of(name: Str, number: Size, contracts: [InForce], accounts: [A
   contract = contracts.last() else return []
   last = contracts.size - 1
   party: Party = :household(name)
-  flows_of(name, number, contracts[..last], accounts[..last])
+  flows_of(name, number, published, contracts[..last], accounts[..last])
     + (if contract.terms.payer == party {
-      [flow_of(contract, accounts[last], number, false)]
+      [flow_of(contract, accounts[last], number, published, false)]
     } else {
       []
     })
     + (if contract.terms.payee == party {
-      [flow_of(contract, accounts[last], number, true)]
+      [flow_of(contract, accounts[last], number, published, true)]
     } else {
       []
     })
@@ -228,8 +280,7 @@ proof fn due_since_last_payday(flow: Flow, ahead: Int) {
   spec first = flow.paydays.first_week
   spec last_payday = ahead - (ahead - first) % flow.paydays.every_weeks
 
-  claim flow.due_by(ahead)
-    == if ahead < first { 0 } else { flow.not_yet_due + last_payday * flow.amount }
+  claim flow.due_by(ahead) == if ahead < first { 0 } else { flow.built_up_by(last_payday) }
 
   if ahead > 0 { due_since_last_payday(flow, ahead - 1) }
 }

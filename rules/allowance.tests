@@ -1,5 +1,6 @@
 fn wage(amount: Cents, not_yet_due: Cents, first_week: Size, every_weeks: Size) -> Flow {
-  Flow { is_income: true, amount, not_yet_due, paydays: Calendar { first_week, every_weeks } }
+  paydays = Calendar { first_week, every_weeks }
+  Flow { is_income: true, amount, not_yet_due, paydays, next_adjustment: 1, next_amount: amount }
 }
 
 fn rent(amount: Cents, not_yet_due: Cents, first_week: Size, every_weeks: Size) -> Flow {
@@ -43,4 +44,20 @@ test "sums in the look-ahead may be far past the limit" {
   expect allowance(5300, wages + [rent(0, 0, 52, 52)]) == 5300
   expect allowance(5300, wages + rents + [rent(0, 0, 52, 52)]) == 100
   expect allowance(5300, rents + [rent(0, 0, 52, 52)]) == 0
+}
+
+test "a raise builds up from its own week, and counts once its payday has come" {
+  raised = Flow { ..rent(100, 0, 4, 4), next_adjustment: 3, next_amount: 150 }
+  expect allowance(1000, [raised]) == 100
+  expect allowance(1000, [Flow { ..raised, next_adjustment: 4 }]) == 110
+  expect allowance(1000, [Flow { ..raised, next_adjustment: each(5, 1 << 56) }]) == 120
+}
+
+test "the largest raises cancel to the cent" {
+  pay = Flow { ..wage(0, 0, 1, 1), next_amount: 1 << 100 }
+  bill = Flow { ..pay, is_income: false }
+  yearly = rent(0, 0, 52, 52)
+  expect allowance(5300, [pay, yearly]) == 5300 and allowance(5300, [bill, yearly]) == 0
+  expect allowance(5300, [bill, bill, pay, pay, yearly]) == 100
+  expect allowance(5300, [bill, Flow { ..pay, next_amount: (1 << 100) - 1 }, yearly]) == 99
 }

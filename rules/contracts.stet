@@ -13,6 +13,10 @@ pub type Indexation = Percent where 0 <= it <= 10_000
 // How far prices have to rise before a contract is raised. 0 is no clause.
 pub type Trigger = Percent where 0 <= it <= 10_000
 
+// A weekly amount after a raise that hasn't been made yet. The highest figure and indexation can't
+// take one past this.
+pub type PlannedCents = i128 where 0 <= it <= 1 << 100
+
 // A wage, a rent, a pension or any other amount that builds up every week.
 pub data Contract {
   name: Text,
@@ -97,12 +101,33 @@ pub fn InForce.adjusted(self, week: Int, figure: Figure) -> InForce fails TooLar
 
   if not @terms.adjustments.includes(week) or not @is_triggered_by(figure.level) { return self }
 
-  // It takes two steps to stay within 128 bits.
-  rise = i128(figure.level.units - @level.units)
-  full_raise = divide_to_nearest(rise * @unrounded.parts, @level.units)
-  raise = divide_to_nearest(full_raise * @terms.indexation.units, whole)
-  unrounded = Unrounded.from_parts(raise + @unrounded.parts)
+  unrounded = Unrounded.from_parts(@raised_parts(figure.level))
   InForce { terms: @terms, unrounded, level: figure.level }
+}
+
+// Returns the weekly amount that its next adjustment would give, if this were still the newest
+// figure. That's only a plan, so it may pass the limit.
+pub fn InForce.next_amount(self, figure: Figure) -> PlannedCents {
+  claim result
+    == if @has_reached_trigger(figure.level) {
+      nearest(@raised_for(figure.level), parts_per_cent)
+    } else {
+      @amount()
+    }
+
+  if not @is_triggered_by(figure.level) { return @amount() }
+  divide_to_nearest(@raised_parts(figure.level), parts_per_cent)
+}
+
+fn InForce.raised_parts(self, level: Level) -> i128 {
+  require level >= @level
+
+  claim result == @raised_for(level)
+
+  // It takes two steps to stay within 128 bits.
+  rise = i128(level.units - @level.units)
+  full_raise = divide_to_nearest(rise * @unrounded.parts, @level.units)
+  divide_to_nearest(full_raise * @terms.indexation.units, whole) + @unrounded.parts
 }
 
 fn InForce.is_triggered_by(self, level: Level) -> Bool {
