@@ -169,3 +169,9 @@ fn the_paydays_slider_moves_just_anas_wage_and_rent() {
     assert_eq!((ana.income, ana.counted_income), (72_000_000, 18_000_000));
     assert_eq!(ana.allowance, 12_000_000);
 }
+
+#[test]
+fn the_week_is_set_apart_from_very_high_prices() {
+    assert!(rows(&["11000"])[51].starts_with("  52 10170.45  "));
+    assert!(rows(&["1000000"])[2].starts_with("   3 171646.68 "));
+}
