@@ -72,3 +72,40 @@ fn given_up(household: &HouseholdWeek) -> String {
     let items: Vec<_> = missed.map(|each| format!("{} {}", each.given_up, each.good)).collect();
     items.join(", ")
 }
+
+#[cfg(test)]
+mod tests {
+    use super::*;
+
+    /// Tries every mix of widths, with stars and without, though the sliders can't reach them all.
+    #[test]
+    fn every_figure_is_set_apart_and_only_crowded_rows_move() {
+        let contracts = barrio(Sliders::default()).contracts;
+        let first = run_year(Sliders::default()).unwrap().remove(0);
+        let figures = ["0.07", "1000.00", "10000.00", "100000.00", "1000000.00", "10000000000.00"];
+        for choice in 0..figures.len().pow(4) {
+            let pick = |place| figures[choice / figures.len().pow(place) % figures.len()];
+            for (raise, mark) in [(0, " "), (1, "*")] {
+                let mut week = first.clone();
+                week.actual_level = pick(0).parse().unwrap();
+                week.published.level = pick(1).parse().unwrap();
+                week.contracts.iter_mut().for_each(|contract| contract.paid += raise);
+                let mut expected = format!("1 {} {}", pick(0), pick(1));
+                let mut padded = format!("   1{:>8}{:>10}", pick(0), pick(1));
+                for (household, place) in week.households.iter_mut().zip([2, 3, 3, 2]) {
+                    household.purchasing_power = pick(place).parse().unwrap();
+                    expected += &format!(" {}{mark}", pick(place));
+                    padded += &format!("{:>8}{mark}", pick(place));
+                }
+
+                let reads_right =
+                    |row: &str| row.split_whitespace().eq(expected.split_whitespace());
+                let row = row(&week, &first, &contracts);
+                assert!(reads_right(&row), "{row}");
+                if reads_right(&padded) {
+                    assert_eq!(row.trim_end(), padded.trim_end());
+                }
+            }
+        }
+    }
+}
