@@ -1,7 +1,7 @@
 //! Prints a year in the barrio. The arguments stand in for sliders.
 use barrio::{barrio, run_year, Sliders};
 use std::{env, error::Error, process::ExitCode};
-use stet_economy::{Contract, HouseholdWeek, Party, Week};
+use stet_economy::{Contract, HouseholdWeek, Party, Percent, Week};
 
 const USAGE: &str = "usage: barrio [SHOCK_PERCENT [INDEX_DELAY_WEEKS [WEEKS_BETWEEN_ANAS_RAISES \
     [WEEKS_BETWEEN_ANAS_PAYDAYS]]]]";
@@ -49,14 +49,24 @@ fn print_year(sliders: Sliders) -> Result<(), Box<dyn Error>> {
 }
 
 fn row(week: &Week, last: &Week, contracts: &[Contract]) -> String {
-    let (prices, published) = (week.actual_level.to_string(), week.published.level.to_string());
-    let mut row = format!("{:>4}{prices:>8}{published:>10}", week.number);
+    let mut row = format!("{:>4}", week.number);
+    add_column(&mut row, week.actual_level, 8);
+    add_column(&mut row, week.published.level, 10);
     for household in &week.households {
         let income = |week| weekly_income(&household.name, week, contracts);
-        let mark = if income(week) > income(last) { '*' } else { ' ' };
-        row += &format!("{:>8}{mark}", household.purchasing_power.to_string());
+        add_column(&mut row, household.purchasing_power, 8);
+        row.push(if income(week) > income(last) { '*' } else { ' ' });
     }
     format!("{row} {}", given_up(&week.households[0]))
+}
+
+/// Aligns the figure to the right. One that fills its column is still set apart from the last.
+fn add_column(row: &mut String, figure: Percent, width: usize) {
+    let text = figure.to_string();
+    if text.len() >= width && !row.ends_with(' ') {
+        row.push(' ');
+    }
+    *row += &format!("{text:>width$}");
 }
 
 /// What the household's weekly contracts paid it, and the weekly amounts of the others. Cash and
