@@ -27,3 +27,25 @@ fn the_demo_ends_quietly_if_its_output_is_closed() {
     assert_eq!(String::from_utf8(output.stderr).unwrap(), "");
     assert_eq!(output.status.code(), Some(0));
 }
+
+#[test]
+fn every_ending_keeps_its_exit_code_whichever_outputs_are_closed() {
+    let good: [&[u8]; 4] = [b"60", b"2", b"13", b"4"];
+    let mut endings = vec![(good.to_vec(), 0), (vec![b"60", b"2", b"0"], 1)];
+    for count in 0..=good.len() {
+        for bad in [&b"lots"[..], b"", b"\xff", b"1\xc3", b"\xed\xa0\x80"] {
+            endings.push(([&good[..count], &[bad]].concat(), 2));
+        }
+    }
+
+    for (args, code) in endings {
+        for stdout in [Stdio::null, closed_pipe] {
+            for stderr in [Stdio::null, closed_pipe] {
+                let mut demo = demo();
+                demo.args(args.iter().map(|arg| OsStr::from_bytes(arg)));
+                let status = demo.stdout(stdout()).stderr(stderr()).status().unwrap();
+                assert_eq!(status.code(), Some(code), "{args:?}");
+            }
+        }
+    }
+}
