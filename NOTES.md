@@ -100,3 +100,5 @@
   the look-ahead have no limit.
 - In the sample, a star marks a rise in a household's pay: what its weekly contracts paid it, plus the
   weekly amounts of its others. So it falls in the week of a raise, and not on the payday after.
+- The sample's columns are always at least a space apart. An argument that isn't a number, or isn't
+  UTF-8, gets the usage line and exit code 2. If its output is closed early, it ends quietly, with code 0.

@@ -1,28 +1,38 @@
 //! Prints a year in the barrio. The arguments stand in for sliders.
 use barrio::{barrio, run_year, Sliders};
-use std::{env, error::Error, process::ExitCode};
+use std::io::{self, Write};
+use std::{env, error::Error, ffi::OsString, process::ExitCode};
 use stet_economy::{Contract, HouseholdWeek, Party, Percent, Week};
 
 const USAGE: &str = "usage: barrio [SHOCK_PERCENT [INDEX_DELAY_WEEKS [WEEKS_BETWEEN_ANAS_RAISES \
     [WEEKS_BETWEEN_ANAS_PAYDAYS]]]]";
 
+// The print macros panic if the output has been closed, so this program doesn't use them. If
+// standard error is closed, there's nowhere left to say so, and the exit code has to do.
 fn main() -> ExitCode {
-    let Some(sliders) = read_sliders(&env::args().skip(1).collect::<Vec<_>>()) else {
-        eprintln!("{USAGE}");
+    let Some(sliders) = read_sliders(env::args_os().skip(1)) else {
+        let _ = writeln!(io::stderr(), "{USAGE}");
         return ExitCode::from(2);
     };
     match print_year(sliders) {
         Ok(()) => ExitCode::SUCCESS,
+        Err(error) if is_closed_pipe(&*error) => ExitCode::SUCCESS,
         Err(error) => {
-            eprintln!("barrio: {error}");
+            let _ = writeln!(io::stderr(), "barrio: {error}");
             ExitCode::FAILURE
         }
     }
 }
 
-fn read_sliders(args: &[String]) -> Option<Sliders> {
+/// A reader such as `head` may stop once it has seen enough.
+fn is_closed_pipe(error: &(dyn Error + 'static)) -> bool {
+    error.downcast_ref::<io::Error>().is_some_and(|error| error.kind() == io::ErrorKind::BrokenPipe)
+}
+
+fn read_sliders(args: impl Iterator<Item = OsString>) -> Option<Sliders> {
     let mut sliders = Sliders::default();
-    for (position, arg) in args.iter().enumerate() {
+    for (position, arg) in args.enumerate() {
+        let arg = arg.to_str()?;
         match position {
             0 => sliders.shock = arg.parse().ok()?,
             1 => sliders.index_delay_weeks = arg.parse().ok()?,
@@ -36,13 +46,14 @@ fn read_sliders(args: &[String]) -> Option<Sliders> {
 
 fn print_year(sliders: Sliders) -> Result<(), Box<dyn Error>> {
     let weeks = run_year(sliders)?;
-    println!("Purchasing power, where 100 covers the week. A * marks a rise in income.\n");
+    let mut out = io::stdout().lock();
+    writeln!(out, "Purchasing power, where 100 covers the week. A * marks a rise in income.\n")?;
     let names: String = weeks[0].households.iter().map(|h| format!("{:>8} ", h.name)).collect();
-    println!("week  prices published{names} Ana gives up");
+    writeln!(out, "week  prices published{names} Ana gives up")?;
     let contracts = barrio(sliders).contracts;
     let mut last = &weeks[0];
     for week in &weeks {
-        println!("{}", row(week, last, &contracts).trim_end());
+        writeln!(out, "{}", row(week, last, &contracts).trim_end())?;
         last = week;
     }
     Ok(())
