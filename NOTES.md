@@ -1,14 +1,12 @@
 # Notes
 
 ## Open questions about the spec
-- **Should a trigger clause raise a contract between its adjustment dates?** Here it doesn't, since
-  SPEC.md says that a contract changes only on its own dates. A trigger that's reached in week 3 waits
-  for a date in week 13, so a clause can delay a raise but never bring one forward. A real *cláusula
-  gatillo* often fires at once. To show that, give the contract weekly adjustments.
+None.
 
 ## What must always hold
 1. A wage or a rent never moves on an index figure that hasn't been published yet.
-2. A wage or a rent changes only on its own dates.
+2. A wage or a rent changes only on its own dates. A trigger never raises one between them, so it can
+   delay a raise but never bring one forward.
 3. Every payment is in whole cents, and no household gains or loses a cent that wasn't paid.
 4. A household never spends more than its allowance. It gives up its least important purchases first,
    and no more than the allowance requires.
