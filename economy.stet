@@ -12,6 +12,9 @@ import ./rules/amounts { TooLarge, max_cents }
 import ./rules/contracts { InForce, ShopBills, due_from, unrounded_bills, weekly_bills }
 import ./rules/parties { Party, Totals }
 import ./rules/price_index { Figure, Level, PriceIndex, opening_level }
+import ./rules/pricing {
+  Listing, cheaper_supplies_need_no_raise, opening_margin_isnt_thin, reviews_raise_as_needed,
+}
 import ./rules/unrounded { parts_per_cent }
 import ./scenario {
   BadScenario, Household, Scenario, goods_sold_by, has_distinct_names, has_no_repeats,
@@ -79,6 +82,13 @@ fn open(scenario: Scenario) -> Economy fails BadScenario | TooLarge {
   contracts = scenario.contracts.map(terms => InForce.new(terms))
   prove every party: Party { due_from(party, contracts) == scenario.bills_of(party) }
   market = Market.open(scenario.shops, weekly_bills(contracts))
+  proof unraised_bills_are_whole(contracts)
+  prove every _, listing in market.goods {
+    bills = unrounded_bills(listing.shop, contracts)
+    listing.is_at_rest(bills) and not listing.needs_raise(bills, listing.price)
+  } by {
+    opening_margin_isnt_thin(listing, unrounded_bills(listing.shop, contracts))
+  }
 
   // A basket that costs too much to count is refused now, and not in every week.
   _ = market.level(scenario.households)
@@ -182,7 +192,10 @@ fn Economy.run_week(edit self, shocks: [Shock]) -> Week fails UnknownGood | TooL
   prove if is_quiet { contracts == @contracts }
   proof supplies_stay_free(@market, market, shocks, number, @contracts)
   proof bills_stay_free(market, @contracts, contracts, number, published)
-  goods = goods_this_week(market, weekly_bills(contracts))
+  proof unraised_bills_are_whole(contracts)
+  rounded_bills = weekly_bills(contracts)
+  prove if is_quiet { market.opens_with(rounded_bills) }
+  goods = goods_this_week(market, rounded_bills)
   closing = @ledger.close_week(number, published, contracts, @households, market)
 
   // Nothing can fail from here on, so a week takes effect either in full or not at all.

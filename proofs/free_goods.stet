@@ -16,6 +16,19 @@ proof fn reviews_miss_nothing(
   claim after.restores_margins(week, contracts)
 
   supplies_stay_free(before, after, shocks, week, contracts)
+  prove every name, listing in after.goods {
+    not (listing.reviews.includes(week)
+      and listing.needs_raise(unrounded_bills(listing.shop, contracts), listing.price))
+  } by {
+    if before.goods.get(name) is some(was) {
+      reviews_raise_as_needed(
+        Listing { ..listing, price: was.price },
+        listing.price,
+        week,
+        unrounded_bills(listing.shop, contracts),
+      )
+    }
+  }
 }
 
 proof fn supplies_stay_free(

@@ -46,6 +46,19 @@ proof fn prices_stay(
   claim every name: Text {
     after.goods.get(name)?.opening_price == before.goods.get(name)?.opening_price
   }
+
+  prove every name, listing in after.goods {
+    before.goods.get(name)?.price == listing.price
+      and not listing.needs_raise(unrounded_bills(listing.shop, contracts), listing.price)
+  } by {
+    if before.goods.get(name) is some(was) {
+      bills = unrounded_bills(listing.shop, contracts)
+      shocked = Listing { ..listing, price: was.price }
+      cheaper_supplies_need_no_raise(was, shocked, bills)
+      reviews_raise_as_needed(shocked, listing.price, week, bills)
+      prove shocked == listing
+    }
+  }
 }
 
 proof fn level_stays(
@@ -87,4 +100,15 @@ proof fn room_stays(before: Economy, after: Market) {
 
   prove after.basket(before.households) == before.market.basket(before.households)
   prove after.opening_basket(before.households) == after.basket(before.households)
+}
+
+// Until a contract is raised, it has no fraction of a cent to round.
+proof fn unraised_bills_are_whole(contracts: [InForce]) {
+  claim if contracts.all(
+    contract => contract.unrounded.parts == contract.terms.amount * parts_per_cent
+  ) {
+    every shop: Text {
+      unrounded_bills(shop, contracts) == due_from(:shop(shop), contracts) * parts_per_cent
+    }
+  }
 }

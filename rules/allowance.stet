@@ -134,7 +134,17 @@ fn horizon(flows: [Flow]) -> Int {
   claim every ahead: Int { looks_ahead_to(ahead, flows) == (0 <= ahead <= result) }
 
   var furthest = 0, spacing = 1
-  for flow in flows {
+  for at, flow in flows {
+    invariant every done in flows[..at] {
+      done.paydays.every_weeks == 1
+        or (done.paydays.every_weeks == spacing and done.paydays.first_week <= furthest)
+    }
+
+    invariant (spacing == 1 and furthest == 0)
+      or (spacing > 1 and any done in flows[..at] {
+        done.paydays.every_weeks == spacing and done.paydays.first_week == furthest
+      })
+
     Calendar { first_week, every_weeks } = flow.paydays
     if every_weeks == 1 { continue }
     if spacing > 1 and every_weeks != spacing { return cycle(flows) }
@@ -146,6 +156,10 @@ fn horizon(flows: [Flow]) -> Int {
 
 // Returns the least number of weeks that all the spacings divide, or a year if that's less.
 fn cycle(flows: [Flow]) -> Int {
+  claim 1 <= result <= max_weeks_ahead
+    and (result == max_weeks_ahead or repeat_after(result, flows))
+  claim every sooner in 1..result { not repeat_after(sooner, flows) }
+
   for weeks in 1..max_weeks_ahead {
     if flows.all(flow => weeks % flow.paydays.every_weeks == 0) { return weeks }
   }
@@ -163,7 +177,10 @@ fn unspent_by(ahead: Int, spare: Spare, flows: [Flow]) -> Int {
   // Nothing is paid yet, so this sum has no limit, and enough raises could take it past 128 bits.
   // It's kept exactly, as a number of plenties and what's left over.
   var plenties = i128(spare).floor_div(plenty), left_over = i128(spare).floor_mod(plenty)
-  for flow in flows {
+  for at, flow in flows {
+    invariant 0 <= left_over < plenty and -(at + 1) * plenty <= plenties <= (at + 1) * plenty
+    invariant plenties * plenty + left_over == spare + net_due(ahead, flows[..at])
+
     total = left_over + flow.net_by(ahead)
     plenties += total.floor_div(plenty)
     left_over = total.floor_mod(plenty)
@@ -180,6 +197,7 @@ fn Flow.net_by(self, ahead: Int) -> i128 {
 
   proof due_since_last_payday(self, ahead)
   last_payday = @paydays.latest_by(ahead) else return 0
+  proof built_up_in_two_runs(self, last_payday)
   weeks_before = min(last_payday, @next_adjustment - 1)
   due = @next_amount * (last_payday - weeks_before) + (@not_yet_due + weeks_before * @amount)
   if @is_income { due } else { -due }
@@ -283,6 +301,18 @@ proof fn due_since_last_payday(flow: Flow, ahead: Int) {
   claim flow.due_by(ahead) == if ahead < first { 0 } else { flow.built_up_by(last_payday) }
 
   if ahead > 0 { due_since_last_payday(flow, ahead - 1) }
+}
+
+proof fn built_up_in_two_runs(flow: Flow, ahead: Int) {
+  require ahead >= 0
+  decreases ahead
+
+  spec before = min(ahead, flow.next_adjustment - 1)
+
+  claim flow.built_up_by(ahead)
+    == flow.not_yet_due + before * flow.amount + (ahead - before) * flow.next_amount
+
+  if ahead > 0 { built_up_in_two_runs(flow, ahead - 1) }
 }
 
 pub proof fn weekly_flows_are_ignored(flows: [Flow]) {

@@ -194,7 +194,17 @@ pub fn ShopBills.new(contracts: [InForce]) -> ShopBills fails TooLarge {
   }
 
   var totals = Map<Text, TotalParts>()
-  for contract in contracts {
+  for at, contract in contracts {
+    invariant every shop: Text {
+      (totals.get(shop) else 0) == unrounded_bills(shop, contracts[..at])
+    }
+
+    invariant every shop: Text {
+      (totals.get(shop) else 0) <= 2 * parts_per_cent * contracts[..at].sum(done => done.amount())
+    }
+
+    prove contract.unrounded.parts <= 2 * parts_per_cent * contract.amount()
+    prove contracts[..at + 1].sum(done => done.amount()) <= contracts.sum(each => each.amount())
     :shop(name) = contract.terms.payer else continue
     total = (totals.get(name) else 0) + contract.unrounded.parts
     totals[name] = TotalParts.of(total) else fail TooLarge {}

@@ -84,38 +84,77 @@ pub fn Listing.reviewed_price(self, week: Int, bills: TotalParts) -> Price fails
     not @needs_raise(bills, result)
   }
 
-  if not @reviews.includes(week) { return @price }
-
   // What cost nothing at the opening always will, since shocks and contracts only multiply costs.
-  opening_cost = @scaled_cost(@opening_supplies, @opening_bills) * parts_per_cent
-  if opening_cost == 0 { return @price }
-  cost = @scaled_cost(@supply_cost.parts, bills)
-  if @is_thin(cost, opening_cost) { @restored_price(cost, opening_cost) } else { @price }
+  if @opening_supplies == 0 and @opening_bills == 0 { return @price }
+  proof opening_margin_isnt_thin(self, bills)
+  if not @reviews.includes(week) or not @is_thin(bills) { return @price }
+  price = @restored_price(bills)
+  proof restoring_is_enough(self, bills, price)
+  price
 }
 
-// Returns a unit's cost times `usual_sales`, so that its share of the bills needs no rounding.
-fn Listing.scaled_cost(self, supplies: TotalParts, bills: TotalParts) -> i128 {
-  i128(supplies) * @usual_sales + i128(bills) * @opening_price
+// Returns a unit's cost now and at the opening. They're times `usual_sales`, so that its share of
+// the bills needs no rounding.
+fn Listing.scaled_costs(self, bills: TotalParts) -> (i128, i128) {
+  claim result.0 == @unrounded_cost(bills) and result.1 == @opening_cost()
+
+  now = i128(@supply_cost.parts) * @usual_sales + i128(bills) * @opening_price
+  opening = i128(@opening_supplies) * @usual_sales + i128(@opening_bills) * @opening_price
+  (now, opening * parts_per_cent)
 }
 
 // A margin is the part of the price that's left after the cost. It's thin once it's less than
 // `thin_below` of what it was at the opening.
-fn Listing.is_thin(self, cost: i128, opening_cost: i128) -> Bool {
+fn Listing.is_thin(self, bills: TotalParts) -> Bool {
+  proved require @opening_cost() > 0
+
+  claim result == @has_thin_margin(bills, @price)
+
+  (cost, opening_cost) = @scaled_costs(bills)
+
   // This is the highest cost that the opening price could bear, times `whole`. Any other price
   // bears one in proportion.
   price = i128(@opening_price) * @usual_sales * parts_per_cent
   bearable = price * whole - (price - opening_cost) * @thin_below.units
-  lowest_price = (cost * whole).mul_div(@opening_price, bearable, :ceiling) else return true
-  @price < lowest_price
+  prove bearable >= opening_cost * whole
+  prove @has_thin_margin(bills, @price) == (@price * bearable < cost * whole * @opening_price)
+  lowest_price = (cost * whole).mul_div(@opening_price, bearable, :ceiling)
+  prove if lowest_price is some(lowest) {
+    (lowest - 1) * bearable < cost * whole * @opening_price <= lowest * bearable
+  }
+
+  prove if lowest_price is some(lowest) {
+    (@price < lowest) == (@price * bearable < cost * whole * @opening_price)
+  }
+
+  if lowest_price is some(lowest) { @price < lowest } else { true }
 }
 
 // Returns the opening price, raised in step with the cost. It's rounded up only while it's behind
 // its supplies. Past that, the extra cent would come back in wages and be passed on again, as an
 // inflation with no cause. Always rounding down would stop an echo short of its shock.
-fn Listing.restored_price(self, cost: i128, opening_cost: i128) -> Price fails TooLarge {
-  down = to_cents(cost.mul_div(@opening_price, opening_cost, :floor) else fail TooLarge {})
-  if not @lags_supplies(down) { return down }
-  to_cents(cost.mul_div(@opening_price, opening_cost, :ceiling) else fail TooLarge {})
+fn Listing.restored_price(self, bills: TotalParts) -> Price fails TooLarge {
+  proved require @opening_cost() > 0 and @excess(bills, @price) < 0
+
+  claim if succeeds {
+    @is_restored_by(bills, result)
+  } else {
+    @excess(bills, max_cents) < 0
+      and (@excess(bills, @price + 1) <= 0 or @is_behind_supplies(@price))
+  }
+
+  (cost, opening_cost) = @scaled_costs(bills)
+  down = cost.mul_div(@opening_price, opening_cost, :floor) else fail TooLarge {}
+  prove down >= @price
+  prove @excess(bills, down) <= 0
+  prove if down > max_cents {
+    @excess(bills, max_cents) < 0 and @excess(bills, @price + 1) <= 0
+  }
+
+  if not @lags_supplies(to_cents(down)) { return Int(down) }
+  up = cost.mul_div(@opening_price, opening_cost, :ceiling) else fail TooLarge {}
+  prove down <= up <= down + 1
+  to_cents(up)
 }
 
 fn Listing.lags_supplies(self, price: Cents) -> Bool {
@@ -141,11 +180,18 @@ pub spec fn Listing.unrounded_cost(self, bills: Int) -> Int {
 }
 
 pub spec fn Listing.opening_cost(self) -> Int {
+  claim 0 <= result <= @opening_price * @usual_sales * parts_per_cent
+  claim (result == 0) == (@opening_supplies == 0 and @opening_bills == 0)
+
   (@opening_supplies * @usual_sales + @opening_bills * @opening_price) * parts_per_cent
 }
 
 // The margin, (price - cost) / price, is less than `thin_below` of the opening one.
 pub spec fn Listing.has_thin_margin(self, bills: Int, price: Int) -> Bool {
+  opaque
+
+  claim if result and price >= 0 { @excess(bills, price) < 0 }
+
   scale = @usual_sales * parts_per_cent
   (price * scale - @unrounded_cost(bills)) * @opening_price * whole
     < (@opening_price * scale - @opening_cost()) * price * @thin_below.units
@@ -203,6 +249,58 @@ pub spec fn Listing.is_at_rest(self, bills: Int) -> Bool {
   @price == @opening_price
     and @supply_cost.parts == @opening_supplies * parts_per_cent
     and bills == @opening_bills * parts_per_cent
+}
+
+pub proof fn opening_margin_isnt_thin(listing: Listing, bills: Int) {
+  claim if listing.is_at_rest(bills) {
+    listing.excess(bills, listing.price) == 0 and not listing.has_thin_margin(bills, listing.price)
+  }
+}
+
+pub proof fn restoring_is_enough(listing: Listing, bills: Int, price: Int) {
+  require listing.has_thin_margin(bills, listing.price) and listing.is_restored_by(bills, price)
+
+  claim price >= listing.price and not listing.needs_raise(bills, price)
+  claim price == listing.price or listing.needs_raise(bills, listing.price)
+  claim bills < 0
+    or (price + 1) * listing.usual_sales * parts_per_cent > listing.unrounded_cost(bills)
+
+  prove listing.excess(bills, listing.price) < 0 < listing.excess(bills, price + 1)
+  prove price >= listing.price
+  prove (price + 1) * listing.opening_cost()
+    <= (price + 1) * listing.opening_price * listing.usual_sales * parts_per_cent
+}
+
+// A review gives a good that needs a raise all that it needs, and leaves any other alone.
+pub proof fn reviews_raise_as_needed(listing: Listing, price: Price, week: Int, bills: Int) {
+  require listing.is_reviewed_to(price, week, bills)
+
+  spec after = Listing { ..listing, price }
+
+  claim price == listing.price or listing.needs_raise(bills, listing.price)
+  claim if listing.reviews.includes(week)
+      and (listing.opening_cost() > 0 or listing.unrounded_cost(bills) == 0) {
+    not after.needs_raise(bills, price)
+  }
+
+  if listing.reviews.includes(week)
+      and listing.has_thin_margin(bills, listing.price)
+      and listing.opening_cost() > 0 {
+    restoring_is_enough(listing, bills, price)
+  }
+
+  prove after.has_thin_margin(bills, price) == listing.has_thin_margin(bills, price)
+}
+
+pub proof fn cheaper_supplies_need_no_raise(before: Listing, after: Listing, bills: Int) {
+  require after == Listing { ..before, supply_cost: after.supply_cost }
+  require after.supply_cost.parts <= before.supply_cost.parts
+
+  claim if after.needs_raise(bills, after.price) { before.needs_raise(bills, before.price) }
+
+  prove after.unrounded_cost(bills) <= before.unrounded_cost(bills)
+  prove after.opening_cost() == before.opening_cost()
+  prove if after.has_thin_margin(bills, after.price) { before.has_thin_margin(bills, before.price) }
 }
 
 fn divide_up(amount: i128, divisor: Price) -> i128 {
