@@ -3,21 +3,24 @@
 // A panic would cost the caller its economy, so every index and sum has to be proved safe.
 must only panic explicitly
 
-part proofs/free_goods, proofs/paydays, proofs/settled
+part proofs/echo, proofs/free_goods, proofs/paydays, proofs/settled
 
 import ./household { has_power_of_its_income, keeps_back_its_debts, shops_by_priority }
 import ./ledger { Ledger, charges_current_prices, reports_every_contract, reports_every_list }
 import ./market { Market, Shock, UnknownGood, raises_no_cost }
-import ./rules/amounts { TooLarge, max_cents }
-import ./rules/contracts { InForce, ShopBills, due_from, unrounded_bills, weekly_bills }
+import ./rules/amounts { TooLarge, max_cents, whole }
+import ./rules/contracts {
+  InForce, ShopBills, due_from, opening_bills, unrounded_bills, weekly_bills,
+}
 import ./rules/parties { Party, Totals }
 import ./rules/price_index { Figure, Level, PriceIndex, opening_level }
 import ./rules/pricing {
-  Listing, cheaper_supplies_need_no_raise, opening_margin_isnt_thin, reviews_raise_as_needed,
+  Change, Listing, cheaper_supplies_need_no_raise, opening_margin_isnt_thin,
+  reviews_raise_as_needed,
 }
 import ./rules/unrounded { parts_per_cent }
 import ./scenario {
-  BadScenario, Household, Scenario, goods_sold_by, has_distinct_names, has_no_repeats,
+  BadScenario, Household, Need, Scenario, goods_sold_by, has_distinct_names, has_no_repeats,
 }
 import ./week { GoodWeek, Week }
 
@@ -135,6 +138,15 @@ export fn Economy.step(edit self, shocks: [Shock]) -> Week fails BadWeek {
     @has_settled() and @stands_still_since(old self)
   } by {
     settled_stays_still(old self, self, shocks, result)
+  }
+
+  // No echo passes the shocks that caused it by more than a cent's worth.
+  claim every ceiling: Level {
+    if succeeds and (old self).is_under(ceiling) and @market.has_supplies_a_cent_under(ceiling) {
+      @is_under(ceiling) and result.actual_level <= ceiling
+    }
+  } by {
+    echo_stays_under(old self, self, result, ceiling)
   }
 
   @run_week(shocks) catch problem {
@@ -341,6 +353,16 @@ spec fn Economy.has_settled(self) -> Bool {
     contract.terms.indexation == 0
       or every level in @index.history() { not contract.has_reached_trigger(level) }
   }
+}
+
+// No price or index figure is past this level, and no contract gets more than inflation.
+spec fn Economy.is_under(self, ceiling: Level) -> Bool {
+  @index.history().all(level => level <= ceiling)
+    and @contracts.all(contract => contract.terms.indexation <= 100 and contract.level <= ceiling)
+    and every _, listing in @market.goods {
+      listing.is_priced_under(ceiling)
+        and listing.opening_bills == opening_bills(listing.shop, @contracts)
+    }
 }
 
 // No price, wage or rent has moved, and nor has the level that the index measures.

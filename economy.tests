@@ -153,3 +153,11 @@ test "a scenario is checked, and refused if its basket costs too much to count" 
   town.households.clear()
   expect Economy.new(town) fails :no_households
 }
+
+// The claim about a whole echo is only worth having if an economy can meet its conditions.
+test "a cent of bread above the shock is a ceiling for its echo" {
+  var town = small_town()
+  town.shops[0].thin_below = 100
+  var economy = Economy.new(town)
+  expect economy.level_after_one_rise(48, weeks: 200, ceiling: 148.10) == 148
+}

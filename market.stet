@@ -340,3 +340,7 @@ pub spec fn Market.needs_no_raise(self, contracts: [InForce]) -> Bool {
 pub spec fn Market.has_prices_of(self, other: Market) -> Bool {
   every name: Text { @goods.get(name)?.price == other.goods.get(name)?.price }
 }
+
+pub spec fn Market.has_supplies_a_cent_under(self, ceiling: Level) -> Bool {
+  every _, listing in @goods { listing.has_supplies_a_cent_under(ceiling) }
+}

@@ -53,6 +53,7 @@ pub type InForce {
   claim @terms.has_valid_paydays()
   claim @unrounded.parts >= @terms.amount * parts_per_cent
   claim if @terms.indexation == 100 { @unrounded.parts == @terms.amount * @level.units }
+  claim if @terms.indexation <= 100 { @unrounded.parts <= @terms.amount * @level.units }
   // What shows as nothing really is nothing, so no raise can bring it up to a cent.
   claim @unrounded.parts == 0 or @unrounded.parts >= parts_per_cent
 
@@ -123,11 +124,19 @@ fn InForce.raised_parts(self, level: Level) -> i128 {
   require level >= @level
 
   claim result == @raised_for(level)
+  claim if @terms.indexation <= 100 { result <= @terms.amount * level.units }
 
   // It takes two steps to stay within 128 bits.
   rise = i128(level.units - @level.units)
   full_raise = divide_to_nearest(rise * @unrounded.parts, @level.units)
-  divide_to_nearest(full_raise * @terms.indexation.units, whole) + @unrounded.parts
+  prove if @terms.indexation <= 100 {
+    rise * @unrounded.parts <= rise * @terms.amount * @level.units
+  }
+
+  prove if @terms.indexation <= 100 { full_raise <= rise * @terms.amount }
+  raise = divide_to_nearest(full_raise * @terms.indexation.units, whole)
+  prove if @terms.indexation <= 100 { raise <= full_raise }
+  raise + @unrounded.parts
 }
 
 fn InForce.is_triggered_by(self, level: Level) -> Bool {
@@ -218,6 +227,14 @@ pub fn ShopBills.of(self, shop: Str) -> TotalParts { @totals.get(shop) else 0 }
 pub spec fn unrounded_bills(shop: Str, contracts: [InForce]) -> Int {
   contracts.sum(contract => if contract.terms.payer == :shop(shop) {
     contract.unrounded.parts
+  } else {
+    0
+  })
+}
+
+pub spec fn opening_bills(shop: Str, contracts: [InForce]) -> Int {
+  contracts.sum(contract => if contract.terms.payer == :shop(shop) {
+    contract.terms.amount
   } else {
     0
   })

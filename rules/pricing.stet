@@ -79,6 +79,11 @@ pub fn Listing.reviewed_price(self, week: Int, bills: TotalParts) -> Price fails
     (result + 1) * @usual_sales * parts_per_cent > @unrounded_cost(bills)
   }
 
+  // A shop that pays no contracts raises a price in step with its supplies, to the next cent.
+  claim if succeeds and result != @price and bills == 0 and @opening_bills == 0 {
+    @is_behind_supplies(result - 1) and not @is_behind_supplies(result)
+  }
+
   // The same cost is never passed on twice.
   claim if succeeds and @reviews.includes(week) and @opening_cost() > 0 {
     not @needs_raise(bills, result)
@@ -251,6 +256,17 @@ pub spec fn Listing.is_at_rest(self, bills: Int) -> Bool {
     and bills == @opening_bills * parts_per_cent
 }
 
+// The price is at most this percentage of the opening one.
+pub spec fn Listing.is_priced_under(self, ceiling: Percent) -> Bool {
+  @price * whole <= @opening_price * ceiling.units
+}
+
+// The opening price, raised in step with the supplies and then by a cent, is under the ceiling too.
+pub spec fn Listing.has_supplies_a_cent_under(self, ceiling: Percent) -> Bool {
+  (@opening_price * @supply_cost.parts + @opening_supplies * parts_per_cent) * whole
+    <= @opening_price * @opening_supplies * parts_per_cent * ceiling.units
+}
+
 pub proof fn opening_margin_isnt_thin(listing: Listing, bills: Int) {
   claim if listing.is_at_rest(bills) {
     listing.excess(bills, listing.price) == 0 and not listing.has_thin_margin(bills, listing.price)
@@ -264,6 +280,13 @@ pub proof fn restoring_is_enough(listing: Listing, bills: Int, price: Int) {
   claim price == listing.price or listing.needs_raise(bills, listing.price)
   claim bills < 0
     or (price + 1) * listing.usual_sales * parts_per_cent > listing.unrounded_cost(bills)
+
+  claim if bills == 0 and listing.opening_bills == 0 {
+    listing.is_behind_supplies(price - 1) and not listing.is_behind_supplies(price)
+  } by {
+    prove listing.is_behind_supplies(price) == (listing.excess(bills, price) < 0)
+    prove listing.is_behind_supplies(price - 1) == (listing.excess(bills, price - 1) < 0)
+  }
 
   prove listing.excess(bills, listing.price) < 0 < listing.excess(bills, price + 1)
   prove price >= listing.price
