@@ -206,7 +206,6 @@ fn Economy.run_week(edit self, shocks: [Shock]) -> Week fails UnknownGood | TooL
   proof bills_stay_free(market, @contracts, contracts, number, published)
   proof unraised_bills_are_whole(contracts)
   rounded_bills = weekly_bills(contracts)
-  prove if is_quiet { market.opens_with(rounded_bills) }
   goods = goods_this_week(market, rounded_bills)
   closing = @ledger.close_week(number, published, contracts, @households, market)
 

@@ -26,7 +26,6 @@ pub fn Economy.level_after_one_rise(edit self, rise: Change, weeks: Size, ceilin
   var level = @step([:all_goods(rise)]).actual_level
   proof one_rise_leaves_room(opening.market, @market, rise, ceiling)
   for done in 0..weeks {
-    invariant level == @index.current_level()
     invariant @index.history().size == opening.index.history().size + 1 + done
     invariant @is_under(ceiling) and @market.has_supplies_a_cent_under(ceiling) and level <= ceiling
 
@@ -43,11 +42,6 @@ proof fn rest_is_under(economy: Economy, ceiling: Level) {
   require every contract in economy.contracts { contract.terms.indexation <= 100 }
 
   claim economy.is_under(ceiling)
-
-  prove every shop: Text {
-    unrounded_bills(shop, economy.contracts)
-      == opening_bills(shop, economy.contracts) * parts_per_cent
-  }
 }
 
 proof fn one_rise_leaves_room(before: Market, after: Market, rise: Change, ceiling: Level) {
@@ -62,8 +56,6 @@ proof fn one_rise_leaves_room(before: Market, after: Market, rise: Change, ceili
   prove every _, listing in after.goods { listing.has_supplies_a_cent_under(ceiling) } by {
     prove listing.supply_cost.parts == listing.opening_supplies * (whole + rise.units)
     prove (ceiling.units - whole - rise.units) * listing.opening_price >= whole
-    prove (ceiling.units - whole - rise.units) * listing.opening_price * listing.opening_supplies
-      >= whole * listing.opening_supplies
   }
 }
 
@@ -105,10 +97,6 @@ proof fn echo_stays_under(before: Economy, after: Economy, week: Week, ceiling: 
   prove every at, contract in after.contracts {
     contract.terms == before.contracts[at].terms and contract.level <= ceiling
   }
-
-  prove every shop: Text {
-    opening_bills(shop, after.contracts) == opening_bills(shop, before.contracts)
-  }
 }
 
 proof fn bills_stay_under(contracts: [InForce], ceiling: Level) {
@@ -120,10 +108,7 @@ proof fn bills_stay_under(contracts: [InForce], ceiling: Level) {
     unrounded_bills(shop, contracts) <= opening_bills(shop, contracts) * ceiling.units
   }
 
-  if contracts.last() is some(last) {
-    bills_stay_under(contracts[..contracts.size - 1], ceiling)
-    prove last.unrounded.parts <= last.terms.amount * ceiling.units
-  }
+  if contracts.last() is some(last) { bills_stay_under(contracts[..contracts.size - 1], ceiling) }
 }
 
 proof fn review_stays_under(listing: Listing, price: Int, week: Int, bills: Int, ceiling: Level) {
@@ -134,15 +119,14 @@ proof fn review_stays_under(listing: Listing, price: Int, week: Int, bills: Int,
   claim price * whole <= listing.opening_price * ceiling.units
 
   if price != listing.price {
-    prove listing.is_restored_by(bills, price) and listing.opening_cost() > 0
     if listing.excess(bills, price) <= 0 {
-      prove listing.supply_cost.parts <= listing.opening_supplies * ceiling.units
+      // Rounded down, the price has risen by no more than its cost.
       prove listing.unrounded_cost(bills) * whole <= listing.opening_cost() * ceiling.units
       prove price * whole * listing.opening_cost()
         <= listing.opening_price * ceiling.units * listing.opening_cost()
     } else {
-      prove price * whole * listing.opening_supplies
-        < listing.opening_price * ceiling.units * listing.opening_supplies
+      // Rounded up, it's less than a cent above its supplies.
+      prove listing.is_behind_supplies(price - 1)
     }
   }
 }

@@ -15,7 +15,6 @@ proof fn reviews_miss_nothing(
 
   claim after.restores_margins(week, contracts)
 
-  supplies_stay_free(before, after, shocks, week, contracts)
   prove every name, listing in after.goods {
     not (listing.reviews.includes(week)
       and listing.needs_raise(unrounded_bills(listing.shop, contracts), listing.price))

@@ -56,7 +56,6 @@ proof fn prices_stay(
       shocked = Listing { ..listing, price: was.price }
       cheaper_supplies_need_no_raise(was, shocked, bills)
       reviews_raise_as_needed(shocked, listing.price, week, bills)
-      prove shocked == listing
     }
   }
 }

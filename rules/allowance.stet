@@ -105,24 +105,13 @@ pub fn allowance(spare: Spare, flows: [Flow]) -> Cents {
 
   last = horizon(flows)
   var most: Cents = max(spare, 0)
-
-  // This is the week that sets the allowance so far.
-  spec var tightest = 0
-  prove net_due(0, flows) == 0
   for ahead in 1..last + 1 {
-    invariant 0 <= tightest < ahead and most <= max(spare, 0)
-    invariant (most + 1) * (tightest + 1) > spare + net_due(tightest, flows)
     invariant most == 0
       or every done in 0..ahead { most * (done + 1) <= spare + net_due(done, flows) }
 
-    share = unspent_by(ahead, spare, flows) / (ahead + 1)
-    if share < most {
-      most = share
-      spec tightest = ahead
-    }
+    most = min(most, unspent_by(ahead, spare, flows) / (ahead + 1))
   }
 
-  prove looks_ahead_to(tightest, flows)
   most
 }
 

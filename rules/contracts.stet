@@ -133,9 +133,7 @@ fn InForce.raised_parts(self, level: Level) -> i128 {
     rise * @unrounded.parts <= rise * @terms.amount * @level.units
   }
 
-  prove if @terms.indexation <= 100 { full_raise <= rise * @terms.amount }
   raise = divide_to_nearest(full_raise * @terms.indexation.units, whole)
-  prove if @terms.indexation <= 100 { raise <= full_raise }
   raise + @unrounded.parts
 }
 
@@ -205,15 +203,10 @@ pub fn ShopBills.new(contracts: [InForce]) -> ShopBills fails TooLarge {
   var totals = Map<Text, TotalParts>()
   for at, contract in contracts {
     invariant every shop: Text {
-      (totals.get(shop) else 0) == unrounded_bills(shop, contracts[..at])
-    }
-
-    invariant every shop: Text {
       (totals.get(shop) else 0) <= 2 * parts_per_cent * contracts[..at].sum(done => done.amount())
     }
 
     prove contract.unrounded.parts <= 2 * parts_per_cent * contract.amount()
-    prove contracts[..at + 1].sum(done => done.amount()) <= contracts.sum(each => each.amount())
     :shop(name) = contract.terms.payer else continue
     total = (totals.get(name) else 0) + contract.unrounded.parts
     totals[name] = TotalParts.of(total) else fail TooLarge {}

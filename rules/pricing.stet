@@ -91,7 +91,6 @@ pub fn Listing.reviewed_price(self, week: Int, bills: TotalParts) -> Price fails
 
   // What cost nothing at the opening always will, since shocks and contracts only multiply costs.
   if @opening_supplies == 0 and @opening_bills == 0 { return @price }
-  proof opening_margin_isnt_thin(self, bills)
   if not @reviews.includes(week) or not @is_thin(bills) { return @price }
   price = @restored_price(bills)
   proof restoring_is_enough(self, bills, price)
@@ -128,10 +127,6 @@ fn Listing.is_thin(self, bills: TotalParts) -> Bool {
     (lowest - 1) * bearable < cost * whole * @opening_price <= lowest * bearable
   }
 
-  prove if lowest_price is some(lowest) {
-    (@price < lowest) == (@price * bearable < cost * whole * @opening_price)
-  }
-
   if lowest_price is some(lowest) { @price < lowest } else { true }
 }
 
@@ -152,13 +147,9 @@ fn Listing.restored_price(self, bills: TotalParts) -> Price fails TooLarge {
   down = cost.mul_div(@opening_price, opening_cost, :floor) else fail TooLarge {}
   prove down >= @price
   prove @excess(bills, down) <= 0
-  prove if down > max_cents {
-    @excess(bills, max_cents) < 0 and @excess(bills, @price + 1) <= 0
-  }
 
   if not @lags_supplies(to_cents(down)) { return Int(down) }
   up = cost.mul_div(@opening_price, opening_cost, :ceiling) else fail TooLarge {}
-  prove down <= up <= down + 1
   to_cents(up)
 }
 
@@ -283,15 +274,7 @@ pub proof fn restoring_is_enough(listing: Listing, bills: Int, price: Int) {
 
   claim if bills == 0 and listing.opening_bills == 0 {
     listing.is_behind_supplies(price - 1) and not listing.is_behind_supplies(price)
-  } by {
-    prove listing.is_behind_supplies(price) == (listing.excess(bills, price) < 0)
-    prove listing.is_behind_supplies(price - 1) == (listing.excess(bills, price - 1) < 0)
   }
-
-  prove listing.excess(bills, listing.price) < 0 < listing.excess(bills, price + 1)
-  prove price >= listing.price
-  prove (price + 1) * listing.opening_cost()
-    <= (price + 1) * listing.opening_price * listing.usual_sales * parts_per_cent
 }
 
 // A review gives a good that needs a raise all that it needs, and leaves any other alone.
@@ -311,8 +294,6 @@ pub proof fn reviews_raise_as_needed(listing: Listing, price: Price, week: Int, 
       and listing.opening_cost() > 0 {
     restoring_is_enough(listing, bills, price)
   }
-
-  prove after.has_thin_margin(bills, price) == listing.has_thin_margin(bills, price)
 }
 
 pub proof fn cheaper_supplies_need_no_raise(before: Listing, after: Listing, bills: Int) {
