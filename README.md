@@ -26,7 +26,7 @@ four weeks. A `*` still marks the week of a raise, though the money comes on the
 
 ## Use it
 Add `stet_economy = { path = "dist/rust" }` to your dependencies, with the path to the crate that you
-built. Its `cargo doc` describes every field. Money is in whole cents, and a contract's amount is
+built. Its `cargo doc` lists every field. Money is in whole cents, and a contract's amount is
 weekly, whatever its paydays.
 
 ```rust
@@ -76,7 +76,7 @@ fn main() -> Result<(), Box<dyn std::error::Error>> {
 Each `step` runs one week, in this order:
 1. **Shocks** make a lasting change in the cost of supplies, for every good or for one.
 2. **Shops** whose date it is reprice the goods whose margins have worn thin, back to the opening
-   margin. A good's cost is its supplies and a share of the shop's wages and rent.
+   margin, give or take a cent. A good's cost is its supplies and a share of the shop's wages and rent.
 3. **The index** publishes the survey whose delay is over. Its basket is all the shopping lists.
 4. **Contracts** whose date it is rise by their share of the inflation that was published since
    their last raise, if it has reached their trigger. Each one's weekly amount then builds up. On a
@@ -125,15 +125,22 @@ Then these hold for every economy, in every week that `step` returns.
 
 **Prices**
 - A good's supplies change only by the shocks that hit it, each to a ten-thousandth of a cent. Its
-  cost is its supplies, to the nearest cent, plus its share of its shop's weekly wages and rent,
-  rounded up.
-- A price changes only on its shop's dates, and only if its margin is thin. It then rises to the
-  lowest price that restores the opening margin. No price falls, and no margin is still thin at the
-  end of a review, though that week's raises may thin it again.
+  reported cost is its supplies, to the nearest cent, plus its share of its shop's weekly wages and
+  rent, rounded up.
+- A price changes only on its shop's dates, and only if its margin is thin, judged on unrounded
+  supplies, wages and rent. It then comes within a cent of restoring the opening margin. It's rounded
+  up if the cent below would have risen by less than its supplies have, and otherwise down. No price
+  falls, and a second review at the same costs would raise none.
+- Where a shop pays no contracts, a restored price is the opening one raised by the same percentage as
+  the good's unrounded supplies, rounded up to a cent.
+- With no indexation above 100%, a single rise in all supplies never takes the index more than a
+  cent's worth past it, however long it echoes. That's one cent as a percentage of the cheapest good's
+  opening price, rounded up to a hundredth of a point. With bread at 10.00, a shock of 10% can't take
+  it past 110.10.
 - From the opening until the first shock, no price, wage, rent or index figure moves.
 - Once an economy has *settled*, no price, wage or rent moves until supplies get dearer. Settled
-  means that no margin is thin, and that no rise in prices, published or not, is still to raise a
-  contract. An economy opens that way.
+  means that a review would raise no price, and that no rise in prices, published or not, is still to
+  raise a contract. An economy opens that way.
 - The week reports every good, in the scenario's order, with its price and its cost.
 
 **The index and contracts**
@@ -168,9 +175,11 @@ Then these hold for every economy, in every week that `step` returns.
 - A household's savings change by exactly what it received, paid and spent, and never go below zero.
 - Its list stays as the scenario gave it, and every unit on it is reported as bought or given up,
   at that week's price.
-- Its allowance is the most that it could spend every week without running out, through the paydays
-  that it looks ahead to. It's zero if even spending nothing leaves it short. That assumes no raises
-  and no late payments, so a household can still come up short of its rent.
+- Its allowance is the most that it could spend every week without running out, up to its furthest
+  next payday or through its cycle, as described above. It's zero if even spending nothing leaves it
+  short.
+- That plan counts each contract's next adjustment from its own date, by the rule for a real raise. It
+  uses this week's published figure and no other, and assumes that nobody pays late.
 - It never spends more than its allowance, buys nothing that ranks below something it gave up, and
   doesn't shop with money that it owes. What's left of its allowance wouldn't buy one more of the
   first thing that it gave up.
@@ -196,6 +205,11 @@ Then these hold for every economy, in every week that `step` returns.
   first shock on.
 - That two towns that differ only in their paydays have the same prices, index and weekly amounts.
   The proved rules for those make no mention of paydays, but comparing two runs is only tested.
+- That with no shock, a household that could always pay its bills by buying nothing never misses one
+  because it went shopping. That's promised where its weekly incomes cover its weekly bills, no
+  household pays it, and its cycle is at most 52 weeks. It's tested on generated budgets, for three years.
+- That a household's plan matches what then really falls due, if nothing more is published.
+- That a raise that's planned for gets no week refused before its own, however large it is.
 - That a household that went shopping can pay the next week's bills. That's tested where it has a
   non-weekly contract, there's no shock and no household pays another.
 - Which of a contract's two parties `UnknownParty` names.
@@ -203,8 +217,8 @@ Then these hold for every economy, in every week that `step` returns.
   tested only where no shop pays a contract, so raises don't feed back into prices.
 - That a shocked economy ever settles. That's tested on a few hand-made towns. Where wages are most of
   the costs, an indexation of 105% can spiral until weeks are refused.
-- That one rise in all supplies never takes the index more than a cent's worth past it, with indexation
-  up to 100%.
+- That an echo gets as far as its shock, with full indexation and shops that pass on every rise. That's
+  tested on a few hand-made towns. Rounding can stop others short, as where a good has no supplies.
 - The generated Rust crate and the sample caller, by the tests in hosts/rust/tests. The proofs stop
   at the Stet functions that the crate calls.
 

@@ -51,7 +51,7 @@ pub data HouseholdWeek {
   cost_of_living: Cents,
   // What it paid on its contracts.
   bills_paid: Cents,
-  // The most that it would spend this week, so that its money lasts until its next paydays.
+  // The most that it would spend this week, so that its money lasts as far as it looks ahead.
   allowance: Cents,
   // What it paid in the shops.
   spent: Cents,
