@@ -1,7 +1,8 @@
 import ./rules/amounts { max_cents }
 import ./rules/contracts { Contract }
 import ./rules/pricing { Change }
-import ./sample { small_town }
+import ./sample { bread_town, run, small_town }
+import ./scenario { Good }
 import ./week { ContractWeek }
 
 // Runs the weeks with one shock, in the first.
@@ -102,6 +103,21 @@ test "an economy can settle while a trigger still holds some inflation back" {
 
   settled = economy.step([])
   expect settled.published.level == 141.30 and settled.contracts[0].amount == 13_008
+}
+
+test "a good that's listed twice is bought at each line's own rank" {
+  var town = bread_town()
+  town.shops[0].goods.push(Good { name: "cake", price: 2000, supply_cost: 1000 })
+  town.contracts[0].amount = 5500
+  town.households[0].shopping_list = [
+    Need { good: "bread", quantity: 4 },
+    Need { good: "cake", quantity: 1 },
+    Need { good: "bread", quantity: 3 },
+  ]
+
+  ana = run(town, 2).map(week => week.households[0])
+  expect ana[0].purchases.map(line => Int(line.bought)) == [4, 0, 0] and ana[0].savings == 1500
+  expect ana[1].purchases.map(line => Int(line.bought)) == [4, 1, 1] and ana[1].savings == 0
 }
 
 test "rent that can't be paid is owed, and is paid before any shopping once the wage rises" {

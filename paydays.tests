@@ -139,6 +139,15 @@ test "late rent doesn't wait for the next payday" {
   expect allowances(rosa) == [2500, 4666, 5000, 6000, 4500] and loaves(rosa) == [2, 4, 4, 4, 4]
 }
 
+test "a weekly loan is paid ahead of a rent that isn't due yet" {
+  loan = Contract { ..rent(6000, weekly), name: "loan" }
+  weeks = run(town_with([wage(10_000, weekly), rent(6000, paydays(4, 4)), loan]), 5)
+  expect paid_on(1, weeks) == [0, 0, 0, 22_000, 2000]
+  expect paid_on(2, weeks) == [6000, 6000, 6000, 0, 8000]
+  expect weeks[3].contracts[1].unpaid == 2000 and weeks[3].contracts[2].unpaid == 6000
+  expect loaves(weeks.map(week => week.households[0])) == [0, 0, 0, 0, 0]
+}
+
 test "no cent goes uncounted" {
   var town = town_with([with_a_raise_in(4, wage(1000, paydays(1, 3)))])
   town.households[0].shopping_list[0].quantity = 1

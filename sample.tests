@@ -1,9 +1,12 @@
 // Towns that are small enough to work out by hand, for other tests to use.
 
+import ./economy { Economy }
 import ./rules/calendar { Calendar }
 import ./rules/contracts { Contract }
 import ./rules/price_index { IndexSchedule }
+import ./rules/pricing { Change }
 import ./scenario { Good, Household, Need, Scenario, Shop }
+import ./week { Week }
 
 // Ana's wage of 100.00 exactly covers her rent of 40.00, four loaves at 10.00 and a cake at 20.00.
 // The wage is about 30% of the bakery's sales, and supplies are 50%, which leaves a margin of 20%.
@@ -65,4 +68,25 @@ pub fn bread_town() -> Scenario {
   town.index.delay_weeks = 0
   town.contracts = [Contract { ..town.contracts[0], payer: :outside, adjustments: weekly }]
   town
+}
+
+// Runs the town for `count` weeks. The shocks hit all supplies, one a week from week 1.
+pub fn run(town: Scenario, count: Size, shocks: [Change] = []) -> List<Week> {
+  var economy = Economy.new(town), weeks = List<Week>()
+  for change in shocks { weeks.push(economy.step([:all_goods(change)])) }
+  while weeks.size < count { weeks.push(economy.step([])) }
+  weeks
+}
+
+// Each of these returns a figure for every week. Bread is the first good, and the wage is the first
+// contract.
+pub fn bread_prices(weeks: [Week]) -> List<Int> { weeks.map(week => Int(week.goods[0].price)) }
+
+pub fn bread_costs(weeks: [Week]) -> List<Int> { weeks.map(week => Int(week.goods[0].cost)) }
+
+pub fn wages(weeks: [Week]) -> List<Int> { weeks.map(week => Int(week.contracts[0].amount)) }
+
+// A level is in hundredths of a point.
+pub fn published_levels(weeks: [Week]) -> List<Int> {
+  weeks.map(week => week.published.level.units)
 }

@@ -175,3 +175,15 @@ fn the_week_is_set_apart_from_very_high_prices() {
     assert!(rows(&["11000"])[51].starts_with("  52 10170.45  "));
     assert!(rows(&["1000000"])[2].starts_with("   3 171646.68 "));
 }
+
+#[test]
+fn cheaper_supplies_print_the_same_table_as_no_shock() {
+    let run = |arg| Command::new(env!("CARGO_BIN_EXE_barrio")).arg(arg).output().unwrap();
+    assert_eq!(rows(&["0"]).len(), 52);
+    assert_eq!(run("-50"), run("0"));
+    assert_eq!(run("-100"), run("0"));
+
+    let refused = run("-100.01");
+    assert_eq!(refused.status.code(), Some(1));
+    assert!(refused.stdout.is_empty() && refused.stderr.starts_with(b"barrio: "));
+}
