@@ -235,7 +235,7 @@ fn goods_this_week(market: Market, bills: Totals) -> List<GoodWeek> fails TooLar
       listing = market.goods.value_at(at)
       good.name == market.goods.key_at(at)
         and good.price == listing.price
-        and good.cost == listing.exact_cost(bills.of(:shop(listing.shop)))
+        and good.cost == listing.rounded_cost(bills.of(:shop(listing.shop)))
     }
   }
 
@@ -244,7 +244,7 @@ fn goods_this_week(market: Market, bills: Totals) -> List<GoodWeek> fails TooLar
     goods.push(GoodWeek {
       name,
       price: listing.price,
-      cost: listing.cost(bills.of(:shop(listing.shop))),
+      cost: listing.reported_cost(bills.of(:shop(listing.shop))),
     })
   }
 
@@ -305,7 +305,7 @@ spec fn reports_every_good(weeks: [GoodWeek], market: Market, contracts: [InForc
     listing = market.goods.value_at(at)
     week.name == market.goods.key_at(at)
       and week.price == listing.price
-      and week.cost == listing.exact_cost(due_from(:shop(listing.shop), contracts))
+      and week.cost == listing.rounded_cost(due_from(:shop(listing.shop), contracts))
   }
 }
 

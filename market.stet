@@ -271,7 +271,7 @@ pub spec fn Market.restores_margins(self, week: Int, contracts: [InForce]) -> Bo
 // A good that cost its shop nothing at the opening still does, so it never needs repricing.
 pub spec fn Market.keeps_free_goods_free(self, contracts: [InForce]) -> Bool {
   every _, listing in @goods {
-    listing.opening_cost() > 0
+    listing.scaled_opening_cost() > 0
       or (listing.supply_cost.parts == 0 and unrounded_bills(listing.shop, contracts) == 0)
   }
 }
@@ -301,22 +301,22 @@ pub spec fn Market.takes_shocks(self, before: Market, shocks: [Shock]) -> Bool {
   }
 }
 
-spec fn after_shocks(good: Str, supply_cost: Int, shocks: [Shock]) -> Int {
-  claim if supply_cost >= 0 { result >= 0 }
-  claim if supply_cost == 0 { result == 0 }
-  claim if supply_cost >= 0 and raises_no_cost(shocks) { result <= supply_cost }
+spec fn after_shocks(good: Str, supply_parts: Int, shocks: [Shock]) -> Int {
+  claim if supply_parts >= 0 { result >= 0 }
+  claim if supply_parts == 0 { result == 0 }
+  claim if supply_parts >= 0 and raises_no_cost(shocks) { result <= supply_parts }
 
-  last = shocks.last() else return supply_cost
-  last.applied_to(good, after_shocks(good, supply_cost, shocks[..shocks.size - 1]))
+  last = shocks.last() else return supply_parts
+  last.applied_to(good, after_shocks(good, supply_parts, shocks[..shocks.size - 1]))
 }
 
-spec fn Shock.applied_to(self, good: Str, supply_cost: Int) -> Int {
+spec fn Shock.applied_to(self, good: Str, supply_parts: Int) -> Int {
   match self {
-    :all_goods(change) => changed_by(supply_cost, change)
+    :all_goods(change) => changed_by(supply_parts, change)
     :one_good(hit, change) => if hit == good {
-      changed_by(supply_cost, change)
+      changed_by(supply_parts, change)
     } else {
-      supply_cost
+      supply_parts
     }
   }
 }

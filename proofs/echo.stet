@@ -119,11 +119,11 @@ proof fn review_stays_under(listing: Listing, price: Int, week: Int, bills: Int,
   claim price * whole <= listing.opening_price * ceiling.units
 
   if price != listing.price {
-    if listing.excess(bills, price) <= 0 {
+    if listing.scaled_excess(bills, price) <= 0 {
       // Rounded down, the price has risen by no more than its cost.
-      prove listing.unrounded_cost(bills) * whole <= listing.opening_cost() * ceiling.units
-      prove price * whole * listing.opening_cost()
-        <= listing.opening_price * ceiling.units * listing.opening_cost()
+      prove listing.scaled_cost(bills) * whole <= listing.scaled_opening_cost() * ceiling.units
+      prove price * whole * listing.scaled_opening_cost()
+        <= listing.opening_price * ceiling.units * listing.scaled_opening_cost()
     } else {
       // Rounded up, it's less than a cent above its supplies.
       prove listing.is_behind_supplies(price - 1)

@@ -1,4 +1,7 @@
 // Decides what a good costs its shop, and when the shop raises its price.
+//
+// Prices are set from a *scaled* cost, which isn't an amount of money. It's a unit's cost in parts
+// of a cent, times the shop's usual sales, so that its share of the bills needs no rounding.
 
 import ./amounts { Cents, Percent, Price, TooLarge, divide_to_nearest, max_cents, to_cents, whole }
 import ./calendar { Calendar }
@@ -40,10 +43,10 @@ pub fn unit_cost(
   to_cents(divide_up(i128(bills) * opening_price, usual_sales) + supply_cost)
 }
 
-// Returns the cost that a week reports. Prices are set from the unrounded one.
-pub fn Listing.cost(self, bills: Cents) -> Cents fails TooLarge {
-  claim fails == (@exact_cost(bills) > max_cents)
-  claim if succeeds { result == @exact_cost(bills) }
+// Returns the cost that a week reports. Prices are set from the scaled one.
+pub fn Listing.reported_cost(self, bills: Cents) -> Cents fails TooLarge {
+  claim fails == (@rounded_cost(bills) > max_cents)
+  claim if succeeds { result == @rounded_cost(bills) }
   claim if @is_at_rest(bills * parts_per_cent) { succeeds }
 
   unit_cost(@supply_cost.cents(), @opening_price, bills, @usual_sales)
@@ -68,15 +71,15 @@ pub fn Listing.reviewed_price(self, week: Int, bills: TotalParts) -> Price fails
   }
 
   claim if fails {
-    @unrounded_cost(bills) * @opening_price > max_cents * @opening_cost()
+    @scaled_cost(bills) * @opening_price > max_cents * @scaled_opening_cost()
   }
 
   claim if @is_at_rest(bills) { succeeds and result == @price }
 
   // A review never cuts a price, and never leaves a shop losing a whole cent on a unit.
   claim if succeeds { result >= @price }
-  claim if succeeds and @reviews.includes(week) and @opening_cost() > 0 {
-    (result + 1) * @usual_sales * parts_per_cent > @unrounded_cost(bills)
+  claim if succeeds and @reviews.includes(week) and @scaled_opening_cost() > 0 {
+    (result + 1) * @usual_sales * parts_per_cent > @scaled_cost(bills)
   }
 
   // A shop that pays no contracts raises a price in step with its supplies, to the next cent.
@@ -85,7 +88,7 @@ pub fn Listing.reviewed_price(self, week: Int, bills: TotalParts) -> Price fails
   }
 
   // The same cost is never passed on twice.
-  claim if succeeds and @reviews.includes(week) and @opening_cost() > 0 {
+  claim if succeeds and @reviews.includes(week) and @scaled_opening_cost() > 0 {
     not @needs_raise(bills, result)
   }
 
@@ -97,10 +100,9 @@ pub fn Listing.reviewed_price(self, week: Int, bills: TotalParts) -> Price fails
   price
 }
 
-// Returns a unit's cost now and at the opening. They're times `usual_sales`, so that its share of
-// the bills needs no rounding.
+// Returns a unit's scaled cost now and at the opening.
 fn Listing.scaled_costs(self, bills: TotalParts) -> (i128, i128) {
-  claim result.0 == @unrounded_cost(bills) and result.1 == @opening_cost()
+  claim result.0 == @scaled_cost(bills) and result.1 == @scaled_opening_cost()
 
   now = i128(@supply_cost.parts) * @usual_sales + i128(bills) * @opening_price
   opening = i128(@opening_supplies) * @usual_sales + i128(@opening_bills) * @opening_price
@@ -110,21 +112,21 @@ fn Listing.scaled_costs(self, bills: TotalParts) -> (i128, i128) {
 // A margin is the part of the price that's left after the cost. It's thin once it's less than
 // `thin_below` of what it was at the opening.
 fn Listing.is_thin(self, bills: TotalParts) -> Bool {
-  proved require @opening_cost() > 0
+  proved require @scaled_opening_cost() > 0
 
   claim result == @has_thin_margin(bills, @price)
 
-  (cost, opening_cost) = @scaled_costs(bills)
+  (scaled_now, scaled_opening) = @scaled_costs(bills)
 
-  // This is the highest cost that the opening price could bear, times `whole`. Any other price
-  // bears one in proportion.
-  price = i128(@opening_price) * @usual_sales * parts_per_cent
-  bearable = price * whole - (price - opening_cost) * @thin_below.units
-  prove bearable >= opening_cost * whole
-  prove @has_thin_margin(bills, @price) == (@price * bearable < cost * whole * @opening_price)
-  lowest_price = (cost * whole).mul_div(@opening_price, bearable, :ceiling)
+  // This is the highest scaled cost that the opening price could bear, times `whole`. Any other
+  // price bears one in proportion.
+  scaled_price = i128(@opening_price) * @usual_sales * parts_per_cent
+  bearable = scaled_price * whole - (scaled_price - scaled_opening) * @thin_below.units
+  prove bearable >= scaled_opening * whole
+  prove @has_thin_margin(bills, @price) == (@price * bearable < scaled_now * whole * @opening_price)
+  lowest_price = (scaled_now * whole).mul_div(@opening_price, bearable, :ceiling)
   prove if lowest_price is some(lowest) {
-    (lowest - 1) * bearable < cost * whole * @opening_price <= lowest * bearable
+    (lowest - 1) * bearable < scaled_now * whole * @opening_price <= lowest * bearable
   }
 
   if lowest_price is some(lowest) { @price < lowest } else { true }
@@ -134,22 +136,22 @@ fn Listing.is_thin(self, bills: TotalParts) -> Bool {
 // its supplies. Past that, the extra cent would come back in wages and be passed on again, as an
 // inflation with no cause. Always rounding down would stop an echo short of its shock.
 fn Listing.restored_price(self, bills: TotalParts) -> Price fails TooLarge {
-  proved require @opening_cost() > 0 and @excess(bills, @price) < 0
+  proved require @scaled_opening_cost() > 0 and @scaled_excess(bills, @price) < 0
 
   claim if succeeds {
     @is_restored_by(bills, result)
   } else {
-    @excess(bills, max_cents) < 0
-      and (@excess(bills, @price + 1) <= 0 or @is_behind_supplies(@price))
+    @scaled_excess(bills, max_cents) < 0
+      and (@scaled_excess(bills, @price + 1) <= 0 or @is_behind_supplies(@price))
   }
 
-  (cost, opening_cost) = @scaled_costs(bills)
-  down = cost.mul_div(@opening_price, opening_cost, :floor) else fail TooLarge {}
+  (scaled_now, scaled_opening) = @scaled_costs(bills)
+  down = scaled_now.mul_div(@opening_price, scaled_opening, :floor) else fail TooLarge {}
   prove down >= @price
-  prove @excess(bills, down) <= 0
+  prove @scaled_excess(bills, down) <= 0
 
   if not @lags_supplies(to_cents(down)) { return Int(down) }
-  up = cost.mul_div(@opening_price, opening_cost, :ceiling) else fail TooLarge {}
+  up = scaled_now.mul_div(@opening_price, scaled_opening, :ceiling) else fail TooLarge {}
   to_cents(up)
 }
 
@@ -159,23 +161,22 @@ fn Listing.lags_supplies(self, price: Cents) -> Bool {
   i128(price) * @opening_supplies * parts_per_cent < i128(@opening_price) * @supply_cost.parts
 }
 
-// The amount after a shock, to the nearest part of a cent. A half rounds up.
-pub spec fn changed_by(amount: Int, change: Change) -> Int {
-  (2 * amount * (whole + change.units) + whole) / (2 * whole)
+// The parts of a cent that a shock leaves, to the nearest. A half rounds up.
+pub spec fn changed_by(parts: Int, change: Change) -> Int {
+  (2 * parts * (whole + change.units) + whole) / (2 * whole)
 }
 
-// Its supplies, and its share of the shop's bills rounded up to a cent.
-pub spec fn Listing.exact_cost(self, bills: Int) -> Int {
+// A unit's cost in cents: its supplies to the nearest, and its share of the bills rounded up.
+pub spec fn Listing.rounded_cost(self, bills: Int) -> Int {
   @supply_cost.cents() + (bills * @opening_price + @usual_sales - 1) / @usual_sales
 }
 
-// A unit's cost with nothing rounded, in parts of a cent and times `usual_sales`. Here and below,
-// the bills are in parts of a cent too.
-pub spec fn Listing.unrounded_cost(self, bills: Int) -> Int {
+// A unit's cost with nothing rounded, in parts of a cent and times `usual_sales`.
+pub spec fn Listing.scaled_cost(self, bills: Int) -> Int {
   @supply_cost.parts * @usual_sales + bills * @opening_price
 }
 
-pub spec fn Listing.opening_cost(self) -> Int {
+pub spec fn Listing.scaled_opening_cost(self) -> Int {
   claim 0 <= result <= @opening_price * @usual_sales * parts_per_cent
   claim (result == 0) == (@opening_supplies == 0 and @opening_bills == 0)
 
@@ -186,11 +187,11 @@ pub spec fn Listing.opening_cost(self) -> Int {
 pub spec fn Listing.has_thin_margin(self, bills: Int, price: Int) -> Bool {
   opaque
 
-  claim if result and price >= 0 { @excess(bills, price) < 0 }
+  claim if result and price >= 0 { @scaled_excess(bills, price) < 0 }
 
   scale = @usual_sales * parts_per_cent
-  (price * scale - @unrounded_cost(bills)) * @opening_price * whole
-    < (@opening_price * scale - @opening_cost()) * price * @thin_below.units
+  (price * scale - @scaled_cost(bills)) * @opening_price * whole
+    < (@opening_price * scale - @scaled_opening_cost()) * price * @thin_below.units
 }
 
 // The price has risen by a smaller percentage than the supplies have.
@@ -198,21 +199,23 @@ pub spec fn Listing.is_behind_supplies(self, price: Int) -> Bool {
   price * @opening_supplies * parts_per_cent < @opening_price * @supply_cost.parts
 }
 
-// How far the price is above the one that would give the opening margin. A cent is `opening_cost`.
-pub spec fn Listing.excess(self, bills: Int, price: Int) -> Int {
-  price * @opening_cost() - @unrounded_cost(bills) * @opening_price
+// How many cents the price is above the one that would give the opening margin, times the scaled
+// opening cost.
+pub spec fn Listing.scaled_excess(self, bills: Int, price: Int) -> Int {
+  price * @scaled_opening_cost() - @scaled_cost(bills) * @opening_price
 }
 
 // The margin is thin, and that isn't just from rounding down.
 pub spec fn Listing.needs_raise(self, bills: Int, price: Int) -> Bool {
-  @has_thin_margin(bills, price) and (@excess(bills, price + 1) <= 0 or @is_behind_supplies(price))
+  @has_thin_margin(bills, price)
+    and (@scaled_excess(bills, price + 1) <= 0 or @is_behind_supplies(price))
 }
 
 // The price is within a cent of restoring the opening margin. It's rounded up if the cent below is
 // behind the supplies, and otherwise down.
 pub spec fn Listing.is_restored_by(self, bills: Int, price: Int) -> Bool {
-  excess = @excess(bills, price)
-  -@opening_cost() < excess < @opening_cost()
+  excess = @scaled_excess(bills, price)
+  -@scaled_opening_cost() < excess < @scaled_opening_cost()
     and (excess <= 0 or @is_behind_supplies(price - 1))
     and (excess >= 0 or not @is_behind_supplies(price))
 }
@@ -221,7 +224,7 @@ pub spec fn Listing.is_restored_by(self, bills: Int, price: Int) -> Bool {
 pub spec fn Listing.is_reviewed_to(self, price: Int, week: Int, bills: Int) -> Bool {
   opaque
 
-  if @reviews.includes(week) and @has_thin_margin(bills, @price) and @opening_cost() > 0 {
+  if @reviews.includes(week) and @has_thin_margin(bills, @price) and @scaled_opening_cost() > 0 {
     @is_restored_by(bills, price)
   } else {
     price == @price
@@ -260,7 +263,8 @@ pub spec fn Listing.has_supplies_a_cent_under(self, ceiling: Percent) -> Bool {
 
 pub proof fn opening_margin_isnt_thin(listing: Listing, bills: Int) {
   claim if listing.is_at_rest(bills) {
-    listing.excess(bills, listing.price) == 0 and not listing.has_thin_margin(bills, listing.price)
+    listing.scaled_excess(bills, listing.price) == 0
+      and not listing.has_thin_margin(bills, listing.price)
   }
 }
 
@@ -269,8 +273,7 @@ pub proof fn restoring_is_enough(listing: Listing, bills: Int, price: Int) {
 
   claim price >= listing.price and not listing.needs_raise(bills, price)
   claim price == listing.price or listing.needs_raise(bills, listing.price)
-  claim bills < 0
-    or (price + 1) * listing.usual_sales * parts_per_cent > listing.unrounded_cost(bills)
+  claim bills < 0 or (price + 1) * listing.usual_sales * parts_per_cent > listing.scaled_cost(bills)
 
   claim if bills == 0 and listing.opening_bills == 0 {
     listing.is_behind_supplies(price - 1) and not listing.is_behind_supplies(price)
@@ -285,13 +288,13 @@ pub proof fn reviews_raise_as_needed(listing: Listing, price: Price, week: Int, 
 
   claim price == listing.price or listing.needs_raise(bills, listing.price)
   claim if listing.reviews.includes(week)
-      and (listing.opening_cost() > 0 or listing.unrounded_cost(bills) == 0) {
+      and (listing.scaled_opening_cost() > 0 or listing.scaled_cost(bills) == 0) {
     not after.needs_raise(bills, price)
   }
 
   if listing.reviews.includes(week)
       and listing.has_thin_margin(bills, listing.price)
-      and listing.opening_cost() > 0 {
+      and listing.scaled_opening_cost() > 0 {
     restoring_is_enough(listing, bills, price)
   }
 }
@@ -302,8 +305,8 @@ pub proof fn cheaper_supplies_need_no_raise(before: Listing, after: Listing, bil
 
   claim if after.needs_raise(bills, after.price) { before.needs_raise(bills, before.price) }
 
-  prove after.unrounded_cost(bills) <= before.unrounded_cost(bills)
-  prove after.opening_cost() == before.opening_cost()
+  prove after.scaled_cost(bills) <= before.scaled_cost(bills)
+  prove after.scaled_opening_cost() == before.scaled_opening_cost()
   prove if after.has_thin_margin(bills, after.price) { before.has_thin_margin(bills, before.price) }
 }
 

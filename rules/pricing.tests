@@ -14,8 +14,8 @@ const bread = Listing {
 }
 
 test "a unit carries its share of the shop's bills, rounded up" {
-  expect bread.cost(30_000) == 800
-  expect bread.cost(30_001) == 801
+  expect bread.reported_cost(30_000) == 800
+  expect bread.reported_cost(30_001) == 801
 }
 
 // The shop's bills are in cents, and it has a review in week 2.
