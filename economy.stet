@@ -10,7 +10,7 @@ import ./ledger { Ledger, charges_current_prices, reports_every_contract, report
 import ./market { Market, Shock, UnknownGood, raises_no_cost }
 import ./rules/amounts { TooLarge, max_cents, whole }
 import ./rules/contracts {
-  InForce, ShopBills, due_from, opening_bills, unrounded_bills, weekly_bills,
+  InForce, ShopBillParts, bills_in_cents, bills_in_parts, opening_bills_in_cents, weekly_bills,
 }
 import ./rules/parties { Party, Totals }
 import ./rules/price_index { Figure, Level, PriceIndex, opening_level }
@@ -83,14 +83,17 @@ fn open(scenario: Scenario) -> Economy fails BadScenario | TooLarge {
   claim if fails BadScenario(problem) { scenario.has_problem(problem) }
 
   contracts = scenario.contracts.map(terms => InForce.new(terms))
-  prove every party: Party { due_from(party, contracts) == scenario.bills_of(party) }
+  prove every party: Party {
+    bills_in_cents(party, contracts) == scenario.bills_in_cents(party)
+  }
+
   market = Market.open(scenario.shops, weekly_bills(contracts))
   proof unraised_bills_are_whole(contracts)
   prove every _, listing in market.goods {
-    bills = unrounded_bills(listing.shop, contracts)
-    listing.is_at_rest(bills) and not listing.needs_raise(bills, listing.price)
+    bill_parts = bills_in_parts(listing.shop, contracts)
+    listing.is_at_rest(bill_parts) and not listing.needs_raise(bill_parts, listing.price)
   } by {
-    opening_margin_isnt_thin(listing, unrounded_bills(listing.shop, contracts))
+    opening_margin_isnt_thin(listing, bills_in_parts(listing.shop, contracts))
   }
 
   // A basket that costs too much to count is refused now, and not in every week.
@@ -180,10 +183,10 @@ fn Economy.run_week(edit self, shocks: [Shock]) -> Week fails UnknownGood | TooL
     market.shock(shock)
   }
 
-  bills = ShopBills.new(@contracts)
-  market.review(number, bills)
+  bill_parts = ShopBillParts.new(@contracts)
+  market.review(number, bill_parts)
   prove market.reprices_thin_margins(@market, number, @contracts)
-  prove if is_quiet { market.is_at_rest(bills) }
+  prove if is_quiet { market.is_at_rest(bill_parts) }
 
   prove if is_quiet and @has_room() {
     max(market.basket(@households), market.opening_basket(@households)) <= max_cents
@@ -205,8 +208,8 @@ fn Economy.run_week(edit self, shocks: [Shock]) -> Week fails UnknownGood | TooL
   proof supplies_stay_free(@market, market, shocks, number, @contracts)
   proof bills_stay_free(market, @contracts, contracts, number, published)
   proof unraised_bills_are_whole(contracts)
-  rounded_bills = weekly_bills(contracts)
-  goods = goods_this_week(market, rounded_bills)
+  bill_cents = weekly_bills(contracts)
+  goods = goods_this_week(market, bill_cents)
   closing = @ledger.close_week(number, published, contracts, @households, market)
 
   // Nothing can fail from here on, so a week takes effect either in full or not at all.
@@ -224,8 +227,8 @@ fn Economy.run_week(edit self, shocks: [Shock]) -> Week fails UnknownGood | TooL
   }
 }
 
-fn goods_this_week(market: Market, bills: Totals) -> List<GoodWeek> fails TooLarge {
-  claim if market.opens_with(bills) { succeeds }
+fn goods_this_week(market: Market, bill_cents: Totals) -> List<GoodWeek> fails TooLarge {
+  claim if market.opens_with(bill_cents) { succeeds }
   claim if succeeds {
     every good in result { market.goods.get(good.name)?.price == good.price }
   }
@@ -235,7 +238,7 @@ fn goods_this_week(market: Market, bills: Totals) -> List<GoodWeek> fails TooLar
       listing = market.goods.value_at(at)
       good.name == market.goods.key_at(at)
         and good.price == listing.price
-        and good.cost == listing.rounded_cost(bills.of(:shop(listing.shop)))
+        and good.cost == listing.rounded_cost(bill_cents.of(:shop(listing.shop)))
     }
   }
 
@@ -244,7 +247,7 @@ fn goods_this_week(market: Market, bills: Totals) -> List<GoodWeek> fails TooLar
     goods.push(GoodWeek {
       name,
       price: listing.price,
-      cost: listing.reported_cost(bills.of(:shop(listing.shop))),
+      cost: listing.reported_cost(bill_cents.of(:shop(listing.shop))),
     })
   }
 
@@ -305,7 +308,7 @@ spec fn reports_every_good(weeks: [GoodWeek], market: Market, contracts: [InForc
     listing = market.goods.value_at(at)
     week.name == market.goods.key_at(at)
       and week.price == listing.price
-      and week.cost == listing.rounded_cost(due_from(:shop(listing.shop), contracts))
+      and week.cost == listing.rounded_cost(bills_in_cents(:shop(listing.shop), contracts))
   }
 }
 
@@ -341,7 +344,7 @@ spec fn Economy.is_at_rest(self) -> Bool {
         and contract.unrounded.parts == contract.terms.amount * parts_per_cent
     )
     and every _, listing in @market.goods {
-      listing.is_at_rest(unrounded_bills(listing.shop, @contracts))
+      listing.is_at_rest(bills_in_parts(listing.shop, @contracts))
     }
 }
 
@@ -360,7 +363,7 @@ spec fn Economy.is_under(self, ceiling: Level) -> Bool {
     and @contracts.all(contract => contract.terms.indexation <= 100 and contract.level <= ceiling)
     and every _, listing in @market.goods {
       listing.is_priced_under(ceiling)
-        and listing.opening_bills == opening_bills(listing.shop, @contracts)
+        and listing.opening_bills == opening_bills_in_cents(listing.shop, @contracts)
     }
 }
 

@@ -10,7 +10,7 @@ import ./rules/allowance {
   Flow, are_weekly, flows_by_household, flows_of, weekly_flows_are_ignored,
 }
 import ./rules/amounts { TooLarge, max_cents }
-import ./rules/contracts { Contract, InForce, due_from, weekly_bills }
+import ./rules/contracts { Contract, InForce, bills_in_cents, weekly_bills }
 import ./rules/parties { Party, Totals }
 import ./rules/payments {
   Bill, Payment, Settlement, paid_by, paid_to, pays_in_turn, puts_first_bills_first, settle,
@@ -90,7 +90,7 @@ pub fn Ledger.close_week(
 
   settlement = settle(bills_due(number, contracts, @accounts), @savings)
   prove every party: Party {
-    due_from(party, contracts) <= contracts.sum(contract => contract.amount())
+    bills_in_cents(party, contracts) <= contracts.sum(contract => contract.amount())
   }
 
   accounts = accounts_after(number, contracts, @accounts, settlement.payments)
@@ -280,8 +280,8 @@ pub spec fn charges_current_prices(
   contracts: [InForce],
 ) -> Bool {
   weeks.size == households.size and every at, week in weeks {
-    bills = due_from(:household(week.name), contracts)
-    week.cost_of_living == bills + market.price_of(households[at].shopping_list)
+    bill_cents = bills_in_cents(:household(week.name), contracts)
+    week.cost_of_living == bill_cents + market.price_of(households[at].shopping_list)
       and every purchase in week.purchases {
         market.goods.get(purchase.good)?.price == purchase.price
       }
@@ -338,7 +338,7 @@ fn live_weeks(
   households: [Household],
   savings: Totals,
   counted: Totals,
-  bills: Totals,
+  bill_cents: Totals,
   settlement: Settlement,
   flows: Map<Text, List<Flow>>,
   market: Market,
@@ -351,7 +351,7 @@ fn live_weeks(
       savings: savings.of(party),
       income: settlement.received.of(party),
       counted_income: counted.of(party),
-      bills: bills.of(party),
+      bills: bill_cents.of(party),
       bills_paid: settlement.paid.of(party),
       debt: settlement.unpaid.of(party),
     }

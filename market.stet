@@ -1,7 +1,7 @@
 // All the goods on sale, in every shop.
 
 import ./rules/amounts { Price, TooLarge, max_cents, to_cents, whole }
-import ./rules/contracts { InForce, ShopBills, unrounded_bills }
+import ./rules/contracts { InForce, ShopBillParts, bills_in_parts }
 import ./rules/parties { Totals }
 import ./rules/price_index { Level, level_of, opening_level }
 import ./rules/pricing { Change, Listing, changed_by, unit_cost }
@@ -24,17 +24,17 @@ pub data UnknownGood { good: Text }
 // The goods by name, in the scenario's order.
 pub data Market { goods: Map<Text, Listing> }
 
-pub fn Market.open(shops: [Shop], bills: Totals) -> Market fails BadScenario | TooLarge {
+pub fn Market.open(shops: [Shop], bill_cents: Totals) -> Market fails BadScenario | TooLarge {
   proved require has_no_repeats(goods_sold_by(shops))
 
-  claim if succeeds { result.opens_with(bills) }
+  claim if succeeds { result.opens_with(bill_cents) }
   claim if succeeds { result.sells_just(shops) }
   claim if fails BadScenario(problem) {
     problem is :priced_below_cost(name, cost) and any shop in shops {
       any good in shop.goods {
         good.name == name
           and cost > good.price
-          and cost == shop.cost_of(good, bills.of(:shop(shop.name)))
+          and cost == shop.cost_of(good, bill_cents.of(:shop(shop.name)))
       }
     }
   }
@@ -44,7 +44,7 @@ pub fn Market.open(shops: [Shop], bills: Totals) -> Market fails BadScenario | T
     invariant goods.keys() == goods_sold_by(shops[..at])
     invariant every done in shops[..at] { lists(goods, done, done.goods) }
 
-    opening_bills = bills.of(:shop(shop.name))
+    opening_bills = bill_cents.of(:shop(shop.name))
     for line, good in shop.goods {
       invariant goods.keys() == goods_sold_by(shops[..at]) + names_of(shop.goods[..line])
       invariant every done in shops[..at] { lists(goods, done, done.goods) }
@@ -99,20 +99,21 @@ pub fn Market.shock(edit self, shock: Shock) fails UnknownGood | TooLarge {
 }
 
 // Has each shop whose date it is reprice the goods whose margins have worn thin.
-pub fn Market.review(edit self, week: Int, bills: ShopBills) fails TooLarge {
+pub fn Market.review(edit self, week: Int, bill_parts: ShopBillParts) fails TooLarge {
   claim if succeeds { @reprices_on_schedule(old self, week) }
-  claim if (old self).is_at_rest(bills) { succeeds and @is_at_rest(bills) }
+  claim if (old self).is_at_rest(bill_parts) { succeeds and @is_at_rest(bill_parts) }
   claim if succeeds { @goods.keys() == (old @goods).keys() }
   claim if succeeds {
     every name, listing in @goods {
-      (old @goods).get(name) is some(was) and listing.is_review_of(was, week, bills.of(was.shop))
+      (old @goods).get(name) is some(was)
+        and listing.is_review_of(was, week, bill_parts.of(was.shop))
     }
   }
 
   for _, edit listing in @goods {
     spec was = listing
-    listing.price = listing.reviewed_price(week, bills.of(listing.shop))
-    prove listing.is_review_of(was, week, bills.of(was.shop))
+    listing.price = listing.reviewed_price(week, bill_parts.of(listing.shop))
+    prove listing.is_review_of(was, week, bill_parts.of(was.shop))
   }
 }
 
@@ -223,14 +224,14 @@ pub spec fn Market.opening_price_of(self, list: [Need]) -> Int {
 }
 
 // Every good has the price and the supplies that it opened with, and these were its shop's bills.
-pub spec fn Market.opens_with(self, bills: Totals) -> Bool {
+pub spec fn Market.opens_with(self, bill_cents: Totals) -> Bool {
   every _, listing in @goods {
-    listing.is_at_rest(bills.of(:shop(listing.shop)) * parts_per_cent)
+    listing.is_at_rest(bill_cents.of(:shop(listing.shop)) * parts_per_cent)
   }
 }
 
-pub spec fn Market.is_at_rest(self, bills: ShopBills) -> Bool {
-  every _, listing in @goods { listing.is_at_rest(bills.of(listing.shop)) }
+pub spec fn Market.is_at_rest(self, bill_parts: ShopBillParts) -> Bool {
+  every _, listing in @goods { listing.is_at_rest(bill_parts.of(listing.shop)) }
 }
 
 // A price can only rise, and only on one of its shop's dates.
@@ -255,7 +256,7 @@ pub spec fn Market.reprices_thin_margins(
       and Listing { ..listing, price: was.price }.is_reviewed_to(
         listing.price,
         week,
-        unrounded_bills(listing.shop, contracts),
+        bills_in_parts(listing.shop, contracts),
       )
   }
 }
@@ -263,8 +264,8 @@ pub spec fn Market.reprices_thin_margins(
 // Each shop whose date it is has no price left to raise.
 pub spec fn Market.restores_margins(self, week: Int, contracts: [InForce]) -> Bool {
   every _, listing in @goods {
-    bills = unrounded_bills(listing.shop, contracts)
-    not (listing.reviews.includes(week) and listing.needs_raise(bills, listing.price))
+    bill_parts = bills_in_parts(listing.shop, contracts)
+    not (listing.reviews.includes(week) and listing.needs_raise(bill_parts, listing.price))
   }
 }
 
@@ -272,7 +273,7 @@ pub spec fn Market.restores_margins(self, week: Int, contracts: [InForce]) -> Bo
 pub spec fn Market.keeps_free_goods_free(self, contracts: [InForce]) -> Bool {
   every _, listing in @goods {
     listing.scaled_opening_cost() > 0
-      or (listing.supply_cost.parts == 0 and unrounded_bills(listing.shop, contracts) == 0)
+      or (listing.supply_cost.parts == 0 and bills_in_parts(listing.shop, contracts) == 0)
   }
 }
 
@@ -332,8 +333,8 @@ pub spec fn raises_no_cost(shocks: [Shock]) -> Bool {
 
 pub spec fn Market.needs_no_raise(self, contracts: [InForce]) -> Bool {
   every _, listing in @goods {
-    bills = unrounded_bills(listing.shop, contracts)
-    not listing.needs_raise(bills, listing.price)
+    bill_parts = bills_in_parts(listing.shop, contracts)
+    not listing.needs_raise(bill_parts, listing.price)
   }
 }
 

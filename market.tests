@@ -10,7 +10,7 @@ fn bakery_pays(wage: Size) -> Totals {
 
 fn review_with_wage(edit market: Market, amount: Cents) {
   wage = InForce.new(Contract { ..small_town().contracts[0], amount })
-  market.review(2, ShopBills.new([wage]))
+  market.review(2, ShopBillParts.new([wage]))
 }
 
 fn opening_market() -> Market { Market.open(small_town().shops, bakery_pays(10_000)) }

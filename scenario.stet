@@ -185,7 +185,7 @@ pub spec fn Scenario.has_problem(self, problem: BadScenario) -> Bool {
       any good in shop.goods {
         good.name == name
           and cost > good.price
-          and cost == shop.cost_of(good, @bills_of(:shop(shop.name)))
+          and cost == shop.cost_of(good, @bills_in_cents(:shop(shop.name)))
       }
     }
     // Only the tests say when a scenario is too large.
@@ -194,11 +194,12 @@ pub spec fn Scenario.has_problem(self, problem: BadScenario) -> Bool {
 }
 
 // The good's supplies, and its share of the shop's bills rounded up to a cent.
-pub spec fn Shop.cost_of(self, good: Good, bills: Int) -> Int {
-  good.supply_cost + (bills * good.price + @usual_sales - 1) / @usual_sales
+pub spec fn Shop.cost_of(self, good: Good, bill_cents: Int) -> Int {
+  good.supply_cost + (bill_cents * good.price + @usual_sales - 1) / @usual_sales
 }
 
-pub spec fn Scenario.bills_of(self, party: Party) -> Int {
+// The total of the weekly amounts that the party pays at the opening.
+pub spec fn Scenario.bills_in_cents(self, party: Party) -> Int {
   @contracts.sum(contract => if contract.payer == party { contract.amount } else { 0 })
 }
 

@@ -82,12 +82,12 @@ proof fn echo_stays_under(before: Economy, after: Economy, week: Week, ceiling: 
   bills_stay_under(before.contracts, ceiling)
   prove every name, listing in after.market.goods { listing.is_priced_under(ceiling) } by {
     if before.market.goods.get(name) is some(was) {
-      bills = unrounded_bills(listing.shop, before.contracts)
+      bill_parts = bills_in_parts(listing.shop, before.contracts)
       review_stays_under(
         Listing { ..listing, price: was.price },
         listing.price,
         week.number,
-        bills,
+        bill_parts,
         ceiling,
       )
     }
@@ -105,23 +105,29 @@ proof fn bills_stay_under(contracts: [InForce], ceiling: Level) {
   }
 
   claim every shop: Text {
-    unrounded_bills(shop, contracts) <= opening_bills(shop, contracts) * ceiling.units
+    bills_in_parts(shop, contracts) <= opening_bills_in_cents(shop, contracts) * ceiling.units
   }
 
   if contracts.last() is some(last) { bills_stay_under(contracts[..contracts.size - 1], ceiling) }
 }
 
-proof fn review_stays_under(listing: Listing, price: Int, week: Int, bills: Int, ceiling: Level) {
-  require listing.is_reviewed_to(price, week, bills)
-    and bills <= listing.opening_bills * ceiling.units
+proof fn review_stays_under(
+  listing: Listing,
+  price: Int,
+  week: Int,
+  bill_parts: Int,
+  ceiling: Level,
+) {
+  require listing.is_reviewed_to(price, week, bill_parts)
+    and bill_parts <= listing.opening_bills * ceiling.units
   require listing.is_priced_under(ceiling) and listing.has_supplies_a_cent_under(ceiling)
 
   claim price * whole <= listing.opening_price * ceiling.units
 
   if price != listing.price {
-    if listing.scaled_excess(bills, price) <= 0 {
+    if listing.scaled_excess(bill_parts, price) <= 0 {
       // Rounded down, the price has risen by no more than its cost.
-      prove listing.scaled_cost(bills) * whole <= listing.scaled_opening_cost() * ceiling.units
+      prove listing.scaled_cost(bill_parts) * whole <= listing.scaled_opening_cost() * ceiling.units
       prove price * whole * listing.scaled_opening_cost()
         <= listing.opening_price * ceiling.units * listing.scaled_opening_cost()
     } else {

@@ -17,14 +17,14 @@ proof fn reviews_miss_nothing(
 
   prove every name, listing in after.goods {
     not (listing.reviews.includes(week)
-      and listing.needs_raise(unrounded_bills(listing.shop, contracts), listing.price))
+      and listing.needs_raise(bills_in_parts(listing.shop, contracts), listing.price))
   } by {
     if before.goods.get(name) is some(was) {
       reviews_raise_as_needed(
         Listing { ..listing, price: was.price },
         listing.price,
         week,
-        unrounded_bills(listing.shop, contracts),
+        bills_in_parts(listing.shop, contracts),
       )
     }
   }

@@ -49,13 +49,13 @@ proof fn prices_stay(
 
   prove every name, listing in after.goods {
     before.goods.get(name)?.price == listing.price
-      and not listing.needs_raise(unrounded_bills(listing.shop, contracts), listing.price)
+      and not listing.needs_raise(bills_in_parts(listing.shop, contracts), listing.price)
   } by {
     if before.goods.get(name) is some(was) {
-      bills = unrounded_bills(listing.shop, contracts)
+      bill_parts = bills_in_parts(listing.shop, contracts)
       shocked = Listing { ..listing, price: was.price }
-      cheaper_supplies_need_no_raise(was, shocked, bills)
-      reviews_raise_as_needed(shocked, listing.price, week, bills)
+      cheaper_supplies_need_no_raise(was, shocked, bill_parts)
+      reviews_raise_as_needed(shocked, listing.price, week, bill_parts)
     }
   }
 }
@@ -107,7 +107,7 @@ proof fn unraised_bills_are_whole(contracts: [InForce]) {
     contract => contract.unrounded.parts == contract.terms.amount * parts_per_cent
   ) {
     every shop: Text {
-      unrounded_bills(shop, contracts) == due_from(:shop(shop), contracts) * parts_per_cent
+      bills_in_parts(shop, contracts) == bills_in_cents(:shop(shop), contracts) * parts_per_cent
     }
   }
 }

@@ -160,7 +160,7 @@ pub spec fn InForce.has_reached_trigger(self, level: Level) -> Bool {
   level > @level and level.units * whole >= @level.units * (whole + @terms.trigger.units)
 }
 
-// The raise is the contract's share of inflation since its last figure, in parts of a cent.
+// The weekly amount in parts of a cent, raised by its share of inflation since its last figure.
 spec fn InForce.raised_for(self, level: Level) -> Int {
   full_raise = nearest(@unrounded.parts * (level.units - @level.units), @level.units)
   @unrounded.parts + nearest(full_raise * @terms.indexation.units, whole)
@@ -172,32 +172,33 @@ spec fn nearest(amount: Int, divisor: Int) -> Int {
   (2 * amount + divisor) / (2 * divisor)
 }
 
-// Returns the total of the weekly amounts that each party pays, whatever their paydays.
+// Returns each party's bills in cents. Its bills are the weekly amounts that it pays, whether or
+// not they're due this week.
 pub fn weekly_bills(contracts: [InForce]) -> Totals fails TooLarge {
   claim if fails {
-    contracts.any(contract => due_from(contract.terms.payer, contracts) > max_cents)
+    contracts.any(contract => bills_in_cents(contract.terms.payer, contracts) > max_cents)
   }
 
   claim if succeeds {
-    every party: Party { result.of(party) == due_from(party, contracts) }
+    every party: Party { result.of(party) == bills_in_cents(party, contracts) }
   }
 
-  var bills = Totals.new()
-  for contract in contracts { bills.add(contract.terms.payer, contract.amount()) }
-  bills
+  var bill_cents = Totals.new()
+  for contract in contracts { bill_cents.add(contract.terms.payer, contract.amount()) }
+  bill_cents
 }
 
-pub spec fn due_from(party: Party, contracts: [InForce]) -> Int {
+pub spec fn bills_in_cents(party: Party, contracts: [InForce]) -> Int {
   contracts.sum(contract => if contract.terms.payer == party { contract.amount() } else { 0 })
 }
 
-// What each shop's weekly amounts come to, before any of them is rounded to a cent.
-pub type ShopBills { totals: Map<Text, TotalParts> }
+// Each shop's bills in parts of a cent, with none of them rounded. Its prices are set from these.
+pub type ShopBillParts { totals: Map<Text, TotalParts> }
 
-pub fn ShopBills.new(contracts: [InForce]) -> ShopBills fails TooLarge {
+pub fn ShopBillParts.new(contracts: [InForce]) -> ShopBillParts fails TooLarge {
   claim if fails { contracts.sum(contract => contract.amount()) > max_cents }
   claim if succeeds {
-    every shop: Text { result.of(shop) == unrounded_bills(shop, contracts) }
+    every shop: Text { result.of(shop) == bills_in_parts(shop, contracts) }
   }
 
   var totals = Map<Text, TotalParts>()
@@ -212,12 +213,12 @@ pub fn ShopBills.new(contracts: [InForce]) -> ShopBills fails TooLarge {
     totals[name] = TotalParts.of(total) else fail TooLarge {}
   }
 
-  ShopBills { totals }
+  ShopBillParts { totals }
 }
 
-pub fn ShopBills.of(self, shop: Str) -> TotalParts { @totals.get(shop) else 0 }
+pub fn ShopBillParts.of(self, shop: Str) -> TotalParts { @totals.get(shop) else 0 }
 
-pub spec fn unrounded_bills(shop: Str, contracts: [InForce]) -> Int {
+pub spec fn bills_in_parts(shop: Str, contracts: [InForce]) -> Int {
   contracts.sum(contract => if contract.terms.payer == :shop(shop) {
     contract.unrounded.parts
   } else {
@@ -225,7 +226,7 @@ pub spec fn unrounded_bills(shop: Str, contracts: [InForce]) -> Int {
   })
 }
 
-pub spec fn opening_bills(shop: Str, contracts: [InForce]) -> Int {
+pub spec fn opening_bills_in_cents(shop: Str, contracts: [InForce]) -> Int {
   contracts.sum(contract => if contract.terms.payer == :shop(shop) {
     contract.terms.amount
   } else {

@@ -32,24 +32,24 @@ pub data Listing {
 pub fn unit_cost(
   supply_cost: Cents,
   opening_price: Price,
-  bills: Cents,
+  bill_cents: Cents,
   usual_sales: Price,
 ) -> Cents fails TooLarge {
-  claim fails == (bills * opening_price > (max_cents - supply_cost) * usual_sales)
+  claim fails == (bill_cents * opening_price > (max_cents - supply_cost) * usual_sales)
   claim if succeeds {
-    0 <= (result - supply_cost) * usual_sales - bills * opening_price < usual_sales
+    0 <= (result - supply_cost) * usual_sales - bill_cents * opening_price < usual_sales
   }
 
-  to_cents(divide_up(i128(bills) * opening_price, usual_sales) + supply_cost)
+  to_cents(divide_up(i128(bill_cents) * opening_price, usual_sales) + supply_cost)
 }
 
 // Returns the cost that a week reports. Prices are set from the scaled one.
-pub fn Listing.reported_cost(self, bills: Cents) -> Cents fails TooLarge {
-  claim fails == (@rounded_cost(bills) > max_cents)
-  claim if succeeds { result == @rounded_cost(bills) }
-  claim if @is_at_rest(bills * parts_per_cent) { succeeds }
+pub fn Listing.reported_cost(self, bill_cents: Cents) -> Cents fails TooLarge {
+  claim fails == (@rounded_cost(bill_cents) > max_cents)
+  claim if succeeds { result == @rounded_cost(bill_cents) }
+  claim if @is_at_rest(bill_cents * parts_per_cent) { succeeds }
 
-  unit_cost(@supply_cost.cents(), @opening_price, bills, @usual_sales)
+  unit_cost(@supply_cost.cents(), @opening_price, bill_cents, @usual_sales)
 }
 
 pub fn Listing.shock(edit self, change: Change) fails TooLarge {
@@ -64,66 +64,67 @@ pub fn Listing.shock(edit self, change: Change) fails TooLarge {
 }
 
 // Returns this week's price. On a review date, a thin margin is put back to its opening size.
-pub fn Listing.reviewed_price(self, week: Int, bills: TotalParts) -> Price fails TooLarge {
-  claim if succeeds { @is_reviewed_to(result, week, bills) }
-  claim if not @reviews.includes(week) or not @needs_raise(bills, @price) {
+pub fn Listing.reviewed_price(self, week: Int, bill_parts: TotalParts) -> Price fails TooLarge {
+  claim if succeeds { @is_reviewed_to(result, week, bill_parts) }
+  claim if not @reviews.includes(week) or not @needs_raise(bill_parts, @price) {
     succeeds and result == @price
   }
 
   claim if fails {
-    @scaled_cost(bills) * @opening_price > max_cents * @scaled_opening_cost()
+    @scaled_cost(bill_parts) * @opening_price > max_cents * @scaled_opening_cost()
   }
 
-  claim if @is_at_rest(bills) { succeeds and result == @price }
+  claim if @is_at_rest(bill_parts) { succeeds and result == @price }
 
   // A review never cuts a price, and never leaves a shop losing a whole cent on a unit.
   claim if succeeds { result >= @price }
   claim if succeeds and @reviews.includes(week) and @scaled_opening_cost() > 0 {
-    (result + 1) * @usual_sales * parts_per_cent > @scaled_cost(bills)
+    (result + 1) * @usual_sales * parts_per_cent > @scaled_cost(bill_parts)
   }
 
   // A shop that pays no contracts raises a price in step with its supplies, to the next cent.
-  claim if succeeds and result != @price and bills == 0 and @opening_bills == 0 {
+  claim if succeeds and result != @price and bill_parts == 0 and @opening_bills == 0 {
     @is_behind_supplies(result - 1) and not @is_behind_supplies(result)
   }
 
   // The same cost is never passed on twice.
   claim if succeeds and @reviews.includes(week) and @scaled_opening_cost() > 0 {
-    not @needs_raise(bills, result)
+    not @needs_raise(bill_parts, result)
   }
 
   // What cost nothing at the opening always will, since shocks and contracts only multiply costs.
   if @opening_supplies == 0 and @opening_bills == 0 { return @price }
-  if not @reviews.includes(week) or not @is_thin(bills) { return @price }
-  price = @restored_price(bills)
-  proof restoring_is_enough(self, bills, price)
+  if not @reviews.includes(week) or not @is_thin(bill_parts) { return @price }
+  price = @restored_price(bill_parts)
+  proof restoring_is_enough(self, bill_parts, price)
   price
 }
 
 // Returns a unit's scaled cost now and at the opening.
-fn Listing.scaled_costs(self, bills: TotalParts) -> (i128, i128) {
-  claim result.0 == @scaled_cost(bills) and result.1 == @scaled_opening_cost()
+fn Listing.scaled_costs(self, bill_parts: TotalParts) -> (i128, i128) {
+  claim result.0 == @scaled_cost(bill_parts) and result.1 == @scaled_opening_cost()
 
-  now = i128(@supply_cost.parts) * @usual_sales + i128(bills) * @opening_price
+  now = i128(@supply_cost.parts) * @usual_sales + i128(bill_parts) * @opening_price
   opening = i128(@opening_supplies) * @usual_sales + i128(@opening_bills) * @opening_price
   (now, opening * parts_per_cent)
 }
 
 // A margin is the part of the price that's left after the cost. It's thin once it's less than
 // `thin_below` of what it was at the opening.
-fn Listing.is_thin(self, bills: TotalParts) -> Bool {
+fn Listing.is_thin(self, bill_parts: TotalParts) -> Bool {
   proved require @scaled_opening_cost() > 0
 
-  claim result == @has_thin_margin(bills, @price)
+  claim result == @has_thin_margin(bill_parts, @price)
 
-  (scaled_now, scaled_opening) = @scaled_costs(bills)
+  (scaled_now, scaled_opening) = @scaled_costs(bill_parts)
 
   // This is the highest scaled cost that the opening price could bear, times `whole`. Any other
   // price bears one in proportion.
   scaled_price = i128(@opening_price) * @usual_sales * parts_per_cent
   bearable = scaled_price * whole - (scaled_price - scaled_opening) * @thin_below.units
   prove bearable >= scaled_opening * whole
-  prove @has_thin_margin(bills, @price) == (@price * bearable < scaled_now * whole * @opening_price)
+  prove @has_thin_margin(bill_parts, @price)
+    == (@price * bearable < scaled_now * whole * @opening_price)
   lowest_price = (scaled_now * whole).mul_div(@opening_price, bearable, :ceiling)
   prove if lowest_price is some(lowest) {
     (lowest - 1) * bearable < scaled_now * whole * @opening_price <= lowest * bearable
@@ -135,20 +136,20 @@ fn Listing.is_thin(self, bills: TotalParts) -> Bool {
 // Returns the opening price, raised in step with the cost. It's rounded up only while it's behind
 // its supplies. Past that, the extra cent would come back in wages and be passed on again, as an
 // inflation with no cause. Always rounding down would stop an echo short of its shock.
-fn Listing.restored_price(self, bills: TotalParts) -> Price fails TooLarge {
-  proved require @scaled_opening_cost() > 0 and @scaled_excess(bills, @price) < 0
+fn Listing.restored_price(self, bill_parts: TotalParts) -> Price fails TooLarge {
+  proved require @scaled_opening_cost() > 0 and @scaled_excess(bill_parts, @price) < 0
 
   claim if succeeds {
-    @is_restored_by(bills, result)
+    @is_restored_by(bill_parts, result)
   } else {
-    @scaled_excess(bills, max_cents) < 0
-      and (@scaled_excess(bills, @price + 1) <= 0 or @is_behind_supplies(@price))
+    @scaled_excess(bill_parts, max_cents) < 0
+      and (@scaled_excess(bill_parts, @price + 1) <= 0 or @is_behind_supplies(@price))
   }
 
-  (scaled_now, scaled_opening) = @scaled_costs(bills)
+  (scaled_now, scaled_opening) = @scaled_costs(bill_parts)
   down = scaled_now.mul_div(@opening_price, scaled_opening, :floor) else fail TooLarge {}
   prove down >= @price
-  prove @scaled_excess(bills, down) <= 0
+  prove @scaled_excess(bill_parts, down) <= 0
 
   if not @lags_supplies(to_cents(down)) { return Int(down) }
   up = scaled_now.mul_div(@opening_price, scaled_opening, :ceiling) else fail TooLarge {}
@@ -167,13 +168,13 @@ pub spec fn changed_by(parts: Int, change: Change) -> Int {
 }
 
 // A unit's cost in cents: its supplies to the nearest, and its share of the bills rounded up.
-pub spec fn Listing.rounded_cost(self, bills: Int) -> Int {
-  @supply_cost.cents() + (bills * @opening_price + @usual_sales - 1) / @usual_sales
+pub spec fn Listing.rounded_cost(self, bill_cents: Int) -> Int {
+  @supply_cost.cents() + (bill_cents * @opening_price + @usual_sales - 1) / @usual_sales
 }
 
 // A unit's cost with nothing rounded, in parts of a cent and times `usual_sales`.
-pub spec fn Listing.scaled_cost(self, bills: Int) -> Int {
-  @supply_cost.parts * @usual_sales + bills * @opening_price
+pub spec fn Listing.scaled_cost(self, bill_parts: Int) -> Int {
+  @supply_cost.parts * @usual_sales + bill_parts * @opening_price
 }
 
 pub spec fn Listing.scaled_opening_cost(self) -> Int {
@@ -184,13 +185,13 @@ pub spec fn Listing.scaled_opening_cost(self) -> Int {
 }
 
 // The margin, (price - cost) / price, is less than `thin_below` of the opening one.
-pub spec fn Listing.has_thin_margin(self, bills: Int, price: Int) -> Bool {
+pub spec fn Listing.has_thin_margin(self, bill_parts: Int, price: Int) -> Bool {
   opaque
 
-  claim if result and price >= 0 { @scaled_excess(bills, price) < 0 }
+  claim if result and price >= 0 { @scaled_excess(bill_parts, price) < 0 }
 
   scale = @usual_sales * parts_per_cent
-  (price * scale - @scaled_cost(bills)) * @opening_price * whole
+  (price * scale - @scaled_cost(bill_parts)) * @opening_price * whole
     < (@opening_price * scale - @scaled_opening_cost()) * price * @thin_below.units
 }
 
@@ -201,41 +202,43 @@ pub spec fn Listing.is_behind_supplies(self, price: Int) -> Bool {
 
 // How many cents the price is above the one that would give the opening margin, times the scaled
 // opening cost.
-pub spec fn Listing.scaled_excess(self, bills: Int, price: Int) -> Int {
-  price * @scaled_opening_cost() - @scaled_cost(bills) * @opening_price
+pub spec fn Listing.scaled_excess(self, bill_parts: Int, price: Int) -> Int {
+  price * @scaled_opening_cost() - @scaled_cost(bill_parts) * @opening_price
 }
 
 // The margin is thin, and that isn't just from rounding down.
-pub spec fn Listing.needs_raise(self, bills: Int, price: Int) -> Bool {
-  @has_thin_margin(bills, price)
-    and (@scaled_excess(bills, price + 1) <= 0 or @is_behind_supplies(price))
+pub spec fn Listing.needs_raise(self, bill_parts: Int, price: Int) -> Bool {
+  @has_thin_margin(bill_parts, price)
+    and (@scaled_excess(bill_parts, price + 1) <= 0 or @is_behind_supplies(price))
 }
 
 // The price is within a cent of restoring the opening margin. It's rounded up if the cent below is
 // behind the supplies, and otherwise down.
-pub spec fn Listing.is_restored_by(self, bills: Int, price: Int) -> Bool {
-  excess = @scaled_excess(bills, price)
+pub spec fn Listing.is_restored_by(self, bill_parts: Int, price: Int) -> Bool {
+  excess = @scaled_excess(bill_parts, price)
   -@scaled_opening_cost() < excess < @scaled_opening_cost()
     and (excess <= 0 or @is_behind_supplies(price - 1))
     and (excess >= 0 or not @is_behind_supplies(price))
 }
 
 // On its shop's date, a good with a thin margin has it restored. Otherwise it keeps its price.
-pub spec fn Listing.is_reviewed_to(self, price: Int, week: Int, bills: Int) -> Bool {
+pub spec fn Listing.is_reviewed_to(self, price: Int, week: Int, bill_parts: Int) -> Bool {
   opaque
 
-  if @reviews.includes(week) and @has_thin_margin(bills, @price) and @scaled_opening_cost() > 0 {
-    @is_restored_by(bills, price)
+  if @reviews.includes(week)
+      and @has_thin_margin(bill_parts, @price)
+      and @scaled_opening_cost() > 0 {
+    @is_restored_by(bill_parts, price)
   } else {
     price == @price
   }
 }
 
 // Only the price may differ, and it's the one that this week's review gives.
-pub spec fn Listing.is_review_of(self, before: Listing, week: Int, bills: Int) -> Bool {
+pub spec fn Listing.is_review_of(self, before: Listing, week: Int, bill_parts: Int) -> Bool {
   opaque
 
-  self == Listing { ..before, price: @price } and before.is_reviewed_to(@price, week, bills)
+  self == Listing { ..before, price: @price } and before.is_reviewed_to(@price, week, bill_parts)
 }
 
 // Only the price and the cost of supplies may differ.
@@ -244,10 +247,10 @@ pub spec fn Listing.has_terms_of(self, other: Listing) -> Bool {
 }
 
 // With these bills, the good has the price and the cost that it opened with.
-pub spec fn Listing.is_at_rest(self, bills: Int) -> Bool {
+pub spec fn Listing.is_at_rest(self, bill_parts: Int) -> Bool {
   @price == @opening_price
     and @supply_cost.parts == @opening_supplies * parts_per_cent
-    and bills == @opening_bills * parts_per_cent
+    and bill_parts == @opening_bills * parts_per_cent
 }
 
 // The price is at most this percentage of the opening one.
@@ -261,53 +264,59 @@ pub spec fn Listing.has_supplies_a_cent_under(self, ceiling: Percent) -> Bool {
     <= @opening_price * @opening_supplies * parts_per_cent * ceiling.units
 }
 
-pub proof fn opening_margin_isnt_thin(listing: Listing, bills: Int) {
-  claim if listing.is_at_rest(bills) {
-    listing.scaled_excess(bills, listing.price) == 0
-      and not listing.has_thin_margin(bills, listing.price)
+pub proof fn opening_margin_isnt_thin(listing: Listing, bill_parts: Int) {
+  claim if listing.is_at_rest(bill_parts) {
+    listing.scaled_excess(bill_parts, listing.price) == 0
+      and not listing.has_thin_margin(bill_parts, listing.price)
   }
 }
 
-pub proof fn restoring_is_enough(listing: Listing, bills: Int, price: Int) {
-  require listing.has_thin_margin(bills, listing.price) and listing.is_restored_by(bills, price)
+pub proof fn restoring_is_enough(listing: Listing, bill_parts: Int, price: Int) {
+  require listing.has_thin_margin(bill_parts, listing.price)
+    and listing.is_restored_by(bill_parts, price)
 
-  claim price >= listing.price and not listing.needs_raise(bills, price)
-  claim price == listing.price or listing.needs_raise(bills, listing.price)
-  claim bills < 0 or (price + 1) * listing.usual_sales * parts_per_cent > listing.scaled_cost(bills)
+  claim price >= listing.price and not listing.needs_raise(bill_parts, price)
+  claim price == listing.price or listing.needs_raise(bill_parts, listing.price)
+  claim bill_parts < 0
+    or (price + 1) * listing.usual_sales * parts_per_cent > listing.scaled_cost(bill_parts)
 
-  claim if bills == 0 and listing.opening_bills == 0 {
+  claim if bill_parts == 0 and listing.opening_bills == 0 {
     listing.is_behind_supplies(price - 1) and not listing.is_behind_supplies(price)
   }
 }
 
 // A review gives a good that needs a raise all that it needs, and leaves any other alone.
-pub proof fn reviews_raise_as_needed(listing: Listing, price: Price, week: Int, bills: Int) {
-  require listing.is_reviewed_to(price, week, bills)
+pub proof fn reviews_raise_as_needed(listing: Listing, price: Price, week: Int, bill_parts: Int) {
+  require listing.is_reviewed_to(price, week, bill_parts)
 
   spec after = Listing { ..listing, price }
 
-  claim price == listing.price or listing.needs_raise(bills, listing.price)
+  claim price == listing.price or listing.needs_raise(bill_parts, listing.price)
   claim if listing.reviews.includes(week)
-      and (listing.scaled_opening_cost() > 0 or listing.scaled_cost(bills) == 0) {
-    not after.needs_raise(bills, price)
+      and (listing.scaled_opening_cost() > 0 or listing.scaled_cost(bill_parts) == 0) {
+    not after.needs_raise(bill_parts, price)
   }
 
   if listing.reviews.includes(week)
-      and listing.has_thin_margin(bills, listing.price)
+      and listing.has_thin_margin(bill_parts, listing.price)
       and listing.scaled_opening_cost() > 0 {
-    restoring_is_enough(listing, bills, price)
+    restoring_is_enough(listing, bill_parts, price)
   }
 }
 
-pub proof fn cheaper_supplies_need_no_raise(before: Listing, after: Listing, bills: Int) {
+pub proof fn cheaper_supplies_need_no_raise(before: Listing, after: Listing, bill_parts: Int) {
   require after == Listing { ..before, supply_cost: after.supply_cost }
   require after.supply_cost.parts <= before.supply_cost.parts
 
-  claim if after.needs_raise(bills, after.price) { before.needs_raise(bills, before.price) }
+  claim if after.needs_raise(bill_parts, after.price) {
+    before.needs_raise(bill_parts, before.price)
+  }
 
-  prove after.scaled_cost(bills) <= before.scaled_cost(bills)
+  prove after.scaled_cost(bill_parts) <= before.scaled_cost(bill_parts)
   prove after.scaled_opening_cost() == before.scaled_opening_cost()
-  prove if after.has_thin_margin(bills, after.price) { before.has_thin_margin(bills, before.price) }
+  prove if after.has_thin_margin(bill_parts, after.price) {
+    before.has_thin_margin(bill_parts, before.price)
+  }
 }
 
 fn divide_up(amount: i128, divisor: Price) -> i128 {

@@ -18,10 +18,10 @@ test "a unit carries its share of the shop's bills, rounded up" {
   expect bread.reported_cost(30_001) == 801
 }
 
-// The shop's bills are in cents, and it has a review in week 2.
-fn reviewed(listing: Listing, supplies: Cents, bills: Cents = 30_000, week: Int = 2) -> Price {
+// The shop has a review in week 2.
+fn reviewed(listing: Listing, supplies: Cents, bill_cents: Cents = 30_000, week: Int = 2) -> Price {
   shocked = Listing { ..listing, supply_cost: Unrounded.new(supplies) }
-  shocked.reviewed_price(week, bills * parts_per_cent)
+  shocked.reviewed_price(week, bill_cents * parts_per_cent)
 }
 
 test "a margin that's just at the limit isn't thin" { expect reviewed(bread, 550) == 1000 }
@@ -31,16 +31,16 @@ test "a price that's behind its supplies is put back, to the next whole cent" {
 }
 
 test "a price that wages take past its supplies is rounded down" {
-  expect reviewed(bread, 500, bills: 35_100) == 1063
+  expect reviewed(bread, 500, bill_cents: 35_100) == 1063
 }
 
 test "a fraction of a cent in the cost can make a margin thin" {
-  expect reviewed(bread, 550, bills: 30_001) == 1063
+  expect reviewed(bread, 550, bill_cents: 30_001) == 1063
 }
 
 test "even a loss waits for the review date" { expect reviewed(bread, 1700, week: 3) == 1000 }
 
-test "a fall in costs leaves the price alone" { expect reviewed(bread, 1, bills: 0) == 1000 }
+test "a fall in costs leaves the price alone" { expect reviewed(bread, 1, bill_cents: 0) == 1000 }
 
 test "a good that opened at cost is repriced when it would make a loss" {
   at_cost = Listing { ..bread, opening_supplies: 700 }
@@ -60,8 +60,8 @@ test "margins are compared exactly, even with the largest amounts" {
     price: half,
   }
 
-  expect reviewed(dear, 1, bills: half) == half
-  expect reviewed(dear, 2, bills: half) == half + 2
+  expect reviewed(dear, 1, bill_cents: half) == half
+  expect reviewed(dear, 2, bill_cents: half) == half + 2
 }
 
 test "a shock changes the cost of supplies, to the nearest cent" {
