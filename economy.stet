@@ -10,7 +10,8 @@ import ./ledger { Ledger, charges_current_prices, reports_every_contract, report
 import ./market { Market, Shock, UnknownGood, raises_no_cost }
 import ./rules/amounts { TooLarge, max_cents, whole }
 import ./rules/contracts {
-  InForce, ShopBillParts, bills_in_cents, bills_in_parts, opening_bills_in_cents, weekly_bills,
+  InForce, are_unraised, bills_in_cents, bills_in_parts, opening_bills_in_cents,
+  unraised_bills_are_whole, weekly_bills,
 }
 import ./rules/parties { Party, Totals }
 import ./rules/price_index { Figure, Level, PriceIndex, opening_level }
@@ -87,11 +88,9 @@ fn open(scenario: Scenario) -> Economy fails BadScenario | TooLarge {
     bills_in_cents(party, contracts) == scenario.bills_in_cents(party)
   }
 
-  market = Market.open(scenario.shops, weekly_bills(contracts))
-  proof unraised_bills_are_whole(contracts)
+  market = Market.open(scenario.shops, contracts)
   prove every _, listing in market.goods {
-    bill_parts = bills_in_parts(listing.shop, contracts)
-    listing.is_at_rest(bill_parts) and not listing.needs_raise(bill_parts, listing.price)
+    not listing.needs_raise(bills_in_parts(listing.shop, contracts), listing.price)
   } by {
     opening_margin_isnt_thin(listing, bills_in_parts(listing.shop, contracts))
   }
@@ -183,10 +182,9 @@ fn Economy.run_week(edit self, shocks: [Shock]) -> Week fails UnknownGood | TooL
     market.shock(shock)
   }
 
-  bill_parts = ShopBillParts.new(@contracts)
-  market.review(number, bill_parts)
+  market.review(number, @contracts)
   prove market.reprices_thin_margins(@market, number, @contracts)
-  prove if is_quiet { market.is_at_rest(bill_parts) }
+  prove if is_quiet { market.is_at_rest(@contracts) }
 
   prove if is_quiet and @has_room() {
     max(market.basket(@households), market.opening_basket(@households)) <= max_cents
@@ -228,7 +226,10 @@ fn Economy.run_week(edit self, shocks: [Shock]) -> Week fails UnknownGood | TooL
 }
 
 fn goods_this_week(market: Market, bill_cents: Totals) -> List<GoodWeek> fails TooLarge {
-  claim if market.opens_with(bill_cents) { succeeds }
+  claim succeeds == every _, listing in market.goods {
+    listing.rounded_cost(bill_cents.of(:shop(listing.shop))) <= max_cents
+  }
+
   claim if succeeds {
     every good in result { market.goods.get(good.name)?.price == good.price }
   }
@@ -339,13 +340,9 @@ spec fn Economy.adjusts_on_schedule(self, before: Economy, week: Week) -> Bool {
 // Every price, cost and index figure is what it was at the opening.
 spec fn Economy.is_at_rest(self) -> Bool {
   @index.history().all(level => level == opening_level)
-    and @contracts.all(
-      contract => contract.level == opening_level
-        and contract.unrounded.parts == contract.terms.amount * parts_per_cent
-    )
-    and every _, listing in @market.goods {
-      listing.is_at_rest(bills_in_parts(listing.shop, @contracts))
-    }
+    and @contracts.all(contract => contract.level == opening_level)
+    and are_unraised(@contracts)
+    and @market.is_at_rest(@contracts)
 }
 
 // Nothing more will be passed on. No price needs raising, and no level that prices have reached,

@@ -1,8 +1,10 @@
 // All the goods on sale, in every shop.
 
 import ./rules/amounts { Price, TooLarge, max_cents, to_cents, whole }
-import ./rules/contracts { InForce, ShopBillParts, bills_in_parts }
-import ./rules/parties { Totals }
+import ./rules/contracts {
+  InForce, ShopBillParts, are_unraised, bills_in_cents, bills_in_parts, unraised_bills_are_whole,
+  weekly_bills,
+}
 import ./rules/price_index { Level, level_of, opening_level }
 import ./rules/pricing { Change, Listing, changed_by, unit_cost }
 import ./rules/shopping { Line }
@@ -24,31 +26,35 @@ pub data UnknownGood { good: Text }
 // The goods by name, in the scenario's order.
 pub data Market { goods: Map<Text, Listing> }
 
-pub fn Market.open(shops: [Shop], bill_cents: Totals) -> Market fails BadScenario | TooLarge {
-  proved require has_no_repeats(goods_sold_by(shops))
+pub fn Market.open(shops: [Shop], contracts: [InForce]) -> Market fails BadScenario | TooLarge {
+  proved require has_no_repeats(goods_sold_by(shops)) and are_unraised(contracts)
 
-  claim if succeeds { result.opens_with(bill_cents) }
+  claim if succeeds { result.is_at_rest(contracts) }
   claim if succeeds { result.sells_just(shops) }
   claim if fails BadScenario(problem) {
     problem is :priced_below_cost(name, cost) and any shop in shops {
       any good in shop.goods {
         good.name == name
           and cost > good.price
-          and cost == shop.cost_of(good, bill_cents.of(:shop(shop.name)))
+          and cost == shop.cost_of(good, bills_in_cents(:shop(shop.name), contracts))
       }
     }
   }
 
+  bill_cents = weekly_bills(contracts)
+  proof unraised_bills_are_whole(contracts)
   var goods = Map<Text, Listing>()
   for at, shop in shops {
     invariant goods.keys() == goods_sold_by(shops[..at])
     invariant every done in shops[..at] { lists(goods, done, done.goods) }
+    invariant Market { goods }.is_at_rest(contracts)
 
     opening_bills = bill_cents.of(:shop(shop.name))
     for line, good in shop.goods {
       invariant goods.keys() == goods_sold_by(shops[..at]) + names_of(shop.goods[..line])
       invariant every done in shops[..at] { lists(goods, done, done.goods) }
       invariant lists(goods, shop, shop.goods[..line])
+      invariant Market { goods }.is_at_rest(contracts)
 
       // The names so far are the start of a list with no repeats, so this one replaces none of
       // them.
@@ -99,17 +105,25 @@ pub fn Market.shock(edit self, shock: Shock) fails UnknownGood | TooLarge {
 }
 
 // Has each shop whose date it is reprice the goods whose margins have worn thin.
-pub fn Market.review(edit self, week: Int, bill_parts: ShopBillParts) fails TooLarge {
+pub fn Market.review(edit self, week: Int, contracts: [InForce]) fails TooLarge {
   claim if succeeds { @reprices_on_schedule(old self, week) }
-  claim if (old self).is_at_rest(bill_parts) { succeeds and @is_at_rest(bill_parts) }
+  claim if (old self).is_at_rest(contracts) {
+    if succeeds {
+      @is_at_rest(contracts)
+    } else {
+      contracts.sum(contract => contract.amount()) > max_cents
+    }
+  }
+
   claim if succeeds { @goods.keys() == (old @goods).keys() }
   claim if succeeds {
     every name, listing in @goods {
       (old @goods).get(name) is some(was)
-        and listing.is_review_of(was, week, bill_parts.of(was.shop))
+        and listing.is_review_of(was, week, bills_in_parts(was.shop, contracts))
     }
   }
 
+  bill_parts = ShopBillParts.new(contracts)
   for _, edit listing in @goods {
     spec was = listing
     listing.price = listing.reviewed_price(week, bill_parts.of(listing.shop))
@@ -223,15 +237,9 @@ pub spec fn Market.opening_price_of(self, list: [Need]) -> Int {
   list.sum(need => need.quantity * (@goods.get(need.good)?.opening_price else 0))
 }
 
-// Every good has the price and the supplies that it opened with, and these were its shop's bills.
-pub spec fn Market.opens_with(self, bill_cents: Totals) -> Bool {
-  every _, listing in @goods {
-    listing.is_at_rest(bill_cents.of(:shop(listing.shop)) * parts_per_cent)
-  }
-}
-
-pub spec fn Market.is_at_rest(self, bill_parts: ShopBillParts) -> Bool {
-  every _, listing in @goods { listing.is_at_rest(bill_parts.of(listing.shop)) }
+// Every good has the price and the supplies that it opened with, and its shop has the same bills.
+pub spec fn Market.is_at_rest(self, contracts: [InForce]) -> Bool {
+  every _, listing in @goods { listing.is_at_rest(bills_in_parts(listing.shop, contracts)) }
 }
 
 // A price can only rise, and only on one of its shop's dates.

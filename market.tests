@@ -2,33 +2,23 @@ import ./rules/amounts { Cents }
 import ./rules/contracts { Contract }
 import ./sample { small_town }
 
-fn bakery_pays(wage: Size) -> Totals {
-  var bills = Totals.new()
-  bills.add(:shop("bakery"), wage)
-  bills
+fn wage_of(amount: Cents) -> List<InForce> {
+  [InForce.new(Contract { ..small_town().contracts[0], amount })]
 }
 
-fn review_with_wage(edit market: Market, amount: Cents) {
-  wage = InForce.new(Contract { ..small_town().contracts[0], amount })
-  market.review(2, ShopBillParts.new([wage]))
-}
-
-fn opening_market() -> Market { Market.open(small_town().shops, bakery_pays(10_000)) }
+fn opening_market() -> Market { Market.open(small_town().shops, wage_of(10_000)) }
 
 fn Market.prices(self) -> List<Int> { @goods.values().map(listing => Int(listing.price)) }
 
 test "a good may open at its cost, but not below it" {
-  expect Market.open(small_town().shops, bakery_pays(16_667)).prices() == [1000, 2000]
-  expect Market.open(small_town().shops, bakery_pays(16_668)) fails :priced_below_cost(
-    "bread",
-    1001,
-  )
+  expect Market.open(small_town().shops, wage_of(16_667)).prices() == [1000, 2000]
+  expect Market.open(small_town().shops, wage_of(16_668)) fails :priced_below_cost("bread", 1001)
 }
 
 test "a shock to one good moves its price alone, and the index by its weight" {
   var market = opening_market()
   market.shock(:one_good("cake", 48))
-  review_with_wage(edit market, 10_000)
+  market.review(2, wage_of(10_000))
   expect market.prices() == [1000, 2601]
   expect market.level(small_town().households) == 110.02
 }
@@ -36,13 +26,13 @@ test "a shock to one good moves its price alone, and the index by its weight" {
 test "a shock to all goods moves every price" {
   var market = opening_market()
   market.shock(:all_goods(48))
-  review_with_wage(edit market, 10_000)
+  market.review(2, wage_of(10_000))
   expect market.prices() == [1301, 2601]
 }
 
 test "a higher wage is passed on to every good in the shop" {
   var market = opening_market()
-  review_with_wage(edit market, 12_000)
+  market.review(2, wage_of(12_000))
   expect market.prices() == [1074, 2149]
 }
 

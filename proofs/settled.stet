@@ -100,14 +100,3 @@ proof fn room_stays(before: Economy, after: Market) {
   prove after.basket(before.households) == before.market.basket(before.households)
   prove after.opening_basket(before.households) == after.basket(before.households)
 }
-
-// Until a contract is raised, it has no fraction of a cent to round.
-proof fn unraised_bills_are_whole(contracts: [InForce]) {
-  claim if contracts.all(
-    contract => contract.unrounded.parts == contract.terms.amount * parts_per_cent
-  ) {
-    every shop: Text {
-      bills_in_parts(shop, contracts) == bills_in_cents(:shop(shop), contracts) * parts_per_cent
-    }
-  }
-}

@@ -233,3 +233,17 @@ pub spec fn opening_bills_in_cents(shop: Str, contracts: [InForce]) -> Int {
     0
   })
 }
+
+// Every weekly amount is exactly what it was at the opening.
+pub spec fn are_unraised(contracts: [InForce]) -> Bool {
+  contracts.all(contract => contract.unrounded.parts == contract.terms.amount * parts_per_cent)
+}
+
+// Until a contract is raised, it has no fraction of a cent to round.
+pub proof fn unraised_bills_are_whole(contracts: [InForce]) {
+  claim if are_unraised(contracts) {
+    every shop: Text {
+      bills_in_parts(shop, contracts) == bills_in_cents(:shop(shop), contracts) * parts_per_cent
+    }
+  }
+}
