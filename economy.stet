@@ -208,7 +208,7 @@ fn Economy.run_week(edit self, shocks: [Shock]) -> Week fails UnknownGood | TooL
   proof unraised_bills_are_whole(contracts)
   bill_cents = weekly_bills(contracts)
   goods = goods_this_week(market, bill_cents)
-  closing = @ledger.close_week(number, published, contracts, @households, market)
+  closing = @ledger.close_week(number, published, contracts, bill_cents, @households, market)
 
   // Nothing can fail from here on, so a week takes effect either in full or not at all.
   @market = market

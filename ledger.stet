@@ -10,7 +10,7 @@ import ./rules/allowance {
   Flow, are_weekly, flows_by_household, flows_of, weekly_flows_are_ignored,
 }
 import ./rules/amounts { TooLarge, max_cents }
-import ./rules/contracts { Contract, InForce, bills_in_cents, weekly_bills }
+import ./rules/contracts { Contract, InForce, bills_in_cents }
 import ./rules/parties { Party, Totals }
 import ./rules/payments {
   Bill, Payment, Settlement, paid_by, paid_to, pays_in_turn, puts_first_bills_first, settle,
@@ -54,10 +54,12 @@ pub fn Ledger.close_week(
   number: Size,
   published: Figure,
   contracts: [InForce],
+  bill_cents: Totals,
   households: [Household],
   market: Market,
 ) -> Closing fails TooLarge {
   proved require @accounts.size == contracts.size and has_distinct_names(households)
+  proved require every party: Party { bill_cents.of(party) == bills_in_cents(party, contracts) }
   proved require market.stocks(households)
 
   claim if @has_room_for(contracts, households, market) { succeeds }
@@ -96,8 +98,7 @@ pub fn Ledger.close_week(
   accounts = accounts_after(number, contracts, @accounts, settlement.payments)
   counted = counted_incomes(contracts, accounts)
   flows = flows_by_household(number, published, contracts, accounts)
-  weeks =
-    live_weeks(households, @savings, counted, weekly_bills(contracts), settlement, flows, market)
+  weeks = live_weeks(households, @savings, counted, bill_cents, settlement, flows, market)
   prove every week in weeks {
     makes_its_money_last(week, flows_of(week.name, number, published, contracts, accounts))
   } by {
