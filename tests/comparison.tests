@@ -8,10 +8,10 @@ import ./generators { Scale, draw, draw_percent, draw_shocks, draw_town }
 import ./model { Model, limit }
 
 // The library and the model, running the same town side by side.
-pub data Trial { economy: Economy, model: Model, opening: Model }
+type Trial { economy: Economy, model: Model, opening: Model }
 
 // Returns none if the model expects the town to be refused, and it is.
-pub fn Trial.open(town: Scenario) -> Trial? {
+fn Trial.open(town: Scenario) -> Trial? {
   opening = Model.new(town)
   if town.shops.any(shop => shop.goods.any(good => opening.cost(shop, good) > good.price)) {
     expect Economy.new(town) fails :priced_below_cost(_, _)

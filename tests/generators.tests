@@ -50,7 +50,7 @@ pub table Scale | times: Int {
   near_limit    | 30_000_000_000  // A few weeks' savings or debts can reach a trillion pesos.
 }
 
-// Households often run short, at any scale.
+// Households often run short, at any scale. Some of these towns are refused at the opening.
 pub fn draw_town(scale: Scale = :cents) -> Scenario {
   times = scale.times
   var shops = shop_names.map(name => Shop {
@@ -96,6 +96,26 @@ pub fn draw_town(scale: Scale = :cents) -> Scenario {
   Scenario { households, shops, contracts, index }
 }
 
+// Draws again until no good opens below its cost. Only a town near the limit has any other reason
+// to be refused.
+pub fn draw_town_that_opens(scale: Scale) -> Scenario {
+  loop {
+    town = draw_town(scale)
+    if town.shops.all(shop => covers_its_costs(shop, town)) { return town }
+  }
+}
+
+fn covers_its_costs(shop: Shop, town: Scenario) -> Bool {
+  bill_cents = i128(bill_cents_of(shop, town.contracts))
+  shop.goods.all(
+    good => bill_cents * good.price <= i128(good.price - good.supply_cost) * shop.usual_sales
+  )
+}
+
+fn bill_cents_of(shop: Shop, contracts: [Contract]) -> Int {
+  contracts.filter(bill => bill.payer == :shop(shop.name)).sum(bill => bill.amount)
+}
+
 pub fn draw_shocks() -> List<Shock> {
   change = Percent.units(draw(-3000, 6000))
   match draw(0, 7) {
@@ -118,11 +138,11 @@ pub fn draw_echoing_town(scale: Scale) -> Scenario {
   }
 
   for edit shop in town.shops {
-    bills = town.contracts.filter(bill => bill.payer == :shop(shop.name)).sum(bill => bill.amount)
-    shop.usual_sales = max(bills + bills / 10 + draw(0, 1), 1)
+    bill_cents = bill_cents_of(shop, town.contracts)
+    shop.usual_sales = max(bill_cents + bill_cents / 10 + draw(0, 1), 1)
     if draw(0, 3) < 3 { shop.thin_below = 100 }
     for edit good in shop.goods {
-      good.supply_cost = draw(0, good.price * (shop.usual_sales - bills) / shop.usual_sales)
+      good.supply_cost = draw(0, good.price * (shop.usual_sales - bill_cents) / shop.usual_sales)
     }
   }
 

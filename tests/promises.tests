@@ -6,8 +6,9 @@ import /rules/amounts { Percent }
 import /rules/calendar { Calendar }
 import /rules/parties { Party }
 import /week { Week }
-import ./comparison { Trial }
-import ./generators { draw, draw_echoing_town, draw_shocks, draw_tight_budget, draw_town }
+import ./generators {
+  draw, draw_echoing_town, draw_shocks, draw_tight_budget, draw_town, draw_town_that_opens,
+}
 import ./model { is_date, last_week_seen, never_runs_out, opening_build_up }
 
 // The model rounds as the library does, so these floats say what no rounding at all would give.
@@ -48,11 +49,11 @@ test "years of small shocks and raises leave every amount within a cent of the e
 
 test "if no raise is above inflation, doubling supplies never more than doubles prices" (_run: u8) {
   set_time_limit(120s)
-  var town = draw_town(each(:cents, :pesos))
+  var town = draw_town_that_opens(each(:cents, :pesos))
   for edit contract in town.contracts { contract.indexation = min(contract.indexation, 100) }
-  var trial = Trial.open(town) else return
-  _ = trial.economy.step([:all_goods(100)])
-  for _ in 0..156 { expect trial.economy.step([]).actual_level <= 200 }
+  var economy = Economy.new(town)
+  _ = economy.step([:all_goods(100)])
+  for _ in 0..156 { expect economy.step([]).actual_level <= 200 }
 }
 
 test "one rise in all supplies never takes the index more than a cent's worth past it" (_run: u8) {
@@ -88,8 +89,8 @@ test "a shop that pays no contracts passes on just the shock, to the next cent" 
 test "paydays never move a price, the index or a weekly amount, or change what's earned" (
   _run: u8,
 ) {
-  var town = draw_town(each(:cents, :pesos))
-  var trial = Trial.open(town) else return
+  var town = draw_town_that_opens(each(:cents, :pesos))
+  var economy = Economy.new(town)
   openings = town.contracts.map(contract => opening_build_up(contract))
   for edit contract in town.contracts {
     contract.paydays = Calendar { first_week: 1, every_weeks: 1 }
@@ -99,7 +100,7 @@ test "paydays never move a price, the index or a weekly amount, or change what's
   var weekly = Economy.new(town), extra = town.contracts.map(_ => 0)
   for _ in 0..24 {
     shocks = draw_shocks()
-    (week, plain) = (trial.economy.step(shocks), weekly.step(shocks))
+    (week, plain) = (economy.step(shocks), weekly.step(shocks))
     expect Week { ..week, contracts: plain.contracts, households: plain.households } == plain
     for at, contract in week.contracts {
       same = plain.contracts[at]
@@ -132,17 +133,17 @@ test "a trigger delays a fully indexed raise, and then loses none of it" (_run: 
 
 // The model shares the ticket's formula, so this asks only for what the allowance is there for.
 test "with no surprises, a household that shopped can pay its bills until its paydays" (_run: u8) {
-  var town = draw_town(each(:cents, :pesos))
+  var town = draw_town_that_opens(each(:cents, :pesos))
 
   // Another household may pay late, or too late in the week, which would be a surprise.
   town.contracts.retain(
     contract => contract.payer is not :household(_) or contract.payee is not :household(_)
   )
 
-  var trial = Trial.open(town) else return
+  var economy = Economy.new(town)
   var shopped = town.households.map(_ => false)
   for _ in 0..60 {
-    for at, week in trial.economy.step([]).households {
+    for at, week in economy.step([]).households {
       party: Party = :household(week.name)
       looks_ahead = town.contracts.any(
         contract => contract.paydays.every_weeks > 1 and [contract.payer, contract.payee].has(party)
@@ -203,14 +204,14 @@ fn net_dues(party: Party, weeks: [Week], now: Int, last_week: Int) -> List<i128>
 // town with no shock. From then on it's the real one.
 test "a household plans for just what will fall due if nothing more is published" (_run: u8) {
   set_time_limit(120s)
-  var town = draw_town(each(:cents, :pesos))
+  var town = draw_town_that_opens(each(:cents, :pesos))
   town.index.surveys = Calendar { first_week: draw(1, 8), every_weeks: 1000 }
   for edit contract in town.contracts { contract.adjustments.every_weeks = draw(1, 20) }
-  var trial = Trial.open(town) else return
-  var calm = Economy.new(town), weeks = List<Week>(), calm_weeks = List<Week>()
+  var economy = Economy.new(town), calm = Economy.new(town)
+  var weeks = List<Week>(), calm_weeks = List<Week>()
   rise = Percent.units(draw(1, 20_000))
   for number in 1..=20 + 52 {
-    weeks.push(trial.economy.step([:all_goods(if number == 1 { rise } else { 0 })]))
+    weeks.push(economy.step([:all_goods(if number == 1 { rise } else { 0 })]))
     calm_weeks.push(calm.step([]))
   }
 
