@@ -13,7 +13,9 @@ type Trial { economy: Economy, model: Model, opening: Model }
 // Returns none if the model expects the town to be refused, and it is.
 fn Trial.open(town: Scenario) -> Trial? {
   opening = Model.new(town)
-  if town.shops.any(shop => shop.goods.any(good => opening.cost(shop, good) > good.price)) {
+  if town.shops.any(
+    shop => shop.goods.any(good => opening.reported_cost(shop, good) > good.price)
+  ) {
     expect Economy.new(town) fails :priced_below_cost(_, _)
     return none
   }
@@ -54,7 +56,7 @@ test "a town goes on after a refused week as if it had never been tried" (_run: 
 
     // Two of these take even a fraction of a cent past the limit.
     huge: Shock = :all_goods(90_000_000_000_000_000)
-    has_supplies = trial.model.supply_costs.any((_, cost) => cost > 0)
+    has_supplies = trial.model.supply_parts.any((_, parts) => parts > 0)
     refusal = trial.step([huge, huge])
     expect (refusal == :too_large) == has_supplies
   }
@@ -80,7 +82,7 @@ test "a hyperinflation is refused in just the week that passes the limit" (_run:
   }
 
   var trial = Trial.open(town) else return
-  if trial.model.supply_costs.all((_, cost) => cost == 0) { return }
+  if trial.model.supply_parts.all((_, parts) => parts == 0) { return }
 
   // At 50% a week, even a cent passes the limit within 80 weeks.
   spiral: Shock = :all_goods(Percent.units(draw(5000, 9000)))

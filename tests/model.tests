@@ -32,30 +32,32 @@ fn nearest(amount: i128, divisor: i128) -> i128 { (2 * amount + divisor) / (2 * 
 // README.md's limit is a trillion pesos, for any amount or total.
 pub const limit = 1_000_000_000_000 * 100
 
-fn counted(amount: i128) -> Int fails BadWeek {
+fn within_limit(amount: i128) -> Int fails BadWeek {
   if amount > limit { fail :too_large }
   Int(amount)
 }
 
-// Supplies and contracts are kept in ten-thousandths of a cent.
-fn in_cents(parts: i128) -> Int fails BadWeek { counted(nearest(parts, 10_000)) }
+// Supplies and weekly amounts are kept in parts, which are ten-thousandths of a cent.
+fn in_cents(parts: i128) -> Int fails BadWeek { within_limit(nearest(parts, 10_000)) }
 
-fn counted_parts(parts: i128) -> Int fails BadWeek {
+fn parts_within_limit(parts: i128) -> Int fails BadWeek {
   _ = in_cents(parts)
   Int(parts)
 }
 
-pub data Survey { week: Int, level: Int }
+data Survey { week: Int, level: Int }
 
-pub data Model {
+// Money is in cents unless its name says parts, and levels are in hundredths of a point. The lists
+// from `weekly_parts` to `uncounted` have an item for each contract.
+pub type Model {
   town: Scenario,
   week: Int = 0,
-  supply_costs: Map<Text, Int> = Map(),
+  pub readonly supply_parts: Map<Text, Int> = Map(),
   prices: Map<Text, Int> = Map(),
   cash: Map<Party, Int> = Map(),
-  amounts: List<Int>,
+  weekly_parts: List<Int>,
   levels_used: List<Int>,
-  built_up: List<Int>,
+  pub readonly built_up: List<Int>,
   arrears: List<Int>,
   uncounted: List<Int>,
   published: Survey = Survey { week: 0, level: 10_000 },
@@ -69,7 +71,7 @@ pub fn opening_build_up(contract: Contract) -> Int {
 pub fn Model.new(town: Scenario) -> Model {
   var model = Model {
     town,
-    amounts: town.contracts.map(contract => contract.amount * 10_000),
+    weekly_parts: town.contracts.map(contract => contract.amount * 10_000),
     levels_used: town.contracts.map(_ => 10_000),
     built_up: town.contracts.map(contract => opening_build_up(contract)),
     arrears: town.contracts.map(_ => 0),
@@ -77,7 +79,7 @@ pub fn Model.new(town: Scenario) -> Model {
   }
 
   for good in town.shops.flat_map(shop => shop.goods) {
-    model.supply_costs[good.name] = good.supply_cost * 10_000
+    model.supply_parts[good.name] = good.supply_cost * 10_000
     model.prices[good.name] = good.price
   }
 
@@ -85,19 +87,19 @@ pub fn Model.new(town: Scenario) -> Model {
   model
 }
 
-fn Model.bills(self, party: Party) -> Int {
+fn Model.bill_cents(self, party: Party) -> Int {
   var total = 0
   for at, contract in @town.contracts {
-    if contract.payer == party { total += in_cents(@amounts[at]) }
+    if contract.payer == party { total += in_cents(@weekly_parts[at]) }
   }
 
-  counted(total)
+  within_limit(total)
 }
 
-pub fn Model.cost(self, shop: Shop, good: Good) -> Int {
-  bills = i128(@bills(:shop(shop.name)))
-  overhead = (bills * good.price + shop.usual_sales - 1) / shop.usual_sales
-  counted(overhead + in_cents(@supply_costs[good.name]))
+pub fn Model.reported_cost(self, shop: Shop, good: Good) -> Int {
+  bill_cents = i128(@bill_cents(:shop(shop.name)))
+  overhead = (bill_cents * good.price + shop.usual_sales - 1) / shop.usual_sales
+  within_limit(overhead + in_cents(@supply_parts[good.name]))
 }
 
 fn Model.list_price(self, household: Household) -> Int {
@@ -105,7 +107,7 @@ fn Model.list_price(self, household: Household) -> Int {
 }
 
 fn Model.basket(self) -> Int {
-  counted(@town.households.sum(household => @list_price(household)))
+  within_limit(@town.households.sum(household => @list_price(household)))
 }
 
 fn Model.shock(edit self, shock: Shock) {
@@ -116,8 +118,8 @@ fn Model.shock(edit self, shock: Shock) {
       :one_good(good, change) => if good == name { change.units } else { 0 }
     }
 
-    scaled = (i128(change) + 10_000) * @supply_costs[name]
-    @supply_costs[name] = counted_parts(nearest(scaled, 10_000))
+    scaled = (i128(change) + 10_000) * @supply_parts[name]
+    @supply_parts[name] = parts_within_limit(nearest(scaled, 10_000))
   }
 }
 
@@ -131,11 +133,11 @@ fn quotient(amount: Integer, divisor: Integer, rounding: Round) -> i128 {
   amount.div_rounded(divisor, rounding)?.to_i128() else panic("it's well within 128 bits")
 }
 
-// A unit's cost with nothing rounded, in ten-thousandths of a cent and times the usual sales.
-fn Model.unrounded_cost(self, shop: Shop, good: Good) -> i128 {
-  var cost = i128(@supply_costs[good.name]) * shop.usual_sales
+// A unit's cost with nothing rounded, in parts and times the usual sales.
+fn Model.scaled_cost(self, shop: Shop, good: Good) -> i128 {
+  var cost = i128(@supply_parts[good.name]) * shop.usual_sales
   for at, contract in @town.contracts {
-    if contract.payer == :shop(shop.name) { cost += i128(@amounts[at]) * good.price }
+    if contract.payer == :shop(shop.name) { cost += i128(@weekly_parts[at]) * good.price }
   }
 
   cost
@@ -144,32 +146,32 @@ fn Model.unrounded_cost(self, shop: Shop, good: Good) -> i128 {
 fn Model.reprice(edit self, opening: Model) {
   for shop in opening.town.shops {
     if not is_date(shop.reviews, @week) { continue }
-    cent = i128(shop.usual_sales) * 10_000
+    scaled_cent = i128(shop.usual_sales) * 10_000
     for good in shop.goods {
       price = @prices[good.name]
-      (cost, opening_cost) = (@unrounded_cost(shop, good), opening.unrounded_cost(shop, good))
+      (scaled_now, scaled_opening) = (@scaled_cost(shop, good), opening.scaled_cost(shop, good))
 
       // A margin is (price - cost) / price, and this comparison of two margins is multiplied out.
-      margin = product([price * cent - cost, good.price * 10_000])
-      least = product([good.price * cent - opening_cost, price * shop.thin_below.units])
+      margin = product([price * scaled_cent - scaled_now, good.price * 10_000])
+      least = product([good.price * scaled_cent - scaled_opening, price * shop.thin_below.units])
       if margin.compare(least) >= 0 { continue }
 
       // Of the two cents around the exact price, take the nearer to the one that the supplies alone
       // would give.
-      exact = product([cost, good.price])
-      down = quotient(exact, product([opening_cost]), :floor)
-      up = quotient(exact, product([opening_cost]), :ceiling)
+      exact = product([scaled_now, good.price])
+      down = quotient(exact, product([scaled_opening]), :floor)
+      up = quotient(exact, product([scaled_opening]), :ceiling)
       by_supplies = if good.supply_cost == 0 {
         0
       } else {
         quotient(
-          product([@supply_costs[good.name], good.price]),
+          product([@supply_parts[good.name], good.price]),
           product([good.supply_cost * 10_000]),
           :ceiling,
         )
       }
 
-      @prices[good.name] = counted(by_supplies.clamp(down, up))
+      @prices[good.name] = within_limit(by_supplies.clamp(down, up))
     }
   }
 }
@@ -182,24 +184,24 @@ fn Model.publish(edit self, level: Int) {
 }
 
 // What an adjustment by the published figure makes of a contract, or none if its trigger holds it.
-fn Model.raised(self, at: Int) -> i128? {
+fn Model.raised_parts(self, at: Int) -> i128? {
   (contract, used) = (@town.contracts[at], @levels_used[at])
   if i128(@published.level) * 10_000 / used - 10_000 < contract.trigger.units { return none }
-  caught_up = nearest(i128(@amounts[at]) * @published.level, used)
-  nearest((caught_up - @amounts[at]) * contract.indexation.units, 10_000) + @amounts[at]
+  caught_up = nearest(i128(@weekly_parts[at]) * @published.level, used)
+  nearest((caught_up - @weekly_parts[at]) * contract.indexation.units, 10_000) + @weekly_parts[at]
 }
 
 fn Model.adjust(edit self) {
   for at, contract in copy @town.contracts {
     if not is_date(contract.adjustments, @week) { continue }
-    @amounts[at] = counted_parts(@raised(at) else continue)
+    @weekly_parts[at] = parts_within_limit(@raised_parts(at) else continue)
     @levels_used[at] = @published.level
   }
 }
 
 fn Model.build_up(edit self) {
   for at, contract in copy @town.contracts {
-    @built_up[at] = counted(@built_up[at] + in_cents(@amounts[at]))
+    @built_up[at] = within_limit(@built_up[at] + in_cents(@weekly_parts[at]))
     if is_date(contract.paydays, @week) {
       (@arrears[at], @built_up[at]) = (@arrears[at] + @built_up[at], 0)
     }
@@ -218,11 +220,11 @@ fn Model.spare_for(self, bill: Int) -> Int {
 }
 
 fn Model.pay(edit self) -> List<ContractWeek> {
-  var paid = @amounts.map(_ => 0)
+  var paid = @weekly_parts.map(_ => 0)
   for is_households_turn in [false, true] {
     for at, contract in copy @town.contracts {
       if (contract.payer is :household(_)) != is_households_turn { continue }
-      due = counted(@arrears[at])
+      due = within_limit(@arrears[at])
       paid[at] = if is_households_turn { min(due, @spare_for(at)) } else { due }
       @arrears[at] = due - paid[at]
       if is_households_turn { @cash[contract.payer] -= paid[at] }
@@ -232,7 +234,7 @@ fn Model.pay(edit self) -> List<ContractWeek> {
 
   List.filled_by(paid.size, at => {
     Contract { name, payer, payee, .. } = @town.contracts[at]
-    amount = in_cents(@amounts[at])
+    amount = in_cents(@weekly_parts[at])
     ContractWeek {
       name,
       payer,
@@ -245,9 +247,10 @@ fn Model.pay(edit self) -> List<ContractWeek> {
   })
 }
 
-data Account { income: Int, bills_paid: Int, debt: Int }
+// What one party was paid, paid and still owes, over all of a week's contracts.
+data PartyTotals { income: Int, bills_paid: Int, debt: Int }
 
-fn account(party: Party, contracts: [ContractWeek]) -> Account {
+fn totals_for(party: Party, contracts: [ContractWeek]) -> PartyTotals {
   var income = 0, bills_paid = 0, debt = 0
   for contract in contracts {
     if contract.payee == party { income += contract.paid }
@@ -256,7 +259,11 @@ fn account(party: Party, contracts: [ContractWeek]) -> Account {
     }
   }
 
-  Account { income: counted(income), bills_paid: counted(bills_paid), debt: counted(debt) }
+  PartyTotals {
+    income: within_limit(income),
+    bills_paid: within_limit(bills_paid),
+    debt: within_limit(debt),
+  }
 }
 
 fn Model.count_income(edit self, party: Party, contracts: [ContractWeek]) -> Int {
@@ -274,7 +281,7 @@ fn Model.count_income(edit self, party: Party, contracts: [ContractWeek]) -> Int
     total += share
   }
 
-  counted(total)
+  within_limit(total)
 }
 
 // The last week that the party looks ahead to.
@@ -298,11 +305,11 @@ fn Model.look_ahead(self, party: Party) -> List<i128> {
   for at, contract in @town.contracts {
     if contract.payer != party and contract.payee != party { continue }
     var built_up = i128(@built_up[at]), payday = date_after(contract.paydays, @week)
-    var amount = i128(@amounts[at])
+    var parts = i128(@weekly_parts[at])
     adjustment = date_after(contract.adjustments, @week)
     for week in @week + 1..=last_week {
-      if week == adjustment { amount = @raised(at) else amount }
-      built_up += nearest(amount, 10_000)
+      if week == adjustment { parts = @raised_parts(at) else parts }
+      built_up += nearest(parts, 10_000)
       if week != payday { continue }
       changes[week - @week] += if contract.payee == party { built_up } else { -built_up }
       (built_up, payday) = (0, payday + contract.paydays.every_weeks)
@@ -335,8 +342,8 @@ fn Model.allowance(self, party: Party, cash: Int) -> Int {
 
 fn Model.shop(edit self, household: Household, contracts: [ContractWeek]) -> HouseholdWeek {
   party: Party = :household(household.name)
-  Account { income, bills_paid, debt } = account(party, contracts)
-  cash = counted(@cash[party])
+  PartyTotals { income, bills_paid, debt } = totals_for(party, contracts)
+  cash = within_limit(@cash[party])
   counted_income = @count_income(party, contracts)
   allowance = @allowance(party, cash - debt)
 
@@ -350,7 +357,7 @@ fn Model.shop(edit self, household: Household, contracts: [ContractWeek]) -> Hou
   }
 
   @cash[party] = cash - total
-  cost_of_living = counted(@bills(party) + @list_price(household))
+  cost_of_living = within_limit(@bill_cents(party) + @list_price(household))
   HouseholdWeek {
     name: household.name,
     purchasing_power: Percent.units(counted_income * 10_000 / cost_of_living),
@@ -384,9 +391,9 @@ pub fn Model.step(edit self, opening: Model, shocks: [Shock]) -> Week fails BadW
 
   // Shops' and outsiders' totals aren't reported, but they have the same limit.
   for contract in contracts {
-    _ = @bills(contract.payer)
-    _ = account(contract.payer, contracts)
-    _ = account(contract.payee, contracts)
+    _ = @bill_cents(contract.payer)
+    _ = totals_for(contract.payer, contracts)
+    _ = totals_for(contract.payee, contracts)
   }
 
   Week {
@@ -396,7 +403,7 @@ pub fn Model.step(edit self, opening: Model, shocks: [Shock]) -> Week fails BadW
     goods: @town.shops.flat_map(shop => shop.goods.map(good => GoodWeek {
       name: good.name,
       price: @prices[good.name],
-      cost: @cost(shop, good),
+      cost: @reported_cost(shop, good),
     })),
     contracts,
     households: opening.town.households.map(household => @shop(household, contracts)),

@@ -131,7 +131,8 @@ test "a trigger delays a fully indexed raise, and then loses none of it" (_run: 
   }
 }
 
-// The model shares the ticket's formula, so this asks only for what the allowance is there for.
+// The model works out an allowance by the library's own rule, so this asks only for what an
+// allowance is there for.
 test "with no surprises, a household that shopped can pay its bills until its paydays" (_run: u8) {
   var town = draw_town_that_opens(each(:cents, :pesos))
 
