@@ -1,8 +1,8 @@
 import ./rules/amounts { max_cents }
 import ./rules/contracts { Contract }
 import ./rules/pricing { Change }
-import ./sample { bread_town, run, small_town }
 import ./scenario { Good }
+import ./tests/towns { bread_town, run, small_town }
 import ./week { ContractWeek }
 
 // Runs the weeks with one shock, in the first.

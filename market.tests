@@ -1,6 +1,6 @@
 import ./rules/amounts { Cents }
 import ./rules/contracts { Contract }
-import ./sample { small_town }
+import ./tests/towns { small_town }
 
 fn wage_of(amount: Cents) -> List<InForce> {
   [InForce.new(Contract { ..small_town().contracts[0], amount })]

@@ -1,6 +1,6 @@
-import ./sample { small_town }
+import ./tests/towns { small_town }
 
-test "the sample town is accepted" { small_town().check() }
+test "the small town is accepted" { small_town().check() }
 
 test "a town needs a household, and a household needs a list" {
   var town = small_town()

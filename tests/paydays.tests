@@ -1,14 +1,14 @@
 // Paydays, worked out by hand. Amounts are in cents, and lists of figures run from week 1.
 
-import ./economy { BadWeek, Economy }
-import ./market { Shock }
-import ./rules/amounts { Cents, max_cents }
-import ./rules/calendar { Calendar, Weeks }
-import ./rules/contracts { Contract }
-import ./rules/parties { Party }
-import ./sample { small_town }
-import ./scenario { Household, Need, Scenario }
-import ./week { HouseholdWeek, Week }
+import /economy { BadWeek, Economy }
+import /market { Shock }
+import /rules/amounts { Cents, max_cents }
+import /rules/calendar { Calendar, Weeks }
+import /rules/contracts { Contract }
+import /rules/parties { Party }
+import /scenario { Household, Need, Scenario }
+import /week { HouseholdWeek, Week }
+import ./towns { small_town }
 
 const weekly = Calendar { first_week: 1, every_weeks: 1 }
 

@@ -1,11 +1,11 @@
 // How far one shock takes prices, where a cent is much of a cost or a price. Amounts are in cents.
 
-import ./economy { Economy }
-import ./rules/amounts { Cents, Price }
-import ./rules/pricing { Change }
-import ./sample { bread_town }
-import ./scenario { Good, Need, Scenario }
-import ./week { Week }
+import /economy { Economy }
+import /rules/amounts { Cents, Price }
+import /rules/pricing { Change }
+import /scenario { Good, Need, Scenario }
+import /week { Week }
+import ./towns { bread_town }
 
 fn bakery_pays(wage: Cents, price: Price, supply_cost: Cents) -> Scenario {
   var town = bread_town()

@@ -1,14 +1,14 @@
 // What a household plans for, worked out by hand. Amounts are in cents, and lists of figures run
 // from week 1.
 
-import ./economy { BadWeek, Economy }
-import ./rules/amounts { Cents, max_cents }
-import ./rules/calendar { Calendar, Weeks }
-import ./rules/contracts { Contract }
-import ./rules/pricing { Change }
-import ./sample { bread_town }
-import ./scenario { Scenario }
-import ./week { HouseholdWeek, Week }
+import /economy { BadWeek, Economy }
+import /rules/amounts { Cents, max_cents }
+import /rules/calendar { Calendar, Weeks }
+import /rules/contracts { Contract }
+import /rules/pricing { Change }
+import /scenario { Scenario }
+import /week { HouseholdWeek, Week }
+import ./towns { bread_town }
 
 fn dates(first_week: Weeks, every_weeks: Weeks) -> Calendar { Calendar { first_week, every_weeks } }
 

@@ -1,12 +1,12 @@
 // Trigger clauses, worked out by hand. Amounts are in cents, and lists of figures run from week 1.
 
-import ./economy { Economy }
-import ./rules/calendar { Calendar }
-import ./rules/contracts { Trigger }
-import ./rules/pricing { Change }
-import ./sample { bread_town }
-import ./scenario { Scenario }
-import ./week { Week }
+import /economy { Economy }
+import /rules/calendar { Calendar }
+import /rules/contracts { Trigger }
+import /rules/pricing { Change }
+import /scenario { Scenario }
+import /week { Week }
+import ./towns { bread_town }
 
 fn town_with(trigger: Trigger) -> Scenario {
   var town = bread_town()

@@ -1,10 +1,10 @@
 // How shocks reach prices and wages, worked out by hand. Amounts are in cents, and lists of figures
 // run from week 1.
 
-import ./economy { Economy }
-import ./rules/contracts { Contract }
-import ./sample { bread_costs, bread_prices, bread_town, published_levels, run, wages }
-import ./scenario { Good }
+import /economy { Economy }
+import /rules/contracts { Contract }
+import /scenario { Good }
+import ./towns { bread_costs, bread_prices, bread_town, published_levels, run, wages }
 
 test "two shocks in one week both land before the review" {
   var economy = Economy.new(bread_town())

@@ -1,12 +1,12 @@
 // Towns that are small enough to work out by hand, for other tests to use.
 
-import ./economy { Economy }
-import ./rules/calendar { Calendar }
-import ./rules/contracts { Contract }
-import ./rules/price_index { IndexSchedule }
-import ./rules/pricing { Change }
-import ./scenario { Good, Household, Need, Scenario, Shop }
-import ./week { Week }
+import /economy { Economy }
+import /rules/calendar { Calendar }
+import /rules/contracts { Contract }
+import /rules/price_index { IndexSchedule }
+import /rules/pricing { Change }
+import /scenario { Good, Household, Need, Scenario, Shop }
+import /week { Week }
 
 // Ana's wage of 100.00 exactly covers her rent of 40.00, four loaves at 10.00 and a cake at 20.00.
 // The wage is about 30% of the bakery's sales, and supplies are 50%, which leaves a margin of 20%.
