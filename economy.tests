@@ -1,17 +1,10 @@
 import ./rules/amounts { max_cents }
 import ./rules/contracts { Contract }
 import ./rules/pricing { Change }
-import ./scenario { Good }
-import ./tests/towns { bread_town, run, small_town }
-import ./week { ContractWeek }
-
-// Runs the weeks with one shock, in the first.
-fn weeks_after(shock: Shock, count: Size, town: Scenario = small_town()) -> List<Week> {
-  var economy = Economy.new(town), weeks = List<Week>()
-  weeks.push(economy.step([shock]))
-  while weeks.size < count { weeks.push(economy.step([])) }
-  weeks
+import ./tests/towns {
+  bread_prices, bread_town, cake, paid_on, published_levels, rent, run, small_town, wage, wages,
 }
+import ./week { ContractWeek }
 
 test "with no shock, every week is like the first" {
   var economy = Economy.new(small_town())
@@ -27,19 +20,16 @@ test "with no shock, every week is like the first" {
 // Bread's supplies go from 5.00 to 7.40, so its cost goes from just under 8.00 to just under 10.40.
 // That's a shade over 30% more.
 test "a shock reaches prices, the index, the wage and the rent in turn, and then echoes" {
-  weeks = weeks_after(:all_goods(48), 8)
-  expect weeks.map(week => Int(week.goods[0].price))
-    == [1000, 1301, 1301, 1301, 1301, 1413, 1413, 1413]
-  expect weeks.map(week => week.published.level.units)
-    == [10_000, 10_000, 10_000, 13_008, 13_008, 13_008, 13_008, 14_130]
-  expect weeks.map(week => Int(week.contracts[0].amount))
-    == [10_000, 10_000, 10_000, 10_000, 13_008, 13_008, 13_008, 13_008]
+  weeks = run(small_town(), 8, shocks: [48])
+  expect bread_prices(weeks) == [1000, 1301, 1301, 1301, 1301, 1413, 1413, 1413]
+  expect published_levels(weeks) == [10_000, 10_000, 10_000, 13_008, 13_008, 13_008, 13_008, 14_130]
+  expect wages(weeks) == [10_000, 10_000, 10_000, 10_000, 13_008, 13_008, 13_008, 13_008]
   expect weeks.map(week => Int(week.contracts[1].amount))
     == [4000, 4000, 4000, 4000, 4000, 4000, 5203, 5203]
 }
 
 test "a raise vanishes before the next one arrives" {
-  ana = weeks_after(:all_goods(48), 9).map(week => week.households[0])
+  ana = run(small_town(), 9, shocks: [48]).map(week => week.households[0])
   expect ana.map(week => week.purchasing_power.to_int(:floor))
     == [100, 84, 84, 84, 110, 104, 95, 95, 95]
   expect ana[1].purchases.map(purchase => Int(purchase.given_up)) == [0, 1]
@@ -48,7 +38,7 @@ test "a raise vanishes before the next one arrives" {
 test "with full indexation, the echoes die out when prices have risen as far as the shock" {
   var town = small_town()
   town.shops[0].thin_below = 100
-  last = weeks_after(:all_goods(48), 200, town)[199]
+  last = run(town, 200, shocks: [48])[199]
   expect last.goods.map(good => Int(good.price)) == [1480, 2960]
   expect last.contracts[0].amount == 14_800 and last.households[0].purchasing_power == 100
 }
@@ -63,7 +53,7 @@ test "rounding the raises doesn't turn one shock into an inflation that never en
   bakery.thin_below = 100
   bakery.usual_sales = 3125
   town.contracts[0].amount = 2500
-  last = weeks_after(:all_goods(10), 520, town)[519]
+  last = run(town, 520, shocks: [10])[519]
   expect last.actual_level == 110 and last.contracts[0].amount == 2750
 }
 
@@ -106,9 +96,8 @@ test "an economy can settle while a trigger still holds some inflation back" {
 }
 
 test "a good that's listed twice is bought at each line's own rank" {
-  var town = bread_town()
-  town.shops[0].goods.push(Good { name: "cake", price: 2000, supply_cost: 1000 })
-  town.contracts[0].amount = 5500
+  var town = bread_town([wage(5500)])
+  town.shops[0].goods.push(cake)
   town.households[0].shopping_list = [
     Need { good: "bread", quantity: 4 },
     Need { good: "cake", quantity: 1 },
@@ -124,7 +113,7 @@ test "rent that can't be paid is owed, and is paid before any shopping once the 
   var town = small_town()
   town.contracts[1].amount = 10_500
   town.contracts[1].indexation = 0
-  weeks = weeks_after(:all_goods(48), 5, town)
+  weeks = run(town, 5, shocks: [48])
   expect weeks[3].households[0].debt == 2000 and weeks[3].households[0].spent == 0
   expect weeks[4].contracts[1] == ContractWeek {
     name: "rent",
@@ -141,16 +130,15 @@ test "rent that can't be paid is owed, and is paid before any shopping once the 
 test "a household that's paid by another doesn't give its rent money to a lower bill" {
   var town = small_town()
   town.households.push(Household { ..town.households[0], name: "Beto", savings: 1_000_000 })
-  [wage, rent] = town.contracts else panic("the town has two contracts")
   town.contracts = [
-    rent,
-    Contract { ..wage, payer: :household("Beto") },
-    Contract { ..rent, name: "loan", amount: 10_000 },
+    rent(4000),
+    Contract { ..wage(10_000), payer: :household("Beto") },
+    Contract { ..rent(10_000), name: "loan" },
   ]
 
-  weeks = weeks_after(:all_goods(0), 4, town)
-  expect weeks.map(week => Int(week.contracts[0].paid)) == [0, 4000, 4000, 4000]
-  expect weeks.map(week => Int(week.contracts[2].paid)) == [6000, 6000, 6000, 6000]
+  weeks = run(town, 4)
+  expect paid_on(0, weeks) == [0, 4000, 4000, 4000]
+  expect paid_on(2, weeks) == [6000, 6000, 6000, 6000]
 }
 
 test "a week that's refused changes nothing, even by its earlier shocks" {
