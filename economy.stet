@@ -3,14 +3,14 @@
 // A panic would cost the caller its economy, so every index and sum has to be proved safe.
 must only panic explicitly
 
-part proofs/echo, proofs/free_goods, proofs/paydays, proofs/settled
+part proofs/at_rest, proofs/echo, proofs/free_goods, proofs/paydays, proofs/settled
 
 import ./household { has_power_of_its_income, keeps_back_its_debts, shops_by_priority }
 import ./ledger { Ledger, charges_current_prices, reports_every_contract, reports_every_list }
 import ./market { Market, Shock, UnknownGood, raises_no_cost }
 import ./rules/amounts { TooLarge, max_cents, whole }
 import ./rules/contracts {
-  InForce, are_unraised, bills_in_cents, bills_in_parts, opening_bills_in_cents,
+  InForce, adjusted_contracts, are_unraised, bills_in_cents, bills_in_parts, opening_bills_in_cents,
   unraised_bills_are_whole, weekly_bills,
 }
 import ./rules/parties { Party, Totals }
@@ -169,46 +169,28 @@ fn Economy.run_week(edit self, shocks: [Shock]) -> Week fails UnknownGood | TooL
   claim if (old self).is_at_rest() and shocks.is_empty() and (old self).has_room() { succeeds }
   claim if succeeds and (old self).is_at_rest() and shocks.is_empty() { @is_at_rest() }
 
-  // The proof steps follow a quiet week, in which no stage gives the next a reason to move.
-  spec is_quiet = @is_at_rest() and shocks.is_empty()
   number = @index.this_week()
 
-  var market = copy @market
-  for at, shock in shocks {
-    invariant market.differs_only_in_supplies(@market)
-    invariant market.takes_shocks(@market, shocks[..at])
-    invariant shocks[..at].all(done => @market.can_take(done))
+  // 1. The shocks land.
+  var market = @market.shocked_by(shocks)
 
-    market.shock(shock)
-  }
-
+  // 2. Shops reprice, by last week's wages and rent.
   market.review(number, @contracts)
-  prove market.reprices_thin_margins(@market, number, @contracts)
-  prove if is_quiet { market.is_at_rest(@contracts) }
+  proof quiet_week_gives_no_reason_to_move(self, shocks, market)
 
-  prove if is_quiet and @has_room() {
-    max(market.basket(@households), market.opening_basket(@households)) <= max_cents
-      and @ledger.has_room_for(@contracts, @households, market)
-  } by {
-    room_stays(self, market)
-  }
-
+  // 3. The index is measured, and a figure is published.
   actual_level = market.level(@households)
   published = @index.latest_figure(actual_level)
-  contracts = @contracts.map(contract => contract.adjusted(number, published))
 
-  // Quiet prices leave the index at 100, which gives no contract a raise.
-  prove if is_quiet {
-    actual_level == opening_level and published.level == opening_level
-  }
-
-  prove if is_quiet { contracts == @contracts }
-  proof supplies_stay_free(@market, market, shocks, number, @contracts)
-  proof bills_stay_free(market, @contracts, contracts, number, published)
-  proof unraised_bills_are_whole(contracts)
+  // 4. Contracts are adjusted, which changes what goods cost their shops.
+  contracts = adjusted_contracts(@contracts, number, published)
   bill_cents = weekly_bills(contracts)
   goods = goods_this_week(market, bill_cents)
+
+  // 5. Contracts are paid, and households shop.
   closing = @ledger.close_week(number, published, contracts, bill_cents, @households, market)
+
+  proof free_goods_stay_free(self, shocks, market, published, contracts)
 
   // Nothing can fail from here on, so a week takes effect either in full or not at all.
   @market = market

@@ -91,13 +91,16 @@ pub fn Ledger.close_week(
   }
 
   settlement = settle(bills_due(number, contracts, @accounts), @savings)
-  prove every party: Party {
-    bills_in_cents(party, contracts) <= contracts.sum(contract => contract.amount())
-  }
-
   accounts = accounts_after(number, contracts, @accounts, settlement.payments)
   counted = counted_incomes(contracts, accounts)
   flows = flows_by_household(number, published, contracts, accounts)
+
+  // No household's bills or income can be more than all that's outstanding.
+  prove every party: Party {
+    max(bill_cents.of(party), settlement.received.of(party))
+      <= total_outstanding(contracts, @accounts)
+  }
+
   weeks = live_weeks(households, @savings, counted, bill_cents, settlement, flows, market)
   prove every week in weeks {
     makes_its_money_last(week, flows_of(week.name, number, published, contracts, accounts))

@@ -82,7 +82,28 @@ pub fn Market.open(shops: [Shop], contracts: [InForce]) -> Market fails BadScena
   Market { goods }
 }
 
-pub fn Market.shock(edit self, shock: Shock) fails UnknownGood | TooLarge {
+// Returns the market after the shocks, which land in order.
+pub fn Market.shocked_by(self, shocks: [Shock]) -> Market fails UnknownGood | TooLarge {
+  claim if fails { not shocks.is_empty() }
+  claim if fails UnknownGood(unknown) { shocks.any(shock => @lacks(unknown.good, shock)) }
+  claim if succeeds { shocks.all(shock => @can_take(shock)) }
+  claim if succeeds {
+    result.differs_only_in_supplies(self) and result.takes_shocks(self, shocks)
+  }
+
+  var market = copy self
+  for at, shock in shocks {
+    invariant market.differs_only_in_supplies(self)
+    invariant market.takes_shocks(self, shocks[..at])
+    invariant shocks[..at].all(done => @can_take(done))
+
+    market.shock(shock)
+  }
+
+  market
+}
+
+fn Market.shock(edit self, shock: Shock) fails UnknownGood | TooLarge {
   claim if fails UnknownGood(unknown) { (old self).lacks(unknown.good, shock) }
   claim if succeeds {
     (old self).can_take(shock) and @differs_only_in_supplies(old self)

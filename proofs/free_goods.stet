@@ -30,30 +30,22 @@ proof fn reviews_miss_nothing(
   }
 }
 
-proof fn supplies_stay_free(
-  before: Market,
-  after: Market,
+proof fn free_goods_stay_free(
+  before: Economy,
   shocks: [Shock],
-  week: Int,
+  market: Market,
+  figure: Figure,
   contracts: [InForce],
 ) {
-  require before.keeps_free_goods_free(contracts) and after.takes_shocks(before, shocks)
-  require after.reprices_thin_margins(before, week, contracts)
+  spec week = before.index.this_week()
 
-  claim after.keeps_free_goods_free(contracts)
-}
+  require market.takes_shocks(before.market, shocks)
+  require market.reprices_thin_margins(before.market, week, before.contracts)
+  require contracts.size == before.contracts.size
+  require every at, was in before.contracts { was.becomes(contracts[at], week, figure) }
 
-proof fn bills_stay_free(
-  market: Market,
-  before: [InForce],
-  after: [InForce],
-  week: Int,
-  figure: Figure,
-) {
-  require market.keeps_free_goods_free(before) and after.size == before.size
-  require every at, contract in before { contract.becomes(after[at], week, figure) }
+  claim market.keeps_free_goods_free(contracts)
 
-  claim market.keeps_free_goods_free(after)
-
-  prove every at, contract in before { contract.amount() > 0 or after[at].amount() == 0 }
+  prove market.keeps_free_goods_free(before.contracts)
+  prove every at, was in before.contracts { was.amount() > 0 or contracts[at].amount() == 0 }
 }

@@ -79,24 +79,3 @@ proof fn level_stays(
   prove after.basket(households) == before.basket(households)
   prove after.opening_basket(households) == before.opening_basket(households)
 }
-
-// While every good is at its opening price, a week has the room that it began with.
-proof fn room_stays(before: Economy, after: Market) {
-  require before.is_at_rest() and before.has_room()
-  require after.goods.keys() == before.market.goods.keys()
-  require every name, listing in after.goods {
-    listing.price == listing.opening_price
-      and before.market.goods.get(name)?.opening_price == listing.opening_price
-  }
-
-  claim max(after.basket(before.households), after.opening_basket(before.households)) <= max_cents
-  claim before.ledger.has_room_for(before.contracts, before.households, after)
-
-  prove after.has_prices_of(before.market)
-  prove every name: Text {
-    after.goods.get(name)?.opening_price == after.goods.get(name)?.price
-  }
-
-  prove after.basket(before.households) == before.market.basket(before.households)
-  prove after.opening_basket(before.households) == after.basket(before.households)
-}

@@ -106,6 +106,19 @@ pub fn InForce.adjusted(self, week: Int, figure: Figure) -> InForce fails TooLar
   InForce { terms: @terms, unrounded, level: figure.level }
 }
 
+pub fn adjusted_contracts(contracts: [InForce], week: Int, figure: Figure) -> List<InForce>
+    fails TooLarge {
+  claim if succeeds {
+    result.size == contracts.size
+      and every at, contract in contracts { contract.becomes(result[at], week, figure) }
+  }
+
+  // An index that's still at 100 gives no contract a raise.
+  claim if figure.level == opening_level { succeeds and result == contracts }
+
+  contracts.map(contract => contract.adjusted(week, figure))
+}
+
 // Returns the weekly amount that its next adjustment would give, if this were still the newest
 // figure. That's only a plan, so it may pass the limit.
 pub fn InForce.next_amount(self, figure: Figure) -> PlannedCents {
