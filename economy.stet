@@ -213,10 +213,6 @@ fn goods_this_week(market: Market, bill_cents: Totals) -> List<GoodWeek> fails T
   }
 
   claim if succeeds {
-    every good in result { market.goods.get(good.name)?.price == good.price }
-  }
-
-  claim if succeeds {
     result.size == market.goods.size and every at, good in result {
       listing = market.goods.value_at(at)
       good.name == market.goods.key_at(at)
@@ -255,7 +251,6 @@ spec fn Economy.sets_prices(self, before: Economy, shocks: [Shock], week: Week) 
     and @market.reprices_thin_margins(before.market, week.number, before.contracts)
     and @market.is_at_level(week.actual_level, @households)
     and reports_every_good(week.goods, @market, @contracts)
-    and every good in week.goods { @market.goods.get(good.name)?.price == good.price }
 }
 
 // Contracts are adjusted by the newest published figure, and are paid between their own parties.

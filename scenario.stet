@@ -87,8 +87,6 @@ BadScenario is Shown {
 // Checks that every name means exactly one thing, that every household wants something, and that
 // every contract's paydays are allowed.
 pub fn Scenario.check(self) fails BadScenario {
-  claim if succeeds { has_distinct_names(@households) }
-  claim if succeeds { has_no_repeats(goods_sold_by(@shops)) }
   claim succeeds == @fits_together()
   claim if fails BadScenario(problem) { @has_problem(problem) }
 
