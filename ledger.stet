@@ -18,7 +18,7 @@ import ./rules/payments {
 }
 import ./rules/price_index { Figure }
 import ./rules/shopping { spent_on }
-import ./scenario { Household, has_distinct_names }
+import ./scenario { Household, has_distinct_names, has_no_repeats }
 import ./week { ContractWeek, HouseholdWeek }
 
 pub data Ledger {
@@ -366,9 +366,7 @@ fn live_weeks(
 }
 
 fn savings_after(weeks: [HouseholdWeek]) -> Totals fails TooLarge {
-  proved require every later in 0..weeks.size {
-    every earlier in 0..later { weeks[earlier].name != weeks[later].name }
-  }
+  proved require has_no_repeats(weeks.map(week => week.name))
 
   claim succeeds and every week in weeks { result.of(:household(week.name)) == week.savings }
 

@@ -229,9 +229,7 @@ spec fn is_among(party: Party, shops: [Shop], households: [Household]) -> Bool {
 }
 
 pub spec fn has_distinct_names(households: [Household]) -> Bool {
-  every later in 0..households.size {
-    every earlier in 0..later { households[earlier].name != households[later].name }
-  }
+  has_no_repeats(households.map(household => household.name))
 }
 
 // The names of all the goods, shop by shop.
