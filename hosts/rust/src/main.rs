@@ -98,9 +98,10 @@ fn given_up(household: &HouseholdWeek) -> String {
 mod tests {
     use super::*;
 
-    /// Tries every mix of widths, with stars and without, though the sliders can't reach them all.
+    /// A row keeps to the columns' widths unless two figures would run together. This tries every
+    /// mix of widths, with stars and without, though the sliders can't reach them all.
     #[test]
-    fn every_figure_is_set_apart_and_only_crowded_rows_move() {
+    fn every_figure_is_set_apart_and_stays_in_its_column_where_it_fits() {
         let contracts = barrio(Sliders::default()).contracts;
         let first = run_year(Sliders::default()).unwrap().remove(0);
         let figures = ["0.07", "1000.00", "10000.00", "100000.00", "1000000.00", "10000000000.00"];

@@ -1,17 +1,10 @@
+//! Calls the generated crate on the sample's barrio.
 use barrio::{barrio, percent, run_year, Sliders, SHOCK_WEEK};
-use std::process::Command;
 use stet_economy::stet::{Error, ErrorKind};
 use stet_economy::{BadScenario, BadWeek, Economy, Party, Percent, Shock, Week};
 
 fn year(sliders: Sliders) -> Vec<Week> {
     run_year(sliders).unwrap()
-}
-
-/// Returns the demo's rows, one for each week.
-fn rows(args: &[&str]) -> Vec<String> {
-    let output = Command::new(env!("CARGO_BIN_EXE_barrio")).args(args).output().unwrap();
-    assert!(output.status.success());
-    String::from_utf8(output.stdout).unwrap().lines().skip(3).map(String::from).collect()
 }
 
 fn anas_average_power(sliders: Sliders) -> i64 {
@@ -115,47 +108,6 @@ fn a_town_of_a_thousand_households_runs_for_ten_years() {
 }
 
 #[test]
-fn the_demo_prints_a_year_and_refuses_bad_arguments() {
-    let run = |args: &[&str]| Command::new(env!("CARGO_BIN_EXE_barrio")).args(args).output();
-    let table = String::from_utf8(run(&[]).unwrap().stdout).unwrap();
-    assert!(table.contains("  13  130.33    127.99  107.12*"), "{table}");
-    assert_eq!(table.lines().count(), 3 + 52);
-    assert_eq!(run(&["lots"]).unwrap().status.code(), Some(2));
-    assert_eq!(run(&["60", "2", "0"]).unwrap().status.code(), Some(1));
-    assert_eq!(run(&["60", "2", "13", "0"]).unwrap().status.code(), Some(1));
-    assert_eq!(run(&["60", "2", "13", "4", "1"]).unwrap().status.code(), Some(2));
-
-    let refused = run(&["60", "2", "13", "53"]).unwrap();
-    assert_eq!(refused.status.code(), Some(1));
-    assert!(String::from_utf8(refused.stderr).unwrap().contains("Ana's wage needs paydays"));
-}
-
-/// The file is what the demo printed before there were paydays.
-#[test]
-fn weekly_paydays_print_the_same_rows_as_ever() {
-    let expected: Vec<_> = include_str!("weekly_rows.txt").lines().collect();
-    assert_eq!(rows(&[]), expected);
-    assert_eq!(rows(&["60", "2", "13", "1"]), expected);
-
-    // Ana can't pay the rent that rises in week 34, so it brings Rosa no star.
-    assert_eq!(&rows(&["1000", "2", "52"])[33][..58], "  34  868.22    868.22   11.70    96.35    63.98    63.79 ");
-}
-
-#[test]
-fn monthly_paydays_move_no_price_and_no_star() {
-    let (weekly, monthly) = (rows(&[]), rows(&["60", "2", "13", "4"]));
-    let stars = |row: &str| row.match_indices('*').map(|(at, _)| at).collect::<Vec<_>>();
-    assert_eq!(monthly.len(), 52);
-    for (weekly, monthly) in weekly.iter().zip(&monthly) {
-        assert_eq!(monthly[..22], weekly[..22]);
-        assert_eq!(stars(monthly), stars(weekly), "{monthly}");
-    }
-
-    assert!(monthly[..2].iter().all(|row| &row[22..31] == "  101.12 "));
-    assert_ne!(monthly[12], weekly[12]);
-}
-
-#[test]
 fn the_paydays_slider_moves_just_anas_wage_and_rent() {
     let weeks = year(Sliders { weeks_between_anas_paydays: 4, ..Sliders::default() });
     for week in &weeks {
@@ -168,22 +120,4 @@ fn the_paydays_slider_moves_just_anas_wage_and_rent() {
     let ana = &weeks[0].households[0];
     assert_eq!((ana.income, ana.counted_income), (72_000_000, 18_000_000));
     assert_eq!(ana.allowance, 12_000_000);
-}
-
-#[test]
-fn the_week_is_set_apart_from_very_high_prices() {
-    assert!(rows(&["11000"])[51].starts_with("  52 10170.45  "));
-    assert!(rows(&["1000000"])[2].starts_with("   3 171646.68 "));
-}
-
-#[test]
-fn cheaper_supplies_print_the_same_table_as_no_shock() {
-    let run = |arg| Command::new(env!("CARGO_BIN_EXE_barrio")).arg(arg).output().unwrap();
-    assert_eq!(rows(&["0"]).len(), 52);
-    assert_eq!(run("-50"), run("0"));
-    assert_eq!(run("-100"), run("0"));
-
-    let refused = run("-100.01");
-    assert_eq!(refused.status.code(), Some(1));
-    assert!(refused.stdout.is_empty() && refused.stderr.starts_with(b"barrio: "));
 }

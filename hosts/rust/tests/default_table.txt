@@ -1,3 +1,6 @@
+Purchasing power, where 100 covers the week. A * marks a rise in income.
+
+week  prices published     Ana     Beto    Carla     Rosa  Ana gives up
    1  100.00    100.00  101.12   100.95   101.07   100.00
    2  100.00    100.00  101.12   100.95   101.07   100.00
    3  110.29    100.00   93.03    94.31    94.47    92.39  1 football
