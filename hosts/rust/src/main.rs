@@ -1,11 +1,17 @@
 //! Prints a year in the barrio. The arguments stand in for sliders.
 use barrio::{barrio, run_year, Sliders};
 use std::io::{self, Write};
-use std::{env, error::Error, ffi::OsString, process::ExitCode};
-use stet_economy::{Contract, HouseholdWeek, Party, Percent, Week};
+use std::{env, error::Error, ffi::OsString, fmt::Display, process::ExitCode};
+use stet_economy::{Contract, HouseholdWeek, Party, Week};
 
 const USAGE: &str = "usage: barrio [SHOCK_PERCENT [INDEX_DELAY_WEEKS [WEEKS_BETWEEN_ANAS_RAISES \
     [WEEKS_BETWEEN_ANAS_PAYDAYS]]]]";
+
+const WEEK_WIDTH: usize = 4;
+const PRICES_WIDTH: usize = 8;
+const PUBLISHED_WIDTH: usize = 10;
+/// This leaves out the space for a star, which follows each household's figure.
+const HOUSEHOLD_WIDTH: usize = 8;
 
 // The print macros panic if the output has been closed, so this program doesn't use them. If
 // standard error is closed, there's nowhere left to say so, and the exit code has to do.
@@ -48,8 +54,7 @@ fn print_year(sliders: Sliders) -> Result<(), Box<dyn Error>> {
     let weeks = run_year(sliders)?;
     let mut out = io::stdout().lock();
     writeln!(out, "Purchasing power, where 100 covers the week. A * marks a rise in income.\n")?;
-    let names: String = weeks[0].households.iter().map(|h| format!("{:>8} ", h.name)).collect();
-    writeln!(out, "week  prices published{names} Ana gives up")?;
+    writeln!(out, "{}", heading(&weeks[0].households))?;
     let contracts = barrio(sliders).contracts;
     let mut last = &weeks[0];
     for week in &weeks {
@@ -59,21 +64,32 @@ fn print_year(sliders: Sliders) -> Result<(), Box<dyn Error>> {
     Ok(())
 }
 
+fn heading(households: &[HouseholdWeek]) -> String {
+    let mut heading = format!("{:>WEEK_WIDTH$}", "week");
+    add_column(&mut heading, "prices", PRICES_WIDTH);
+    add_column(&mut heading, "published", PUBLISHED_WIDTH);
+    for household in households {
+        add_column(&mut heading, &household.name, HOUSEHOLD_WIDTH);
+        heading.push(' ');
+    }
+    format!("{heading} Ana gives up")
+}
+
 fn row(week: &Week, last: &Week, contracts: &[Contract]) -> String {
-    let mut row = format!("{:>4}", week.number);
-    add_column(&mut row, week.actual_level, 8);
-    add_column(&mut row, week.published.level, 10);
+    let mut row = format!("{:>WEEK_WIDTH$}", week.number);
+    add_column(&mut row, week.actual_level, PRICES_WIDTH);
+    add_column(&mut row, week.published.level, PUBLISHED_WIDTH);
     for household in &week.households {
         let income = |week| weekly_income(&household.name, week, contracts);
-        add_column(&mut row, household.purchasing_power, 8);
+        add_column(&mut row, household.purchasing_power, HOUSEHOLD_WIDTH);
         row.push(if income(week) > income(last) { '*' } else { ' ' });
     }
     format!("{row} {}", given_up(&week.households[0]))
 }
 
-/// Aligns the figure to the right. One that fills its column is still set apart from the last.
-fn add_column(row: &mut String, figure: Percent, width: usize) {
-    let text = figure.to_string();
+/// Aligns the entry to the right. One that fills its column is still set apart from the last.
+fn add_column(row: &mut String, entry: impl Display, width: usize) {
+    let text = entry.to_string();
     if text.len() >= width && !row.ends_with(' ') {
         row.push(' ');
     }
