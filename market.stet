@@ -13,7 +13,8 @@ import ./scenario {
   BadScenario, Good, Household, Need, Shop, goods_sold_by, has_no_repeats, names_of,
 }
 
-// A lasting change in what shops pay for supplies.
+// A lasting change in what shops pay for supplies, as a percentage. 50 makes them half as dear
+// again, and -100 makes them free.
 pub type Shock =
   // Every good is hit, as in a devaluation.
   | all_goods(Change)

@@ -8,31 +8,44 @@ import ./rules/price_index { IndexSchedule }
 import ./rules/pricing { Share }
 import ./rules/shopping { Quantity }
 
+// A town as it is at the opening, which is week 0. All money is in whole cents.
 pub data Scenario {
+  // There has to be at least one. Their shopping lists make up the index's basket.
   households: List<Household>,
   shops: List<Shop>,
   // A household that can't pay all its bills pays them in this order. List what one household pays
   // another above the bills that depend on it, or those are paid a week late.
   contracts: List<Contract>,
+  // When prices are measured, and how late each figure is published.
   index: IndexSchedule,
 }
 
 pub data Household {
+  // Contracts refer to it by this name, which no other household may have.
   name: Text,
+  // The cash that it has at the opening, in cents.
   savings: Cents,
   // What it wants each week, with the most important first. A good may be listed more than once,
   // such as four loaves at the top and three more at the bottom.
   shopping_list: List<Need>,
 }
 
-pub data Need { good: Text, quantity: Quantity }
+// One line of a shopping list.
+pub data Need {
+  // The name of a good that some shop sells.
+  good: Text,
+  // The number of units that the household wants each week.
+  quantity: Quantity,
+}
 
 pub data Shop {
+  // Contracts refer to it by this name, which no other shop may have.
   name: Text,
   goods: List<Good>,
   // The only weeks in which it can change its prices.
   reviews: Calendar,
-  // How much of its opening margin a good has to keep. At 75, a margin of 20% is thin below 15%.
+  // The percentage of its opening margin that a good has to keep, or else be repriced. A margin is
+  // the share of the price that's left after the cost. At 75, a margin of 20% is thin below 15%.
   thin_below: Share,
   // What it sells in a usual week at its opening prices, in cents, to all its customers and not
   // only these households. Its wages and rent are spread over that.
@@ -42,8 +55,9 @@ pub data Shop {
 pub data Good {
   // No other good may have this name, even in another shop.
   name: Text,
+  // What one unit sells for at the opening, in cents. It can't be less than the unit's cost.
   price: Price,
-  // What the shop pays for one unit, before wages and rent.
+  // The cents that the shop pays for one unit at the opening, before wages and rent.
   supply_cost: Cents,
 }
 

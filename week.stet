@@ -1,28 +1,35 @@
-// What a step returns. Every list is in the scenario's order.
+// What a step returns.
 
 import ./rules/amounts { Cents, Percent, Price }
 import ./rules/parties { Party }
 import ./rules/price_index { Figure, Level }
 import ./rules/shopping { Purchase }
 
+// The report of one week. Its lists are in the scenario's order, and all money is in whole cents.
 pub data Week {
+  // The first step returns week 1.
   number: Size,
   // The newest figure of the price index that has been published.
   published: Figure,
-  // Where prices really are this week, which no contract can use until it's published.
+  // Where prices really are this week, as a percentage of the opening. No contract can use this
+  // until it's published.
   actual_level: Level,
+  // Every good, shop by shop.
   goods: List<GoodWeek>,
   contracts: List<ContractWeek>,
   households: List<HouseholdWeek>,
 }
 
+// One good in one week.
 pub data GoodWeek {
   name: Text,
+  // What one unit sells for, in cents, after any review this week.
   price: Price,
-  // What one unit costs the shop, after this week's adjustments to its wages and rent.
+  // What one unit costs the shop, in cents, after this week's adjustments to its wages and rent.
   cost: Cents,
 }
 
+// One contract in one week. Its amounts are in cents.
 pub data ContractWeek {
   name: Text,
   payer: Party,
@@ -37,6 +44,7 @@ pub data ContractWeek {
   not_yet_due: Cents,
 }
 
+// One household in one week. Its amounts are in cents.
 pub data HouseholdWeek {
   name: Text,
   // `counted_income` as a percentage of `cost_of_living`, rounded down. Below 100, that income

@@ -4,7 +4,12 @@
 pub type Weeks = Size where it >= 1
 
 // The weeks `first_week`, `first_week + every_weeks`, `first_week + 2 * every_weeks` and so on.
-pub data Calendar { first_week: Weeks, every_weeks: Weeks }
+pub data Calendar {
+  // The number of the week with the first date. The first step runs week 1.
+  first_week: Weeks,
+  // The number of weeks from one date to the next, so 1 is every week.
+  every_weeks: Weeks,
+}
 
 pub fn Calendar.includes(self, week: Int) -> Bool {
   claim result == (week >= @first_week and (week - @first_week) % @every_weeks == 0)

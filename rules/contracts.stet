@@ -19,16 +19,19 @@ pub type PlannedCents = i128 where 0 <= it <= 1 << 100
 
 // A wage, a rent, a pension or any other amount that builds up every week.
 pub data Contract {
+  // It only labels the contract in reports and refusals, so it needn't be unique.
   name: Text,
   payer: Party,
   payee: Party,
-  // The weekly amount at the opening.
+  // The weekly amount at the opening, in cents. It's weekly whatever the paydays are.
   amount: Cents,
   // The weeks in which all that has built up falls due. `every_weeks` can be at most 52, and
   // `first_week` at most `every_weeks`. The first payday is a full one, however soon it comes.
   paydays: Calendar,
   // The only weeks in which the amount can change.
   adjustments: Calendar,
+  // The percentage of published inflation that each raise makes up for. After inflation of 20%, an
+  // indexation of 100 gives a raise of 20%, 50 gives 10%, and 0 leaves the amount fixed.
   indexation: Indexation,
   // An adjustment is skipped unless the published index has risen by at least this percentage since
   // the last raise. The next raise takes in the whole rise. 0 is no clause.

@@ -10,12 +10,20 @@ pub type Level = Percent where 0 <= it <= 10_000_000_000_000_000
 pub const opening_level: Level = 100
 
 // When the price index is measured, and how long each figure takes to come out.
-pub data IndexSchedule { surveys: Calendar, delay_weeks: Size }
+pub data IndexSchedule {
+  // The weeks in which prices are measured.
+  surveys: Calendar,
+  // The number of weeks from a survey until its figure is published. With 0, contracts can use it
+  // in the same week.
+  delay_weeks: Size,
+}
 
 // One published figure of the price index.
 pub data Figure {
   // The week whose prices it measures. Week 0 is the opening, which is known from the start.
   measured_week: Size,
+  // What all the shopping lists cost that week, as a percentage of their cost at the opening. So
+  // 130 means that prices have risen by 30%.
   level: Level,
 }
 

@@ -11,6 +11,7 @@ pub data Line { good: Text, quantity: Quantity, price: Price }
 // What became of one line of a shopping list.
 pub data Purchase {
   good: Text,
+  // What one unit sold for this week, in cents.
   price: Price,
   // The number of units that the household paid for.
   bought: Size,
