@@ -29,7 +29,7 @@
 - A contract opens with its opening amount built up for (spacing minus first week) weeks.
 - A scenario is refused if a good opens below its cost, a household wants nothing, there are no
   households, a contract's payer is its payee or its paydays aren't allowed, or a household's, shop's or
-  good's name is repeated or unknown. The refusal names what's at fault.
+  good's name is repeated or unknown.
 
 **Shocks and prices**
 - Several shocks in one week apply in order. A shock can be as low as -100%, and supplies that cost
@@ -49,8 +49,9 @@
   a fraction of a cent on a unit.
 - The index rounds to the nearest hundredth of a point, and purchasing power down to one.
 
-**Raises**
-- With a delay of 0, a contract can use that week's survey.
+**The index and raises**
+- The index's basket is fixed at the opening, and includes what households give up. With a delay of 0, a
+  contract can use that week's survey.
 - Indexation can be from 0% to 10,000%. Raises compound, and none brings back pay.
 - A rise is compared with a trigger exactly, with no rounding. A raise that's too small to show in whole
   cents is still a raise, so the next rise is measured from it.
@@ -58,8 +59,8 @@
   contract still behind prices.
 
 **Payments**
-- Each week's amount builds up in whole cents, and a payday includes that week's. What isn't due yet is
-  not debt.
+- Each week's amount builds up in whole cents, after any adjustment, and a payday includes that week's.
+  What isn't due yet is not debt.
 - Shops and outsiders pay first and in full. If money reaches a household after a bill's turn, what that
   bill lacks is kept back for the next week, and only the rest goes to the bills below.
 - A household keeps nothing back from a lower bill for a higher one that isn't due yet. So a weekly
@@ -70,8 +71,9 @@
 - A line of a shopping list is given up a unit at a time, and isn't made up for in a later week. A
   household buys nothing that ranks below something it gave up.
 - The allowance is in whole cents, and is worked out afresh each week, after the bills are paid. The
-  look-ahead starts from cash less debts, and covers incomes and bills alike, weekly ones too. It assumes
-  that whatever falls due later is paid in full, but doesn't count on money that's overdue.
+  look-ahead starts from cash less debts, so nobody spends money that they owe. It covers incomes and
+  bills alike, weekly ones too. It assumes that whatever falls due later is paid in full, but doesn't
+  count on money that's overdue.
 - Counted income is rounded down. Each week, a contract counts what it has paid but not yet counted,
   divided by the weeks left before its next payday, this one included. Before its first payday it counts
   its opening amount, which isn't taken off later.
@@ -80,7 +82,7 @@
 - The limit of a trillion pesos covers every amount that a week reports, and some that it doesn't: what
   a contract opens with built up, all that's due on one in a week, the index's basket, a household's cash
   before it shops, the total of any payer's weekly amounts, and what any one shop, or all outsiders
-  together, pay or are paid. A raise that's only planned for never gets a week refused.
+  together, pay or are paid. Sums in the look-ahead have no limit, and never get a week refused.
 - Savings and debts count too, so an economy can reach the limit with no shock. No zeros are ever struck
   off, so weeks are then refused for as long as they would pass it.
 

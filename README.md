@@ -1,33 +1,49 @@
 # Prices Chasing Wages
 
-A library, called from Rust, that steps a toy economy a week at a time. Wages, rents and shop prices
-reset on different calendars, so one shock echoes for months, and a raise can vanish before the
-next one arrives. Your program supplies the households, shops and contracts, and draws the charts.
+This library steps a toy economy a week at a time, so that families can explore why a raise can vanish
+before the next one arrives. Wages, rents and shop prices reset on different calendars, so one shock
+echoes for months. Your Rust program invents the households, shops and contracts, and draws the charts.
+The library, which is written in Stet, reports each household's purchasing power and what it gave up.
 
-## Try it
-You need Stet, cargo and a C compiler. Build the crate, and run the sample caller:
+## Run the sample
+You need Stet, cargo and a C compiler. From this folder, build the crate and run the sample program:
 
-    stet build --lib rust economy.stet -o dist/rust
-    cargo run --quiet --manifest-path hosts/rust/Cargo.toml
+```sh
+stet build --lib rust economy.stet -o dist/rust
+cargo run --quiet --manifest-path hosts/rust/Cargo.toml
+```
 
-It prints a year in an invented barrio, where supplies become 60% dearer in week 3. These are some
-of its rows. Ana's raise in week 13 is gone by week 17, and in week 21 she's cutting back again.
+It prints a year in an invented barrio, where the shops' supplies become 60% dearer in week 3. These are
+some of its rows. Ana's raise in week 13 is gone by week 17, and in week 21 she's cutting back again.
 
-    week  prices published     Ana     Beto    Carla     Rosa  Ana gives up
-       2  100.00    100.00  101.12   100.95   101.07   100.00
-       4  124.77    100.00   85.93    85.21    85.84    83.02  2 football, 1 beef
-      13  130.33    127.99  107.12*  105.50    99.76*   90.53*
-      17  136.74    130.33   96.16    97.39    96.74    94.64*
-      21  140.13    136.74   94.17   100.45    95.00    92.79  1 football
+```text
+week  prices published     Ana     Beto    Carla     Rosa  Ana gives up
+   2  100.00    100.00  101.12   100.95   101.07   100.00
+   4  124.77    100.00   85.93    85.21    85.84    83.02  2 football, 1 beef
+  13  130.33    127.99  107.12*  105.50    99.76*   90.53*
+  17  136.74    130.33   96.16    97.39    96.74    94.64*
+  21  140.13    136.74   94.17   100.45    95.00    92.79  1 football
+```
 
-Add `-- 100 6 26` for a shock of 100%, an index that's 6 weeks late, and 26 weeks between Ana's raises.
-A fourth number is the weeks between paydays for her wage and rent, so `-- 60 2 13 4` pays them every
-four weeks. A `*` still marks the week of a raise, though the money comes on the next payday.
+- `prices` is what all the shopping lists cost that week, as a percentage of their opening cost.
+- `published` is the newest official figure for that index. It comes out late, and raises follow it.
+- Under each name is that household's **purchasing power,** which is its income as a percentage of its
+  weekly bills and its whole shopping list. So 100 just covers the week. A `*` marks the week of a
+  raise, even if the money comes on a later payday.
+- The last column lists what Ana went without.
 
-## Use it
-Add `stet_economy = { path = "dist/rust" }` to your dependencies, with the path to the crate that you
-built. Its `cargo doc` lists every field. Money is in whole cents, and a contract's amount is
-weekly, whatever its paydays.
+The sample takes up to four numbers: the shock as a percentage, the index's delay in weeks, the weeks
+between Ana's raises, and the weeks between paydays for her wage and rent. The defaults are `60 2 13 1`.
+For example, add `-- 100 6 26` to the second command for a larger shock, a later index and rarer raises.
+
+## Call it from Rust
+Add the crate that you built to your Cargo.toml, with the path to it from there. Its `cargo doc`
+describes the fields, and all money is in whole cents.
+
+```toml
+[dependencies]
+stet_economy = { path = "dist/rust" }
+```
 
 ```rust
 use stet_economy::*;
@@ -62,8 +78,9 @@ fn main() -> Result<(), Box<dyn std::error::Error>> {
         index: IndexSchedule { surveys: every(1), delay_weeks: 2 },
     })?;
 
+    // Supplies become 50% dearer in week 1, and then eight more weeks go by.
     economy.step(&[Shock::AllGoods("50".parse()?)])?;
-    for _ in 0..12 {
+    for _ in 0..8 {
         let week = economy.step(&[])?;
         let ana = &week.households[0];
         let (power, missed) = (ana.purchasing_power, ana.purchases[0].given_up);
@@ -73,160 +90,113 @@ fn main() -> Result<(), Box<dyn std::error::Error>> {
 }
 ```
 
-Each `step` runs one week, in this order:
-1. **Shocks** make a lasting change in the cost of supplies, for every good or for one.
-2. **Shops** whose date it is reprice the goods whose margins have worn thin, back to the opening
-   margin, give or take a cent. A good's cost is its supplies and a share of the shop's wages and rent.
-3. **The index** publishes the survey whose delay is over. Its basket is all the shopping lists.
-4. **Contracts** whose date it is rise by their share of the inflation that was published since
-   their last raise, if it has reached their trigger. Each one's weekly amount then builds up. On a
-   payday all of that falls due, and what goes unpaid is due again every week.
-5. **Households** buy down their lists within their allowance, and save the rest.
+It prints these lines. Ana's first raise comes in week 4, but the bakery has passed it on by her payday in
+week 5, so she's hardly better off.
 
+```text
+week 2: purchasing power 80.00, loaves given up 2
+week 3: purchasing power 80.00, loaves given up 2
+week 4: purchasing power 80.00, loaves given up 2
+week 5: purchasing power 81.81, loaves given up 2
+week 6: purchasing power 81.81, loaves given up 2
+week 7: purchasing power 81.81, loaves given up 2
+week 8: purchasing power 81.81, loaves given up 2
+week 9: purchasing power 91.27, loaves given up 1
+```
+
+## How a week works
+Each `step` runs five stages, in this order.
+1. **Shocks** make a lasting change in the cost of supplies, for every good or for one.
+2. **Shops** whose date it is review their prices. A good's cost is its supplies and a share of the
+   shop's wages and rent. Its **margin** is the share of its price that's left after that cost. A margin
+   that has worn thin is put back to its opening size, give or take a cent.
+3. **The index** publishes the survey whose delay is over.
+4. **Contracts,** such as wages and rents, are raised if it's their date. A contract's **indexation** is
+   the share of the inflation published since its last raise that it makes up for. After inflation of
+   20%, an indexation of 50% gives a raise of 10%. A shop passes a raise on at a later review, which is
+   how a shock echoes.
+5. **Households** are paid, pay their bills, buy down their lists within their allowance, and save the rest.
+
+No amount may pass a trillion pesos, and a week in which one would is refused as `TooLarge`. NOTES.md has
+the finer rules, such as how amounts are rounded.
+
+### Paydays and bills
+A contract's amount is weekly, and builds up until it all falls due on a payday. Whatever goes unpaid is
+due again every week. Paydays are 1 to 52 weeks apart, and the first week can't be greater than that
+spacing. The first payday is a full one, and until then households live on their savings and other income.
+
+Purchasing power uses **counted income,** which spreads each payment over the weeks before that
+contract's next payday. It leaves out savings and old debts.
+
+Households pay their bills in the scenario's order, and a bill doesn't wait for money that's listed
+below it. So **list what one household pays another first,** above the bills that depend on it.
+
+### Triggers
 A contract's **trigger** (*cláusula gatillo*) is the percentage by which the published index has to
 rise, since its last raise or else the opening, before it's raised. After a raise at 120.00, a trigger
 of 10% needs 132.00, whatever the indexation. The raise is then the contract's usual share of the whole
-rise, with no back pay. A trigger is from 0% to 10,000%, and 0% means no clause.
+rise. A trigger is from 0% to 10,000%, and 0% means no clause.
 
 A trigger is only tested on the contract's own dates, so it can delay a raise but never bring one
 forward. **For a clause that fires as soon as the rise is published, give the contract weekly
 `adjustments`.**
 
-Paydays are 1 to 52 weeks apart, and the first week can't be greater than the spacing. The first
-payday is a full one, and until then households live on their savings and other income.
-
-Households pay their bills in the scenario's order, and a bill doesn't wait for money that's listed
-below it. So **list what one household pays another first,** above the bills that depend on it.
-
+### How far a household looks ahead
 A household's **allowance** is the most that it could spend every week without running out, up to and
-including the furthest of the next paydays of its non-weekly contracts. So it keeps the rent back,
-and stretches a monthly wage to the month's end. If those contracts don't all have the same spacing, it
-looks a whole **cycle** past this week: the least number of weeks that all the spacings divide, or 52 if
-that's less. With a wage every 4 weeks and rent every 3, that's 12. It counts each contract's next
-adjustment, from its own date, as this week's published figure would make it.
+including the furthest of the next paydays of its non-weekly contracts. So it keeps the rent back, and
+stretches a monthly wage to the month's end. If those contracts don't all have the same spacing, it looks
+a whole **cycle** past this week. That's the least number of weeks that all the spacings divide, or 52 if
+that's less. It counts each contract's next adjustment, from its own date, as this week's published
+figure would make it.
 
-The look-ahead has limits:
+The look-ahead has limits.
 - A cycle of over 52 weeks can still bring a missed bill.
 - A long look-ahead spreads savings thinly, and one small yearly contract is enough to make it long. A
   household that can't cover its bills over that time buys nothing, even with cash in hand.
 - It can't foresee a figure that isn't published yet, or another household's paying late.
 - A household whose contracts are all weekly looks at this week alone.
 
-Its **purchasing power** is its counted income as a percentage of its weekly bills and its whole list,
-so 100 just covers the week. **Counted income** spreads each payment over the weeks before that
-contract's next payday, while `income` is the cash received. No amount or total may pass a trillion
-pesos, apart from the sums in a look-ahead, and a week in which one would is refused as `TooLarge`.
-NOTES.md has the finer rules.
-
 ## What's proved
-An economy opens with just the households, goods, contracts and index that its scenario gives, and
-with nothing owed. Each contract has its opening amount built up for (spacing minus first week) weeks.
-Then these hold for every economy, in every week that `step` returns.
-
-**Prices**
-- A good's supplies change only by the shocks that hit it, each to a ten-thousandth of a cent. Its
-  reported cost is its supplies, to the nearest cent, plus its share of its shop's weekly wages and
-  rent, rounded up.
-- A price changes only on its shop's dates, and only if its margin is thin, judged on unrounded
-  supplies, wages and rent. It then comes within a cent of restoring the opening margin. It's rounded
-  up if the cent below would have risen by less than its supplies have, and otherwise down. No price
-  falls, and a second review at the same costs would raise none.
-- Where a shop pays no contracts, a restored price is the opening one raised by the same percentage as
-  the good's unrounded supplies, rounded up to a cent.
-- With no indexation above 100%, a single rise in all supplies never takes the index more than a
-  cent's worth past it, however long it echoes. That's one cent as a percentage of the cheapest good's
-  opening price, rounded up to a hundredth of a point. With bread at 10.00, a shock of 10% can't take
-  it past 110.10.
-- From the opening until the first shock, no price, wage, rent or index figure moves.
-- Once an economy has *settled*, no price, wage or rent moves until supplies get dearer. Settled
-  means that a review would raise no price, and that no rise in prices, published or not, is still to
-  raise a contract. An economy opens that way.
-- The week reports every good, in the scenario's order, with its price and its cost.
-
-**The index and contracts**
-- The level of prices is what all the shopping lists cost that week, against their opening cost.
-- The published figure is the level from the newest survey whose delay is over, or the opening one
-  if there's none yet.
-- A contract changes only on its own dates, and only by its share of the rise in that figure.
-  Fractions of a cent are carried from one raise to the next.
-- On each of its own dates, a contract is raised if the published rise has reached its trigger, and
-  never for less. With a trigger of 0%, any rise is enough.
-- When a trigger has held a contract back, its next raise is its share of the whole rise since its
-  last. That raise never comes if the rise stays below the trigger.
-- A contract with 100% indexation keeps in step with the last figure that it used, to the nearest
-  cent, however many raises it has had. At 132.00, it's 132% of its opening amount.
-- Payments are whole cents, and go from each contract's own payer to its own payee. What's due is
-  either paid or still owed. Shops and outsiders pay first and in full. Households then pay in the
-  scenario's order. A bill is only left unpaid if, by its turn, the money has run out or is owed on
-  the bills above it.
-- A household that pays anything on a bill has kept back all that it owes on those above it.
-
-**Paydays**
-- Every cent that a contract has built up is paid, owed or not yet due. All that has built up falls
-  due on a payday, and in any other week only the old debts are due.
-- A household's counted income adds up the contracts that pay it. Each week, a contract counts what it
-  has paid but not yet counted, divided by the weeks left before its next payday and rounded down. So
-  every cent is counted before that payday.
-- Before its first payday, a contract counts its opening amount, though it has paid nothing yet.
-- If all paydays are weekly, each week's amount is due that week, counted income is income, and the
-  allowance is cash less debts, or zero if the debts are greater.
-
-**Households**
-- A household's savings change by exactly what it received, paid and spent, and never go below zero.
-- Its list stays as the scenario gave it, and every unit on it is reported as bought or given up,
-  at that week's price.
-- Its allowance is the most that it could spend every week without running out, up to its furthest
-  next payday or through its cycle, as described above. It's zero if even spending nothing leaves it
-  short.
-- That plan counts each contract's next adjustment from its own date, by the rule for a real raise. It
-  uses this week's published figure and no other, and assumes that nobody pays late.
-- It never spends more than its allowance, buys nothing that ranks below something it gave up, and
-  doesn't shop with money that it owes. What's left of its allowance wouldn't buy one more of the
-  first thing that it gave up.
-- Its purchasing power is its counted income, as a percentage of its bills' weekly amounts and of
-  its whole list at that week's prices.
-
-**Refusals**
-- A week that's refused changes nothing. A shock to a good that nobody sells is always refused, and
-  `UnknownGood` always names such a good.
-- A scenario is refused if it has no households, an empty list, a repeated or unknown name of a
-  household, shop or good, or a contract whose payer is its payee or whose paydays aren't allowed. Any
-  other scenario can only be refused as `PricedBelowCost` or `TooLarge`.
-- Unless it's `TooLarge`, the reason that a scenario is refused for is true of the household, shop,
-  good or contract that it's about.
-- Until the first shock, no week is refused while the money is within the limit. It's enough that these
-  sums fit: the index's basket, each household's savings plus all the money in contracts, and its list
-  plus that money. The money in contracts is what's built up, this week included, owed or not yet counted.
-- Neither `Economy::new` nor `step` can panic or overflow, short of running out of memory.
+An economy is proved to open as its scenario says, and these rules are proved for every week that
+`step` returns. `stet prove --list-claims` prints their exact wording.
+- **Prices** change only on their shops' dates, and only where a margin is thin. They never fall, and
+  a new price is within a cent of restoring the opening margin. Supplies change only by shocks.
+- **Nothing moves without a cause.** No price, wage or rent changes before the first shock. Once no
+  review would raise a price, and no rise in prices, published or not, is still to raise a contract, none
+  changes until supplies get dearer.
+- **An echo is bounded.** With no indexation above 100%, a single rise in all supplies never takes the
+  index more than a cent's worth past it. If the cheapest good opens at 10.00, a shock of 10% can't take
+  the index past 110.10.
+- **The index** follows the cost of the shopping lists, and the published figure is from the newest
+  survey whose delay is over.
+- **Contracts** are raised on just those of their dates when the published rise has reached their trigger,
+  and by their share of the whole rise. With 100% indexation, one keeps in step with the last figure that
+  it used, to the nearest cent.
+- **No cent is lost.** What a contract has built up is paid, owed or not yet due, and falls due only on a
+  payday. Savings change by exactly what was received, paid and spent, and never go below zero. No bill is
+  paid with money that's owed on one above it.
+- **Households** have the allowance and the purchasing power described above. They spend no more than the
+  allowance, give up their least important purchases first, and give up no more than they have to.
+- **A refused week changes nothing.** Apart from `TooLarge`, a refusal's reason is true of what it's
+  about. Neither `Economy::new` nor `step` can panic or overflow, short of running out of memory.
 
 ## What's only tested
-- That a week or a scenario is refused as `TooLarge` only when it passes the limit. That's proved
-  of each cost, price and raise by itself, but not of a whole scenario, or of a whole week from the
-  first shock on.
-- That two towns that differ only in their paydays have the same prices, index and weekly amounts.
-  The proved rules for those make no mention of paydays, but comparing two runs is only tested.
-- That with no shock, a household that could always pay its bills by buying nothing never misses one
-  because it went shopping. That's promised where its weekly incomes cover its weekly bills, no
-  household pays it, and its cycle is at most 52 weeks. It's tested on generated budgets, for three years.
-- That a household's plan matches what then really falls due, if nothing more is published.
-- That a raise that's planned for gets no week refused before its own, however large it is.
-- That a household that went shopping can pay the next week's bills. That's tested where it has a
-  non-weekly contract, there's no shock and no household pays another.
-- Which of a contract's two parties `UnknownParty` names.
-- That rounding doesn't build up over many shocks, or over raises that aren't 100% of inflation. That's
-  tested only where no shop pays a contract, so raises don't feed back into prices.
-- That a shocked economy ever settles. That's tested on a few hand-made towns. Where wages are most of
-  the costs, an indexation of 105% can spiral until weeks are refused.
-- That an echo gets as far as its shock, with full indexation and shops that pass on every rise. That's
-  tested on a few hand-made towns. Rounding can stop others short, as where a good has no supplies.
-- The generated Rust crate and the sample caller, by the tests in hosts/rust/tests. The proofs stop
-  at the Stet functions that the crate calls.
+The tests are weeks worked out by hand, and small generated towns, many of which are compared week by week
+with a plain model. They check these things, which aren't proved.
+- A scenario or a week is refused as `TooLarge` only when it really passes the limit.
+- Two towns that differ only in their paydays have the same prices, index and weekly amounts.
+- A household's plan matches what then falls due, if nothing more is published. Planning for a raise gets
+  no week refused.
+- With no shock, shopping never costs a household a bill that it could have paid, under the conditions in
+  NOTES.md. If no household pays another, one that looks ahead and went shopping can pay next week's bills.
+- Rounding doesn't build up over many shocks or partial raises. That's tested only where no shop pays a
+  contract.
+- A shocked economy settles, and with full indexation its echo gets as far as the shock. That's tested on
+  a few hand-made towns, and isn't true of all. An indexation above 100% can spiral until weeks are
+  refused, and rounding can stop an echo short.
+- `UnknownParty` names the right one of a contract's two parties.
+- The generated crate, the sample and the examples on this page work. The proofs stop at the Stet functions
+  that the crate calls. Each number from Rust is checked against its range on every call.
 
-The other tests are weeks worked out by hand, and generated towns compared week by week with a plain
-model. Those towns have amounts of a few cents, of real pesos and near the limit. Their runs include
-ten years of inflation, hyperinflations that reach the limit, and refused weeks along the way. Each
-has three households, two shops and four goods, and about half of its contracts are weekly. About half
-have a trigger.
-
-## What's checked at run time
-Each number that Rust passes in is checked against its range, on every call.
+To run the proofs and the tests, use `stet prove --thorough` and `stet test --thorough --scripts`. The
+sample's tests need Rust 1.87 or later.
