@@ -93,14 +93,7 @@ pub fn Market.shocked_by(self, shocks: [Shock]) -> Market fails UnknownGood | To
   }
 
   var market = copy self
-  for at, shock in shocks {
-    invariant market.differs_only_in_supplies(self)
-    invariant market.takes_shocks(self, shocks[..at])
-    invariant shocks[..at].all(done => @can_take(done))
-
-    market.shock(shock)
-  }
-
+  for shock in shocks { market.shock(shock) }
   market
 }
 

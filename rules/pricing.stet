@@ -297,6 +297,7 @@ pub proof fn reviews_raise_as_needed(listing: Listing, price: Price, week: Int, 
     not after.needs_raise(bill_parts, price)
   }
 
+  // This is the only case in which a review changes the price.
   if listing.reviews.includes(week)
       and listing.has_thin_margin(bill_parts, listing.price)
       and listing.scaled_opening_cost() > 0 {
