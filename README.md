@@ -176,7 +176,8 @@ An economy is proved to open as its scenario says, and these rules are proved fo
   payday. Savings change by exactly what was received, paid and spent, and never go below zero. No bill is
   paid with money that's owed on one above it.
 - **Households** have the allowance and the purchasing power described above. They spend no more than the
-  allowance, give up their least important purchases first, and give up no more than they have to.
+  allowance, and give up their least important purchases first. What's left of it wouldn't buy one more of
+  the first thing that they gave up.
 - **A refused week changes nothing.** Apart from `TooLarge`, a refusal's reason is true of what it's
   about. Neither `Economy::new` nor `step` can panic or overflow, short of running out of memory.
 
